@@ -1,0 +1,21 @@
+// A UDP relay for distant musicians, which stretches network lag to whole beats or phrases.
+import cli
+import io
+import net
+import serving
+import tasks
+import ./server
+
+data Options is cli.Cli {
+  listen: net.Address,  // where players dial in, over UDP
+}
+
+fn main() -> u8 {
+  Options { listen: address } = cli.read<Options>("relay") catch e { return cli.report(e) }
+  _serving = serving.begin()
+  socket = net.listen_udp(address.host, address.port) catch e { return io.report(1, "relay: {e}") }
+  Console.line("listening on {address}")
+  was_told_to_stop =
+    tasks.cancel_when(() => server.serve(socket), () => { _ = Signal.wait_for_term() })
+  if was_told_to_stop { 0 } else { io.report(1, "relay: the socket failed") }
+}
