@@ -1,0 +1,84 @@
+// Musical time, and how it maps to the relay's clock. All players share one count of beats.
+
+pub const ticks_per_beat = 960
+const micros_per_minute = 60_000_000
+
+// A clock's reading or a length of time, in microseconds.
+pub type Micros = Int
+
+pub type Beat = Int where 0 <= it
+pub type Tick = Int where 0 <= it < ticks_per_beat
+
+// Beats per minute.
+pub type Tempo = Int where 20 <= it <= 400
+
+type BeatLength = Int where 150_000 <= it <= 3_000_000
+
+// A place in the piece.
+pub data Stamp { beat: Beat, tick: Tick = 0 }
+
+pub Stamp is Ordered
+
+pub Stamp is Shown {
+  fn text(self) -> Text { "{@beat}:{@tick}" }
+}
+
+// The beats before `pivot` have one length, and the rest have another. The pivot is the latest
+// tempo change, which may be still to come. Older tempos are forgotten, since it's enough to know
+// of their beats that they have passed.
+pub type Timeline {
+  pub readonly pivot: Beat,
+  pub readonly pivot_time: Micros,
+  pub readonly length_before: BeatLength,
+  pub readonly length_after: BeatLength,
+}
+
+fn beat_length(tempo: Tempo) -> BeatLength { micros_per_minute / tempo }
+
+// Returns a timeline whose beat 0 is at `start`.
+pub fn Timeline.new(start: Micros, tempo: Tempo) -> Timeline {
+  length = beat_length(tempo)
+  Timeline { pivot: 0, pivot_time: start, length_before: length, length_after: length }
+}
+
+pub fn Timeline.length_of(self, beat: Beat) -> Micros {
+  if beat < @pivot { @length_before } else { @length_after }
+}
+
+pub fn Timeline.start_of(self, beat: Beat) -> Micros {
+  @pivot_time + (beat - @pivot) * @length_of(beat)
+}
+
+pub fn Timeline.time_of(self, stamp: Stamp) -> Micros {
+  @start_of(stamp.beat) + stamp.tick * @length_of(stamp.beat) / ticks_per_beat
+}
+
+// Returns where the piece is at `time`, which mustn't be before the previous pivot.
+pub fn Timeline.stamp_at(self, time: Micros) -> Stamp {
+  elapsed = time - @pivot_time
+  length = if elapsed < 0 { @length_before } else { @length_after }
+  Stamp {
+    beat: @pivot + elapsed.floor_div(length),
+    tick: elapsed.floor_mod(length) * ticks_per_beat / length,
+  }
+}
+
+pub fn Timeline.change_tempo(edit self, from: Beat, tempo: Tempo) {
+  require from >= @pivot
+
+  // Nothing up to the change is moved, and each beat after it has the new tempo.
+  claim every stamp: Stamp {
+    if old @pivot <= stamp.beat and stamp <= Stamp { beat: from } {
+      @time_of(stamp) == (old self).time_of(stamp)
+    }
+  }
+
+  claim every beat: Beat { beat < from or @length_of(beat) == 60_000_000 / tempo }
+
+  self = Timeline {
+    pivot: from,
+    pivot_time: @start_of(from),
+    length_before: @length_after,
+    length_after: beat_length(tempo),
+  }
+}
