@@ -45,11 +45,30 @@ pub fn Timeline.length_of(self, beat: Beat) -> Micros {
   if beat < @pivot { @length_before } else { @length_after }
 }
 
+pub spec fn Timeline.exact_start(self, beat: Int) -> Int {
+  if beat < @pivot {
+    @pivot_time - (@pivot - beat) * @length_before
+  } else {
+    @pivot_time + (beat - @pivot) * @length_after
+  }
+}
+
+pub spec fn Timeline.exact_length(self, beat: Int) -> Int {
+  claim result == if beat < @pivot { @length_before } else { @length_after }
+
+  @exact_start(beat + 1) - @exact_start(beat)
+}
+
 pub fn Timeline.start_of(self, beat: Beat) -> Micros {
+  claim result == @exact_start(beat)
+
   @pivot_time + (beat - @pivot) * @length_of(beat)
 }
 
 pub fn Timeline.time_of(self, stamp: Stamp) -> Micros {
+  // A tick is the same share of its beat at any tempo.
+  claim result == @exact_start(stamp.beat) + stamp.tick * @exact_length(stamp.beat) / 960
+
   @start_of(stamp.beat) + stamp.tick * @length_of(stamp.beat) / ticks_per_beat
 }
 

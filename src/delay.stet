@@ -1,0 +1,87 @@
+// Stretches a network lag to a musical delay.
+import ./timeline { Beat, Micros, Stamp, Timeline }
+
+// These are both in beats.
+pub type Delay = Int where 1 <= it
+pub type PhraseLength = Int where 1 <= it <= 64
+
+pub type DelayUnit = beats | phrases
+
+// How a listener wants to hear the others. Their phrases begin at the multiples of `length`.
+pub data Phrasing { length: PhraseLength, unit: DelayUnit }
+
+fn Phrasing.allows(self, delay: Delay) -> Bool {
+  claim result == (delay % @length == 0 or (@unit == :beats and @length % delay == 0))
+
+  match @unit {
+    :phrases => delay % @length == 0
+    :beats => delay % @length == 0 or @length % delay == 0
+  }
+}
+
+// Returns where a note that's played at `stamp` is heard.
+pub fn slot_for(stamp: Stamp, delay: Delay) -> Stamp { Stamp { ..stamp, beat: stamp.beat + delay } }
+
+// Whether a note that's played on any beat from `first` to `last` has `lag` to reach its slot.
+// The tempo may change on its way.
+fn covers(delay: Delay, lag: Micros, timeline: Timeline, first: Beat, last: Beat) -> Bool {
+  claim result == leaves_time(delay, lag, timeline, first, last)
+
+  for beat in first..=last {
+    if timeline.start_of(beat + delay) - timeline.start_of(beat) < lag { return false }
+  }
+
+  true
+}
+
+spec fn leaves_time(delay: Int, lag: Int, timeline: Timeline, first: Int, last: Int) -> Bool {
+  every beat in first..=last {
+    timeline.exact_start(beat) + lag <= timeline.exact_start(beat + delay)
+  }
+}
+
+// Returns the delay for the listener's phrase that begins at `start`.
+pub fn smallest_delay(phrasing: Phrasing, lag: Micros, timeline: Timeline, start: Beat) -> Delay {
+  claim phrasing.allows(result)
+  claim leaves_time(result, lag, timeline, start, start + phrasing.length)
+  claim every shorter in 1..result {
+    if phrasing.allows(shorter) {
+      not leaves_time(shorter, lag, timeline, start, start + phrasing.length)
+    }
+  }
+
+  // The next phrase's first beat is included for the sake of the notes just before it.
+  end = start + phrasing.length
+  var delay: Delay = 1
+  while not (phrasing.allows(delay) and covers(delay, lag, timeline, start, end)) { delay += 1 }
+
+  delay
+}
+
+// Though only whole beats are tried, no note between them is left short of time.
+pub proof fn every_note_has_time(
+  phrasing: Phrasing,
+  lag: Micros,
+  timeline: Timeline,
+  start: Beat,
+  stamp: Stamp,
+) {
+  require start <= stamp.beat < start + phrasing.length
+  claim timeline.time_of(stamp) + lag
+    <= timeline.time_of(slot_for(stamp, smallest_delay(phrasing, lag, timeline, start)))
+
+  spec delay = smallest_delay(phrasing, lag, timeline, start)
+  spec beat = stamp.beat
+  prove timeline.exact_start(beat) + lag <= timeline.exact_start(beat + delay)
+  prove timeline.exact_start(beat + 1) + lag <= timeline.exact_start(beat + 1 + delay)
+  ticks_shrink_less_than_beats(
+    stamp.tick,
+    timeline.exact_length(beat),
+    timeline.exact_length(beat + delay),
+  )
+}
+
+proof fn ticks_shrink_less_than_beats(tick: Int, before: Int, after: Int) {
+  require 0 <= tick < 960, before > 0, after > 0
+  claim tick * before / 960 - tick * after / 960 <= max(before - after, 0)
+}
