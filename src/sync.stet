@@ -1,0 +1,80 @@
+// Estimates a player's clock offset and travel time from pings, much as NTP does.
+import ./timeline { Micros }
+
+const ping_interval: Micros = 250_000
+const min_samples = 4
+const max_samples = 32
+
+// This allows for a clock that drifts, or has coarse steps.
+const clock_tolerance: Micros = 20_000
+
+// A player who answers no ping for this long has disappeared.
+const timeout: Micros = 5_000_000
+
+// A reading of a player's clock. The range is what a double holds exactly, and has room for Unix
+// time.
+pub type Reading = Int where 0 <= it <= 1 << 53
+
+// Travel times are one way.
+pub data Estimate {
+  offset: Micros,  // the player's clock minus the relay's
+  best_travel: Micros,
+  worst_travel: Micros,
+}
+
+type Sample { round_trip: Micros, offset: Micros }
+
+pub type Sync {
+  last_answer: Micros,
+  next_ping_at: Micros,
+  ping_count: Int = 0,
+  unanswered: Map<Int, Micros> = Map(),  // when each ping was sent, by its number
+  samples: List<Sample> = [],
+  pub readonly estimate: Estimate? = none,
+}
+
+pub fn Sync.new(now: Micros) -> Sync { Sync { last_answer: now, next_ping_at: now } }
+
+pub fn Sync.has_timed_out(self, now: Micros) -> Bool { now - @last_answer >= timeout }
+
+// Returns the number of the ping to send now, if one is due.
+pub fn Sync.next_ping(edit self, now: Micros) -> Int? {
+  if now < @next_ping_at { return none }
+  @next_ping_at = now + ping_interval
+  @unanswered.retain((_, sent) => now - sent < timeout)
+  @ping_count += 1
+  @unanswered[@ping_count] = now
+  @ping_count
+}
+
+// `reading` is what the player's clock said when the ping arrived. Only a ping's first answer
+// counts.
+pub fn Sync.record_pong(edit self, number: Int, reading: Reading, now: Micros) {
+  sent = @unanswered.swap_remove(number) else return
+  round_trip = now - sent
+  @last_answer = now
+  sample = Sample { round_trip, offset: reading - (sent + round_trip / 2) }
+  @samples.retain(earlier => earlier.agrees_with(sample))
+  if @samples.size == max_samples { @samples.remove(0) }
+  @samples.push(sample)
+  if @samples.size >= min_samples or @estimate is not none { @estimate = estimate_from(@samples) }
+}
+
+// A sample's offset is wrong by at most half its round trip. If two differ by more than that
+// explains, the player's clock was reset between them.
+fn Sample.agrees_with(self, other: Sample) -> Bool {
+  (@offset - other.offset).abs() <= (@round_trip + other.round_trip) / 2 + clock_tolerance
+}
+
+// Returns the longer half of the round trip, given the true offset.
+fn Sample.slower_leg(self, offset: Micros) -> Micros {
+  down = @round_trip / 2 + (@offset - offset)
+  max(down, @round_trip - down)
+}
+
+// The quickest round trip waited least in queues, so its offset is the most accurate.
+fn estimate_from(samples: [Sample]) -> Estimate? {
+  Sample { round_trip, offset } = try samples.min_by(sample => sample.round_trip)
+  worst_travel = try samples.map(sample => sample.slower_leg(offset)).max()
+  Estimate { offset, best_travel: round_trip / 2, worst_travel }
+}
