@@ -1,0 +1,78 @@
+// A room whose players answer its pings by themselves. A test says the rest for them.
+import ./room { PlayerId, Room }
+import ./wire
+
+type Musician {
+  id: PlayerId,
+  travel_ms: Int,
+  offset: Int,
+  is_connected: Bool = true,
+  pongs: List<(Int, Text)> = [],  // each with the time when it will arrive
+  inbox: List<Text> = [],
+}
+
+// A beat lasts 500 ms.
+pub type Rehearsal {
+  pub room: Room = Room(120),
+  pub now: Int = 0,
+  musicians: Map<Text, Musician> = Map(),
+}
+
+pub fn Rehearsal.new() -> Rehearsal { Rehearsal {} }
+
+// `who` is the rest of a join line.
+pub fn Rehearsal.join(edit self, who: Str, travel_ms: Int = 20, offset: Int = 0) {
+  some(:join(name, phrasing)) = wire.parse("join {who}") else panic("a malformed join")
+  @musicians[name] = Musician { id: @room.join(name, phrasing, @now), travel_ms, offset }
+}
+
+pub fn Rehearsal.disconnect(edit self, name: Str) { @musicians[name].is_connected = false }
+
+// The text reaches the room at once.
+pub fn Rehearsal.say(edit self, name: Str, text: Str) {
+  @room.receive(@musicians[name].id, text, @now)
+}
+
+// Removes and returns the lines that have been sent to `name` and begin with `word`.
+pub fn Rehearsal.lines(edit self, name: Str, word: Str) -> List<Text> {
+  @deliver()
+  edit inbox = @musicians[name].inbox
+  found = inbox.filter(line => line.starts_with("{word} "))
+  inbox.retain(line => not line.starts_with("{word} "))
+  found
+}
+
+pub fn Rehearsal.latest(edit self, name: Str, word: Str) -> Text? {
+  var found = @lines(name, word)
+  found.pop()
+}
+
+pub fn Rehearsal.run_until(edit self, ms: Int) {
+  while @now < ms * 1000 {
+    for _, edit musician in @musicians {
+      for (arrival, pong) in musician.pongs {
+        if arrival <= @now and musician.is_connected { @room.receive(musician.id, pong, @now) }
+      }
+
+      musician.pongs.retain(((arrival, _)) => arrival > @now)
+    }
+
+    @room.tick(@now)
+    @deliver()
+    @now += 10_000
+  }
+}
+
+fn Rehearsal.deliver(edit self) {
+  for mail in @room.take_mail() {
+    for _, edit musician in @musicians {
+      if musician.id != mail.to { continue }
+      for message in mail.messages {
+        musician.inbox.push(message.line())
+        :ping(number) = message else continue
+        travel = musician.travel_ms * 1000
+        musician.pongs.push((@now + 2 * travel, "pong {number} {@now + travel + musician.offset}"))
+      }
+    }
+  }
+}

@@ -1,0 +1,110 @@
+// The players of one piece. The room is given their lines and the time, and collects its replies
+// for the server to send.
+import ./delay { Phrasing }
+import ./sync { Sync }
+import ./timeline { Beat, Micros, Tempo, Timeline }
+import ./wire { Command, Farewell, Message, Name, Refusal }
+
+const max_players = 16
+
+// Each visit has a new one.
+pub type PlayerId = Int
+
+type Player { name: Name, phrasing: Phrasing, sync: Sync, outbox: List<Message> = [] }
+
+pub data Mail { to: PlayerId, messages: List<Message>, is_last: Bool = false }
+
+pub type Room {
+  opening_tempo: Tempo,
+  timeline: Timeline,
+  players: Map<PlayerId, Player> = Map(),
+  visit_count: Int = 0,
+  last_mail: List<Mail> = [],  // for those who have just left
+}
+
+pub fn Room.new(opening_tempo: Tempo) -> Room {
+  Room { opening_tempo, timeline: Timeline(0, opening_tempo) }
+}
+
+pub fn Room.is_empty(self) -> Bool { @players.is_empty() }
+
+// The first player in an empty room starts a new piece.
+pub fn Room.join(edit self, name: Name, phrasing: Phrasing, now: Micros) -> PlayerId fails Refusal {
+  if @players.any((_, player) => player.name == name) { fail :name_taken }
+  if @players.size >= max_players { fail :full }
+  if @is_empty() { @timeline = Timeline(now, @opening_tempo) }
+  @visit_count += 1
+  @players[@visit_count] = Player { name, phrasing, sync: Sync(now) }
+  @visit_count
+}
+
+fn Room.remove(edit self, id: PlayerId, reason: Farewell) {
+  var player = @players.swap_remove(id) else panic("only a player who is here can leave")
+  player.outbox.push(:bye(reason))
+  @last_mail.push(Mail { to: id, messages: player.outbox, is_last: true })
+}
+
+pub fn Room.close(edit self) {
+  for id in @players.keys() { @remove(id, :shutdown) }
+}
+
+// Handles the lines of one datagram, as far as the first that's malformed.
+pub fn Room.receive(edit self, id: PlayerId, text: Str, now: Micros) {
+  for line in text.lines() {
+    if not @players.has(id) { return }
+    command = wire.parse(line) else return @players[id].outbox.push(:refused(:malformed, line))
+    @run(id, command, now) catch reason {
+      @players[id].outbox.push(:refused(reason, line))
+      continue
+    }
+
+    if needs_ok(command) { @players[id].outbox.push(:ok(line)) }
+  }
+}
+
+// A client repeats these until they're answered, so running one twice must do no harm.
+fn needs_ok(command: Command) -> Bool {
+  match command {
+    :join(_, _) => true
+    :pong(_, _) | :bye => false
+  }
+}
+
+fn Room.run(edit self, id: PlayerId, command: Command, now: Micros) fails Refusal {
+  match command {
+    :join(name, phrasing) => {
+      if name != @players[id].name or phrasing != @players[id].phrasing { fail :already_joined }
+    }
+    :pong(number, reading) => @players[id].sync.record_pong(number, reading, now)
+    :bye => @remove(id, :left)
+  }
+}
+
+// Does whatever has fallen due.
+pub fn Room.tick(edit self, now: Micros) {
+  for id in @players.keys() {
+    if @players[id].sync.has_timed_out(now) { @remove(id, :timeout) }
+  }
+
+  for _, edit player in @players { player.pulse(@timeline, now) }
+}
+
+// All that a player needs to know is repeated with each ping, so a lost datagram is soon made good.
+fn Player.pulse(edit self, timeline: Timeline, now: Micros) {
+  @outbox.push(:ping(@sync.next_ping(now) else return))
+  estimate = @sync.estimate else return
+  beat = timeline.stamp_at(now).beat
+  @outbox.push(:clock(estimate))
+  @outbox.push(:beat(beat, timeline.start_of(beat) + estimate.offset, timeline.length_of(beat)))
+}
+
+pub fn Room.take_mail(edit self) -> List<Mail> {
+  var mail = replace(edit @last_mail, [])
+  for id, edit player in @players {
+    if not player.outbox.is_empty() {
+      mail.push(Mail { to: id, messages: replace(edit player.outbox, []) })
+    }
+  }
+
+  mail
+}

@@ -1,0 +1,46 @@
+import ./rehearsal { Rehearsal }
+
+test "a player is told the beat by their own clock" {
+  var band = Rehearsal()
+  band.join("ann 4 beats", travel_ms: 30, offset: 7_000_000)
+  band.run_until(800)
+  expect band.lines("ann", "beat") == []
+  band.run_until(1100)
+  expect band.lines("ann", "clock") == ["clock 7000000 30000 30000"]
+  expect band.lines("ann", "beat") == ["beat 2 8000000 500000"]
+}
+
+test "a name is used once, and there are 16 places" {
+  var band = Rehearsal()
+  for i in 0..16 { band.join("player-{i} 4 beats") }
+
+  expect band.join("player-3 4 beats") fails :name_taken
+  expect band.join("ann 4 beats") fails :full
+  band.say("player-3", "bye\nbye")
+  expect band.lines("player-3", "bye") == ["bye left"]
+  band.join("player-3 4 beats")
+}
+
+test "a join may be repeated but not changed, and a malformed line ends its datagram" {
+  var band = Rehearsal()
+  band.join("ann 4 beats")
+  band.say("ann", "join ann 8 beats\njoin ann 4 beats\nsing\nbye")
+  expect band.lines("ann", "ok") == ["ok join ann 4 beats"]
+  expect band.lines("ann", "refused")
+    == ["refused already_joined join ann 8 beats", "refused malformed sing"]
+  expect not band.room.is_empty()
+}
+
+test "a silent player is gone after five seconds, and the next one starts a new piece" {
+  var band = Rehearsal()
+  band.join("ann 4 beats")
+  band.disconnect("ann")
+  band.run_until(5000)
+  expect band.lines("ann", "bye") == []
+  band.run_until(5010)
+  expect band.lines("ann", "bye") == ["bye timeout"]
+
+  band.join("ben 4 beats")
+  band.run_until(6100)
+  expect band.latest("ben", "beat") == "beat 2 6010000 500000"
+}
