@@ -5,17 +5,19 @@ import net
 import serving
 import tasks
 import ./server
+import ./timeline { Tempo }
 
 data Options is cli.Cli {
   listen: net.Address,  // where players dial in, over UDP
+  tempo: Tempo = 120,   // the beats per minute that a piece starts with
 }
 
 fn main() -> u8 {
-  Options { listen: address } = cli.read<Options>("relay") catch e { return cli.report(e) }
+  Options { listen: address, tempo } = cli.read<Options>("relay") catch e { return cli.report(e) }
   _serving = serving.begin()
   socket = net.listen_udp(address.host, address.port) catch e { return io.report(1, "relay: {e}") }
   Console.line("listening on {address}")
   was_told_to_stop =
-    tasks.cancel_when(() => server.serve(socket), () => { _ = Signal.wait_for_term() })
+    tasks.cancel_when(() => server.serve(socket, tempo), () => { _ = Signal.wait_for_term() })
   if was_told_to_stop { 0 } else { io.report(1, "relay: the socket failed") }
 }

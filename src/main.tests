@@ -1,5 +1,6 @@
 // These tests run the real main on a simulated network and clock.
-import server/scenarios { checkpoint, send_sigterm, udp_connect_to, write_bytes }
+import tasks
+import server/scenarios { checkpoint, send_sigterm, udp_connect_to, wait, write_bytes }
 
 with scenarios
 
@@ -11,6 +12,27 @@ fn with_relay(scene: fn()) {
 fn send(client: Str, bytes: [u8]) -> Text {
   udp_connect_to(client, 8090)
   write_bytes(client, bytes, 100ms).bytes().utf8_lossy()
+}
+
+fn get_token(client: Str) -> Text {
+  send(client, "hello".pad_end(64)).trim_prefix("token ").trim()
+}
+
+// Returns the client's token.
+fn join(client: Str) -> Text {
+  token = get_token(client)
+  expect send(client, "{token} join {client} 4 beats").starts_with("ok join {client} 4 beats\n")
+  token
+}
+
+// Returns all that has arrived.
+fn drain(client: Str) -> Text {
+  var all = ""
+  loop {
+    datagram = send(client, "")
+    if datagram.is_empty() { return all }
+    all.add(datagram)
+  }
 }
 
 test "a hello gets a token, in fewer bytes than it had" {
@@ -28,10 +50,47 @@ test "a stranger gets no other reply" {
   })
 }
 
-test "a shutdown is prompt" {
+test "a token is no use at another address, nor an address without its token" {
   with_relay(() => {
+    token = join("ann")
+    expect send("stranger", "{token} bye") == ""
+    expect send("stranger", "{token} join eve 4 beats") == ""
+    replies = send("ann", "{get_token("stranger")} bye") + drain("ann")
+    expect not replies.contains("bye")
+    expect (send("ann", "{token} bye") + drain("ann")).ends_with("bye left\n")
+    expect send("ann", "{token} bye") == "refused not_joined bye\n"
+  })
+}
+
+test "of those who ask for a name at once, one gets it" {
+  with_relay(() => {
+    replies = simulate(only: [], () => tasks.map_index(3, i => {
+      send("client-{i}", "{get_token("client-{i}")} join ann 4 beats")
+    }))
+
+    expect replies.count(reply => reply.starts_with("ok join")) == 1
+    expect replies.count(reply => reply == "refused name_taken join ann 4 beats\n") == 2
+  })
+}
+
+test "a restarted client can join once its earlier visit has timed out" {
+  with_relay(() => {
+    new_token = get_token("ann")
+    _ = join("ann")
+    replies = send("ann", "{new_token} join ann 4 beats") + drain("ann")
+    expect replies.contains("refused already_joined join ann 4 beats\n")
+    wait(5s)
+    expect drain("ann").ends_with("bye timeout\n")
+    expect send("ann", "{new_token} join ann 4 beats").starts_with("ok join")
+  })
+}
+
+test "a shutdown is prompt, and the players are told" {
+  with_relay(() => {
+    _ = join("ann")
     since = checkpoint()
     send_sigterm()
     expect since.exit_codes() == [0] and checkpoint().at - since.at < 1000
+    expect drain("ann").ends_with("bye shutdown\n")
   })
 }

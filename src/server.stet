@@ -1,7 +1,10 @@
-// The socket, and who is at each address.
+// The socket, and who is at each address. One task owns the room, so nothing is shared.
 import net
 import tasks
+import ./room { PlayerId, Room }
+import ./timeline { Micros, Tempo }
 import ./tokens { Signer }
+import ./wire { Message, Name, Refusal }
 
 // A datagram of this size crosses the internet without being fragmented.
 const max_datagram_size = 1200
@@ -9,26 +12,135 @@ const max_datagram_size = 1200
 // This is more than the reply's size, so a forged hello can't amplify a flood.
 const min_hello_size = 64
 
-type Server { socket: read net.Socket, signer: Signer }
+// After this many datagrams, replies and ticks get their turn.
+const max_batch_size = 64
+const tick_interval: Micros = 10_000
+
+type Session { player: PlayerId, name: Name, token: Text }
+
+type Server {
+  socket: read net.Socket,
+  signer: Signer,
+  started: MonotonicTime,
+  room: Room,
+  sessions: Map<net.Peer, Session> = Map(),
+  addresses: Map<PlayerId, net.Peer> = Map(),
+}
 
 // Runs the relay. Returns true if it was canceled, and false if the socket failed.
-pub fn serve(socket: net.Socket) -> Bool {
-  server = Server { socket, signer: Signer() }
-  loop {
-    var bytes = List<u8>()
-    match Udp.receive(server.socket, edit bytes, max_datagram_size) {
-      :ok(_, sender) => server.handle_datagram(sender, bytes)
-      :refused | :timed_out => {}
-      :closed | :canceled | :malformed => return tasks.is_canceled()
+pub fn serve(socket: net.Socket, tempo: Tempo) -> Bool {
+  var server = Server { socket, signer: Signer(), started: Clock.monotonic(), room: Room(tempo) }
+  var next_tick = 0
+  while not tasks.is_canceled() {
+    wait = if server.room.is_empty() { forever } else { (next_tick - server.now()) * 1us }
+    if not server.receive_batch(wait) { return false }
+    now = server.now()
+    if now >= next_tick {
+      server.room.tick(now)
+      next_tick = now + tick_interval
+    }
+
+    // A shutdown mustn't cut this short, since a last mail is never sent again.
+    as_cleanup(() => server.send_mail())
+  }
+
+  server.room.close()
+  as_cleanup(() => server.send_mail())
+  true
+}
+
+fn Server.now(self) -> Micros { (Clock.monotonic() - @started).micros() }
+
+// Handles the next datagram and those queued behind it. Returns false if the socket failed.
+fn Server.receive_batch(edit self, wait: Duration) -> Bool {
+  var bytes = List<u8>()
+  match tasks.limit_waits(wait, () => Udp.receive(@socket, edit bytes, max_datagram_size)) {
+    :ok(_, sender) => @handle_datagram(sender, bytes)
+    :refused | :timed_out | :canceled => {}
+    :closed | :malformed => return false
+  }
+
+  for _ in 1..max_batch_size {
+    bytes.clear()
+    :ok(_, sender) = Udp.receive_now(@socket, edit bytes, max_datagram_size) else break
+    @handle_datagram(sender, bytes)
+  }
+
+  true
+}
+
+// A datagram without the right token gets no reply, since its address may be forged.
+fn Server.handle_datagram(edit self, sender: net.Peer, bytes: [u8]) {
+  text = bytes.utf8() else return
+  address = sender.endpoint() else return
+  (first_word, rest) = text.cut(' ')
+  lines = rest else return
+  if first_word == "hello" {
+    if bytes.size >= min_hello_size { @send(sender, [:token(@signer.issue("{address}"))]) }
+  } else if @signer.has_issued(first_word, "{address}") {
+    @handle_lines(sender, first_word, lines)
+  }
+}
+
+fn Server.handle_lines(edit self, sender: net.Peer, token: Str, lines: Str) {
+  (first_line, _) = lines.cut('\n')
+  player = @find_or_join(sender, token, first_line) catch reason {
+    return @send(sender, [:refused(reason, first_line.trim_suffix("\r"))])
+  }
+
+  @room.receive(player, lines, @now())
+}
+
+fn Server.find_or_join(edit self, sender: net.Peer, token: Str, line: Str) -> PlayerId
+    fails Refusal {
+  if @sessions.get(sender) is some(session) {
+    // A client that has restarted would mix up its notes with those of its earlier visit.
+    if session.token != token { fail :already_joined }
+    return session.player
+  }
+
+  command = wire.parse(line) else fail :malformed
+  :join(name, phrasing) = command else fail :not_joined
+  player = @room.join(name, phrasing, @now())
+  @sessions[sender] = Session { player, name, token }
+  @addresses[player] = sender
+  Log.line("{name} joined")
+  player
+}
+
+fn Server.send_mail(edit self) {
+  for mail in @room.take_mail() {
+    address = @addresses[mail.to]
+    @send(address, mail.messages)
+    if mail.is_last {
+      Log.line("{@sessions[address].name} left")
+      @sessions.swap_remove(address)
+      @addresses.swap_remove(mail.to)
     }
   }
 }
 
-fn Server.handle_datagram(self, sender: net.Peer, bytes: [u8]) {
-  text = bytes.utf8() else return
-  address = sender.endpoint() else return
-  (first_word, _) = text.cut(' ')
-  if first_word == "hello" and bytes.size >= min_hello_size {
-    _ = Udp.reply(@socket, sender, "token {@signer.issue("{address}")}\n")
+// A datagram that can't be sent is just a lost one, which the protocol allows for.
+fn Server.send(self, to: net.Peer, messages: [Message]) {
+  for datagram in pack(messages) { _ = Udp.reply(@socket, to, datagram) }
+}
+
+// Fills datagrams with whole lines.
+fn pack(messages: [Message]) -> List<Text> {
+  var datagrams = List<Text>()
+  for message in messages {
+    line = "{message.line()}\n"
+    if edit datagrams.last() is some(last) and last.size + line.size <= max_datagram_size {
+      last.add(line)
+    } else {
+      datagrams.push(line)
+    }
   }
+
+  datagrams
+}
+
+test "a line is never split between datagrams" {
+  datagrams = pack(List.filled(121, Message.ping(1000)))
+  expect datagrams == ["ping 1000\n".repeat(120), "ping 1000\n"]
 }

@@ -15,6 +15,7 @@ pub type Refusal = malformed | not_joined | already_joined | name_taken | full
 pub type Farewell = left | timeout | shutdown
 
 pub type Message =
+  | token(Text)
   | ok(line: Text)
   | refused(reason: Refusal, line: Text)
   | ping(number: Int)
@@ -39,6 +40,7 @@ fn whole_number(word: Str) -> Int? { word.parse_digits(10) }
 
 pub fn Message.line(self) -> Text {
   match self {
+    :token(token) => "token {token}"
     :ok(line) => "ok {line}"
     :refused(reason, line) => "refused {reason.name} {line}"
     :ping(number) => "ping {number}"
