@@ -1,5 +1,6 @@
 // A room whose players answer its pings by themselves. A test says the rest for them.
-import ./room { PlayerId, Room }
+import ./player { PlayerId }
+import ./room { Room }
 import ./wire
 
 type Musician {
@@ -27,6 +28,8 @@ pub fn Rehearsal.join(edit self, who: Str, travel_ms: Int = 20, offset: Int = 0)
 }
 
 pub fn Rehearsal.disconnect(edit self, name: Str) { @musicians[name].is_connected = false }
+
+pub fn Rehearsal.set_travel(edit self, name: Str, ms: Int) { @musicians[name].travel_ms = ms }
 
 // The text reaches the room at once.
 pub fn Rehearsal.say(edit self, name: Str, text: Str) {

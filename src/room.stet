@@ -1,16 +1,11 @@
 // The players of one piece. The room is given their lines and the time, and collects its replies
 // for the server to send.
 import ./delay { Phrasing }
-import ./sync { Sync }
-import ./timeline { Beat, Micros, Tempo, Timeline }
+import ./player { Player, PlayerId }
+import ./timeline { Micros, Tempo, Timeline }
 import ./wire { Command, Farewell, Message, Name, Refusal }
 
 const max_players = 16
-
-// Each visit has a new one.
-pub type PlayerId = Int
-
-type Player { name: Name, phrasing: Phrasing, sync: Sync, outbox: List<Message> = [] }
 
 pub data Mail { to: PlayerId, messages: List<Message>, is_last: Bool = false }
 
@@ -34,12 +29,14 @@ pub fn Room.join(edit self, name: Name, phrasing: Phrasing, now: Micros) -> Play
   if @players.size >= max_players { fail :full }
   if @is_empty() { @timeline = Timeline(now, @opening_tempo) }
   @visit_count += 1
-  @players[@visit_count] = Player { name, phrasing, sync: Sync(now) }
+  @players[@visit_count] = Player(@visit_count, name, phrasing, now)
   @visit_count
 }
 
 fn Room.remove(edit self, id: PlayerId, reason: Farewell) {
   var player = @players.swap_remove(id) else panic("only a player who is here can leave")
+  for _, edit listener in @players { listener.part_with(id) }
+
   player.outbox.push(:bye(reason))
   @last_mail.push(Mail { to: id, messages: player.outbox, is_last: true })
 }
@@ -86,16 +83,14 @@ pub fn Room.tick(edit self, now: Micros) {
     if @players[id].sync.has_timed_out(now) { @remove(id, :timeout) }
   }
 
-  for _, edit player in @players { player.pulse(@timeline, now) }
-}
+  sources = @players.filter_map((_, player) => player.as_source())
+  for _, edit listener in @players {
+    if listener.timing(@timeline, now) is some(timing) {
+      for source in sources { listener.follow(source, timing) }
+    }
 
-// All that a player needs to know is repeated with each ping, so a lost datagram is soon made good.
-fn Player.pulse(edit self, timeline: Timeline, now: Micros) {
-  @outbox.push(:ping(@sync.next_ping(now) else return))
-  estimate = @sync.estimate else return
-  beat = timeline.stamp_at(now).beat
-  @outbox.push(:clock(estimate))
-  @outbox.push(:beat(beat, timeline.start_of(beat) + estimate.offset, timeline.length_of(beat)))
+    listener.pulse(@timeline, now)
+  }
 }
 
 pub fn Room.take_mail(edit self) -> List<Mail> {

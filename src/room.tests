@@ -44,3 +44,34 @@ test "a silent player is gone after five seconds, and the next one starts a new 
   band.run_until(6100)
   expect band.latest("ben", "beat") == "beat 2 6010000 500000"
 }
+
+// Ann is near the relay, Ben is far from it, and Cat wants whole phrases. It's now beat 4.
+fn trio() -> Rehearsal {
+  var band = Rehearsal()
+  band.join("ann 4 beats", travel_ms: 10)
+  band.join("ben 3 beats", travel_ms: 400, offset: 100_000_000)
+  band.join("cat 8 phrases", travel_ms: 100)
+  band.run_until(2000)
+  band
+}
+
+test "each pair has its own delay" {
+  var band = trio()
+  expect band.latest("ann", "voice ben") == "voice ben 430000 1"
+  expect band.latest("ben", "voice ann") == "voice ann 430000 1"
+  expect band.latest("ben", "voice cat") == "voice cat 520000 3"
+  expect band.latest("cat", "voice ben") == "voice ben 520000 8"
+  expect band.lines("cat", "voice cat") == []
+
+  band.say("ben", "bye")
+  expect band.lines("ann", "gone") == ["gone ben"]
+}
+
+test "a slower route lengthens the delay from the next phrase that isn't yet fixed" {
+  var band = trio()
+  band.set_travel("ben", 700)
+  band.run_until(5900)
+  expect band.latest("ann", "voice ben") == "voice ben 730000 1"
+  band.run_until(6100)
+  expect band.latest("ann", "voice ben") == "voice ben 730000 2"
+}

@@ -1,7 +1,8 @@
 // The socket, and who is at each address. One task owns the room, so nothing is shared.
 import net
 import tasks
-import ./room { PlayerId, Room }
+import ./player { PlayerId }
+import ./room { Room }
 import ./timeline { Micros, Tempo }
 import ./tokens { Signer }
 import ./wire { Message, Name, Refusal }

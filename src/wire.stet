@@ -1,11 +1,14 @@
 // The lines that players and the relay send each other.
-import ./delay { DelayUnit, PhraseLength, Phrasing }
+import ./delay { Delay, DelayUnit, PhraseLength, Phrasing }
 import ./sync { Estimate, Reading }
-import ./timeline { Beat, Micros }
+import ./timeline { Beat, Micros, Stamp }
 
 const name_characters = ascii_set_where(c => c is 'a'..='z' | '0'..='9' | '_' | '-')
 
 pub type Name = Text where 1 <= it.size <= 32 and it.bytes.all(c => name_characters.has(c))
+
+// A place in the piece, and its time by the listener's clock.
+pub data Cue { stamp: Stamp, time: Micros }
 
 pub type Command = join(Name, Phrasing) | pong(number: Int, reading: Reading) | bye
 
@@ -21,6 +24,8 @@ pub type Message =
   | ping(number: Int)
   | clock(Estimate)
   | beat(number: Beat, time: Micros, length: Micros)
+  | voice(name: Name, lag: Micros, delay: Delay)
+  | gone(name: Name)
   | bye(Farewell)
 
 pub fn parse(line: Str) -> Command? {
@@ -47,6 +52,8 @@ pub fn Message.line(self) -> Text {
     :clock(Estimate { offset, best_travel, worst_travel }) =>
       "clock {offset} {best_travel} {worst_travel}"
     :beat(number, time, length) => "beat {number} {time} {length}"
+    :voice(name, lag, delay) => "voice {name} {lag} {delay}"
+    :gone(name) => "gone {name}"
     :bye(reason) => "bye {reason.name}"
   }
 }

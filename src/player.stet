@@ -1,0 +1,66 @@
+// A player in the room, and what they hear of the others.
+import ./delay { Phrasing }
+import ./sync { Estimate, Sync }
+import ./timeline { Beat, Micros, Stamp, Timeline }
+import ./timing { Timing }
+import ./voice { Voice }
+import ./wire { Message, Name }
+
+// Each visit has a new one.
+pub type PlayerId = Int
+
+// What a listener needs to know about whoever is playing.
+pub data Source { id: PlayerId, name: Name, estimate: Estimate }
+
+pub type Player {
+  pub readonly id: PlayerId,
+  pub readonly name: Name,
+  pub readonly phrasing: Phrasing,
+  pub sync: Sync,
+  pub outbox: List<Message> = [],
+  voices: Map<PlayerId, Voice> = Map(),
+}
+
+pub fn Player.new(id: PlayerId, name: Name, phrasing: Phrasing, now: Micros) -> Player {
+  Player { id, name, phrasing, sync: Sync(now) }
+}
+
+// These two are none until the player's clock is known. Till then they neither play nor hear.
+pub fn Player.as_source(self) -> Source? {
+  Source { id: @id, name: @name, estimate: try @sync.estimate }
+}
+
+pub fn Player.timing(self, timeline: Timeline, now: Micros) -> Timing? {
+  Timing { now, timeline, estimate: try @sync.estimate }
+}
+
+// Brings the lag and the delays from `source` up to date.
+pub fn Player.follow(edit self, source: Source, timing: Timing) {
+  if source.id == @id { return }
+  lag = timing.lag_from(source.estimate)
+  if not @voices.has(source.id) {
+    @voices[source.id] = Voice(source.name, @phrasing, lag, timing)
+  }
+
+  @voices[source.id].follow(lag, timing)
+}
+
+// Stops hearing a player who has left.
+pub fn Player.part_with(edit self, other: PlayerId) {
+  voice = @voices.swap_remove(other) else return
+  @outbox.push(:gone(voice.name))
+}
+
+// All that a player needs to know is repeated with each ping, so a lost datagram is soon made good.
+pub fn Player.pulse(edit self, timeline: Timeline, now: Micros) {
+  @outbox.push(:ping(@sync.next_ping(now) else return))
+  timing = @timing(timeline, now) else return
+  beat = timing.position().beat
+  @outbox.push(:clock(timing.estimate))
+  @outbox.push(beat_message(beat, timing))
+  for _, voice in @voices { @outbox.push(:voice(voice.name, voice.lag, voice.delay)) }
+}
+
+fn beat_message(beat: Beat, timing: Timing) -> Message {
+  :beat(beat, timing.cue(Stamp { beat }).time, timing.timeline.length_of(beat))
+}

@@ -1,0 +1,25 @@
+// How one player stands to the piece at one instant.
+import ./sync { Estimate }
+import ./timeline { Micros, Stamp, Timeline }
+import ./wire { Cue }
+
+// Delays are fixed this far ahead, so it's also how far ahead a note may be stamped.
+const lookahead: Micros = 1_000_000
+
+// This allows for the time that the relay and the clients take to handle a note.
+const safety_margin: Micros = 20_000
+
+pub data Timing { now: Micros, timeline: Timeline, estimate: Estimate }
+
+pub fn Timing.position(self) -> Stamp { @timeline.stamp_at(@now) }
+
+pub fn Timing.horizon(self) -> Stamp { @timeline.stamp_at(@now + lookahead) }
+
+// Returns how long to allow for a note to come from the player with that estimate.
+pub fn Timing.lag_from(self, player: Estimate) -> Micros {
+  player.worst_travel + @estimate.worst_travel + safety_margin
+}
+
+pub fn Timing.cue(self, stamp: Stamp) -> Cue {
+  Cue { stamp, time: @timeline.time_of(stamp) + @estimate.offset }
+}
