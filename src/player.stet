@@ -1,10 +1,11 @@
 // A player in the room, and what they hear of the others.
 import ./delay { Phrasing }
+import ./keyboard { Keyboard }
 import ./sync { Estimate, Sync }
 import ./timeline { Beat, Micros, Stamp, Timeline }
 import ./timing { Timing }
 import ./voice { Voice }
-import ./wire { Message, Name }
+import ./wire { Echo, Message, Name, Note, NoteId }
 
 // Each visit has a new one.
 pub type PlayerId = Int
@@ -17,6 +18,7 @@ pub type Player {
   pub readonly name: Name,
   pub readonly phrasing: Phrasing,
   pub sync: Sync,
+  pub keyboard: Keyboard = Keyboard(),
   pub outbox: List<Message> = [],
   voices: Map<PlayerId, Voice> = Map(),
 }
@@ -45,10 +47,53 @@ pub fn Player.follow(edit self, source: Source, timing: Timing) {
   @voices[source.id].follow(lag, timing)
 }
 
+// Forwards another player's note to this one. Returns false if it was too late, and was dropped.
+pub fn Player.hear(edit self, from: PlayerId, id: NoteId, note: Note, timing: Timing) -> Bool {
+  require @voices.has(from)
+
+  // A note is forwarded if, and only if, it can arrive by its slot.
+  spec before = old @voices[from]
+  spec planned = before.plan.delay_at(note.start.beat)
+  claim result
+    == (planned is some(delay)
+      and timing.now + timing.estimate.best_travel
+        <= timing.timeline.time_of(Stamp { beat: note.start.beat + delay, tick: note.start.tick }))
+
+  // It's sent once, on the tick where it was played, and the planned number of beats later.
+  claim if result {
+    @outbox.last() is some(:on(echo))
+      and @outbox == old @outbox + [:on(echo)]
+      and (echo.id, echo.pitch, echo.velocity) == (id, note.pitch, note.velocity)
+      and echo.start.stamp.tick == note.start.tick
+      and planned is some(delay)
+      and echo.start.stamp.beat == note.start.beat + delay
+      and echo.start.time == timing.timeline.time_of(echo.start.stamp) + timing.estimate.offset
+  } else {
+    @outbox == old @outbox
+  }
+
+  // Either way, it's counted.
+  claim @voices[from].tally.forwarded == before.tally.forwarded + if result { 1 } else { 0 }
+  claim @voices[from].tally.dropped == before.tally.dropped + if result { 0 } else { 1 }
+
+  edit voice = @voices[from]
+  slot = voice.admit(note.start, timing) else return false
+  echo = Echo {
+    id,
+    player: voice.name,
+    pitch: note.pitch,
+    velocity: note.velocity,
+    start: timing.cue(slot),
+  }
+
+  @outbox.push(:on(echo))
+  true
+}
+
 // Stops hearing a player who has left.
 pub fn Player.part_with(edit self, other: PlayerId) {
   voice = @voices.swap_remove(other) else return
-  @outbox.push(:gone(voice.name))
+  @outbox.push(:gone(voice.name, voice.tally))
 }
 
 // All that a player needs to know is repeated with each ping, so a lost datagram is soon made good.
@@ -58,7 +103,9 @@ pub fn Player.pulse(edit self, timeline: Timeline, now: Micros) {
   beat = timing.position().beat
   @outbox.push(:clock(timing.estimate))
   @outbox.push(beat_message(beat, timing))
-  for _, voice in @voices { @outbox.push(:voice(voice.name, voice.lag, voice.delay)) }
+  for _, voice in @voices {
+    @outbox.push(:voice(voice.name, voice.lag, voice.delay, voice.tally))
+  }
 }
 
 fn beat_message(beat: Beat, timing: Timing) -> Message {

@@ -3,7 +3,8 @@
 import ./delay { Phrasing }
 import ./player { Player, PlayerId }
 import ./timeline { Micros, Tempo, Timeline }
-import ./wire { Command, Farewell, Message, Name, Refusal }
+import ./timing { horizon }
+import ./wire { Command, Farewell, Message, Name, Note, NoteNumber, Refusal }
 
 const max_players = 16
 
@@ -14,6 +15,7 @@ pub type Room {
   timeline: Timeline,
   players: Map<PlayerId, Player> = Map(),
   visit_count: Int = 0,
+  note_count: Int = 0,
   last_mail: List<Mail> = [],  // for those who have just left
 }
 
@@ -62,7 +64,7 @@ pub fn Room.receive(edit self, id: PlayerId, text: Str, now: Micros) {
 // A client repeats these until they're answered, so running one twice must do no harm.
 fn needs_ok(command: Command) -> Bool {
   match command {
-    :join(_, _) => true
+    :join(_, _) | :on(_, _) => true
     :pong(_, _) | :bye => false
   }
 }
@@ -73,8 +75,33 @@ fn Room.run(edit self, id: PlayerId, command: Command, now: Micros) fails Refusa
       if name != @players[id].name or phrasing != @players[id].phrasing { fail :already_joined }
     }
     :pong(number, reading) => @players[id].sync.record_pong(number, reading, now)
+    :on(number, note) => @start_note(id, number, note, now)
     :bye => @remove(id, :left)
   }
+}
+
+// Offers a note to everyone else whose clock is known, unless it's a repeat.
+fn Room.start_note(edit self, id: PlayerId, number: NoteNumber, note: Note, now: Micros)
+    fails Refusal {
+  edit player = @players[id]
+  source = player.as_source() else fail :not_synced
+  if player.keyboard.is_stale(number) { fail :stale }
+  if not player.keyboard.is_new(number) { return }
+  if note.start > horizon(@timeline, now) { fail :early }
+  player.keyboard.press(number)
+  @note_count += 1
+
+  var drops = List<Message>()
+  for listener_id, edit listener in @players {
+    if listener_id == id { continue }
+    timing = listener.timing(@timeline, now) else continue
+    listener.follow(source, timing)
+    if not listener.hear(id, @note_count, note, timing) {
+      drops.push(:dropped(number, listener.name))
+    }
+  }
+
+  @players[id].outbox.append(drops)
 }
 
 // Does whatever has fallen due.

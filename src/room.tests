@@ -57,21 +57,76 @@ fn trio() -> Rehearsal {
 
 test "each pair has its own delay" {
   var band = trio()
-  expect band.latest("ann", "voice ben") == "voice ben 430000 1"
-  expect band.latest("ben", "voice ann") == "voice ann 430000 1"
-  expect band.latest("ben", "voice cat") == "voice cat 520000 3"
-  expect band.latest("cat", "voice ben") == "voice ben 520000 8"
+  expect band.latest("ann", "voice ben") == "voice ben 430000 1 0 0"
+  expect band.latest("ben", "voice ann") == "voice ann 430000 1 0 0"
+  expect band.latest("ben", "voice cat") == "voice cat 520000 3 0 0"
+  expect band.latest("cat", "voice ben") == "voice ben 520000 8 0 0"
   expect band.lines("cat", "voice cat") == []
 
   band.say("ben", "bye")
-  expect band.lines("ann", "gone") == ["gone ben"]
+  expect band.lines("ann", "gone") == ["gone ben 0 0"]
 }
 
 test "a slower route lengthens the delay from the next phrase that isn't yet fixed" {
   var band = trio()
   band.set_travel("ben", 700)
   band.run_until(5900)
-  expect band.latest("ann", "voice ben") == "voice ben 730000 1"
+  expect band.latest("ann", "voice ben") == "voice ben 730000 1 0 0"
   band.run_until(6100)
-  expect band.latest("ann", "voice ben") == "voice ben 730000 2"
+  expect band.latest("ann", "voice ben") == "voice ben 730000 2 0 0"
+}
+
+test "a note keeps its tick, and each listener gets it on their own beat and clock" {
+  var band = trio()
+  band.say("cat", "on 1 60 90 4:320")
+  expect band.lines("cat", "ok") == ["ok on 1 60 90 4:320"]
+  expect band.lines("ann", "on") == ["on 1 cat 60 90 5:320 2666666"]
+  expect band.lines("ben", "on") == ["on 1 cat 60 90 7:320 103666666"]
+  expect band.lines("cat", "on") == []
+}
+
+test "a note is dropped and counted for just the listeners that it can't reach in time" {
+  var band = trio()
+
+  // Ben's slots for these are 400 ms away, and one tick less.
+  band.say("ann", "on 1 60 90 3:768\non 2 62 90 3:767\non 2 62 90 3:767")
+  expect band.lines("ben", "on") == ["on 1 ann 60 90 4:768 102400000"]
+  expect band.lines("cat", "on").size == 2
+  expect band.lines("ann", "dropped") == ["dropped 2 ben"]
+  band.run_until(2100)
+  expect band.latest("ben", "voice ann") == "voice ann 430000 1 1 1"
+  expect band.latest("cat", "voice ann") == "voice ann 130000 8 2 0"
+}
+
+test "notes may be reordered and repeated" {
+  var band = trio()
+  band.say("ann", "on 4096 62 90 4:480\non 1 60 90 4:0\non 4096 62 90 4:480\non 0 59 90 4:0")
+  expect band.lines("cat", "on") == ["on 1 ann 62 90 12:480 6250000", "on 2 ann 60 90 12:0 6000000"]
+  expect band.lines("ann", "ok").size == 3
+  expect band.lines("ann", "refused") == ["refused stale on 0 59 90 4:0"]
+}
+
+test "a note may be stamped a second ahead, and no more" {
+  var band = trio()
+  early = "on 1 60 90 {each("6:1", "9223372036854775807:959")}"
+  band.say("ann", "{early}\non 1 60 90 6:0")
+  expect band.lines("ann", "refused") == ["refused early {early}"]
+  expect band.lines("ben", "on") == ["on 1 ann 60 90 7:0 103500000"]
+}
+
+test "a player neither plays nor hears until their clock is known" {
+  var band = trio()
+  band.join("dan 4 beats")
+  band.say("dan", "on 1 60 90 4:0")
+  band.say("ann", "on 1 60 90 4:0")
+  expect band.lines("dan", "refused") == ["refused not_synced on 1 60 90 4:0"]
+  expect band.lines("dan", "on") == []
+}
+
+test "a note has the delay of the phrase that it was played in, whenever it arrives" {
+  var band = trio()
+  band.set_travel("ben", 700)
+  band.run_until(6400)
+  band.say("ben", "on 2 62 90 12:0\non 1 60 90 11:959")
+  expect band.lines("ann", "on") == ["on 1 ben 62 90 14:0 7000000", "on 2 ben 60 90 12:959 6499479"]
 }

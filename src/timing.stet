@@ -9,11 +9,11 @@ const lookahead: Micros = 1_000_000
 // This allows for the time that the relay and the clients take to handle a note.
 const safety_margin: Micros = 20_000
 
+pub fn horizon(timeline: Timeline, now: Micros) -> Stamp { timeline.stamp_at(now + lookahead) }
+
 pub data Timing { now: Micros, timeline: Timeline, estimate: Estimate }
 
 pub fn Timing.position(self) -> Stamp { @timeline.stamp_at(@now) }
-
-pub fn Timing.horizon(self) -> Stamp { @timeline.stamp_at(@now + lookahead) }
 
 // Returns how long to allow for a note to come from the player with that estimate.
 pub fn Timing.lag_from(self, player: Estimate) -> Micros {
@@ -22,4 +22,9 @@ pub fn Timing.lag_from(self, player: Estimate) -> Micros {
 
 pub fn Timing.cue(self, stamp: Stamp) -> Cue {
   Cue { stamp, time: @timeline.time_of(stamp) + @estimate.offset }
+}
+
+// Whether a datagram that's sent now can reach the player by `slot`.
+pub fn Timing.can_reach(self, slot: Stamp) -> Bool {
+  @now + @estimate.best_travel <= @timeline.time_of(slot)
 }

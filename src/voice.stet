@@ -1,15 +1,16 @@
 // One player, as one listener hears them.
-import ./delay { Delay, Phrasing, smallest_delay }
+import ./delay { Delay, Phrasing, slot_for, smallest_delay }
 import ./plan { Plan }
-import ./timeline { Micros }
-import ./timing { Timing }
-import ./wire { Name }
+import ./timeline { Micros, Stamp }
+import ./timing { Timing, horizon }
+import ./wire { Name, Tally }
 
 pub type Voice {
   pub readonly name: Name,
   pub readonly lag: Micros,
   pub readonly delay: Delay,  // for what's being played now
   pub readonly plan: Plan,
+  pub readonly tally: Tally = Tally {},
 }
 
 pub fn Voice.new(name: Name, phrasing: Phrasing, lag: Micros, timing: Timing) -> Voice {
@@ -23,8 +24,21 @@ pub fn Voice.new(name: Name, phrasing: Phrasing, lag: Micros, timing: Timing) ->
 // Keeps the plan ahead of the music.
 pub fn Voice.follow(edit self, lag: Micros, timing: Timing) {
   beat = timing.position().beat
-  @plan.extend(timing.horizon().beat, lag, timing.timeline)
+  @plan.extend(horizon(timing.timeline, timing.now).beat, lag, timing.timeline)
   @plan.forget_heard(beat)
   @lag = lag
   @delay = @plan.delay_at(beat) else panic("the plan reaches from now to the horizon")
+}
+
+// Counts a note that was played at `start`. Returns its slot, or none if it's too late for that.
+pub fn Voice.admit(edit self, start: Stamp, timing: Timing) -> Stamp? {
+  // A phrase is missing from the plan only when its slots have all passed.
+  slot = @plan.delay_at(start.beat).map(delay => slot_for(start, delay))
+  if slot is some(stamp) and timing.can_reach(stamp) {
+    @tally.forwarded += 1
+    stamp
+  } else {
+    @tally.dropped += 1
+    none
+  }
 }

@@ -1,18 +1,46 @@
 // The lines that players and the relay send each other.
 import ./delay { Delay, DelayUnit, PhraseLength, Phrasing }
 import ./sync { Estimate, Reading }
-import ./timeline { Beat, Micros, Stamp }
+import ./timeline { Beat, Micros, Stamp, Tick }
 
 const name_characters = ascii_set_where(c => c is 'a'..='z' | '0'..='9' | '_' | '-')
 
 pub type Name = Text where 1 <= it.size <= 32 and it.bytes.all(c => name_characters.has(c))
 
+// These two are as in MIDI.
+pub type Pitch = Int where 0 <= it <= 127
+pub type Velocity = Int where 1 <= it <= 127
+
+// A player chooses a note's number. Listeners know it by an id, which the relay chooses.
+pub type NoteNumber = Int where 0 <= it
+pub type NoteId = Int
+
+pub data Note { pitch: Pitch, velocity: Velocity, start: Stamp }
+
 // A place in the piece, and its time by the listener's clock.
 pub data Cue { stamp: Stamp, time: Micros }
 
-pub type Command = join(Name, Phrasing) | pong(number: Int, reading: Reading) | bye
+// A note as one listener hears it.
+pub data Echo { id: NoteId, player: Name, pitch: Pitch, velocity: Velocity, start: Cue }
 
-pub type Refusal = malformed | not_joined | already_joined | name_taken | full
+// What became of the notes from one player to one listener.
+pub data Tally { forwarded: Int = 0, dropped: Int = 0 }
+
+pub type Command =
+  | join(Name, Phrasing)
+  | pong(number: Int, reading: Reading)
+  | on(NoteNumber, Note)
+  | bye
+
+pub type Refusal =
+  | malformed
+  | not_joined
+  | already_joined
+  | name_taken
+  | full
+  | not_synced
+  | early
+  | stale
 
 // Why a visit ended.
 pub type Farewell = left | timeout | shutdown
@@ -24,8 +52,10 @@ pub type Message =
   | ping(number: Int)
   | clock(Estimate)
   | beat(number: Beat, time: Micros, length: Micros)
-  | voice(name: Name, lag: Micros, delay: Delay)
-  | gone(name: Name)
+  | voice(name: Name, lag: Micros, delay: Delay, tally: Tally)
+  | gone(name: Name, tally: Tally)
+  | on(Echo)
+  | dropped(number: NoteNumber, listener: Name)
   | bye(Farewell)
 
 pub fn parse(line: Str) -> Command? {
@@ -36,12 +66,33 @@ pub fn parse(line: Str) -> Command? {
     })
     ["pong", number, reading] =>
       :pong(try whole_number(number), try Reading.of(try whole_number(reading)))
+    ["on", number, pitch, velocity, start] =>
+      :on(try NoteNumber.of(try whole_number(number)), try parse_note(pitch, velocity, start))
     ["bye"] => :bye
     else => none
   }
 }
 
 fn whole_number(word: Str) -> Int? { word.parse_digits(10) }
+
+fn parse_stamp(word: Str) -> Stamp? {
+  (beat, tick) = word.cut(':')
+  Stamp { beat: try Beat.of(try whole_number(beat)), tick: try Tick.of(try whole_number(try tick)) }
+}
+
+fn parse_note(pitch: Str, velocity: Str, start: Str) -> Note? {
+  Note {
+    pitch: try Pitch.of(try whole_number(pitch)),
+    velocity: try Velocity.of(try whole_number(velocity)),
+    start: try parse_stamp(start),
+  }
+}
+
+fn Cue.words(self) -> Text { "{@stamp} {@time}" }
+
+fn Echo.words(self) -> Text { "{@id} {@player} {@pitch} {@velocity} {@start.words()}" }
+
+fn Tally.words(self) -> Text { "{@forwarded} {@dropped}" }
 
 pub fn Message.line(self) -> Text {
   match self {
@@ -52,8 +103,10 @@ pub fn Message.line(self) -> Text {
     :clock(Estimate { offset, best_travel, worst_travel }) =>
       "clock {offset} {best_travel} {worst_travel}"
     :beat(number, time, length) => "beat {number} {time} {length}"
-    :voice(name, lag, delay) => "voice {name} {lag} {delay}"
-    :gone(name) => "gone {name}"
+    :voice(name, lag, delay, tally) => "voice {name} {lag} {delay} {tally.words()}"
+    :gone(name, tally) => "gone {name} {tally.words()}"
+    :on(echo) => "on {echo.words()}"
+    :dropped(number, listener) => "dropped {number} {listener}"
     :bye(reason) => "bye {reason.name}"
   }
 }

@@ -7,3 +7,11 @@ test "a bad join or pong is malformed" {
   expect parse("join {each("Ann", "a/b", "a".repeat(33))} 4 beats") is none
   expect parse("pong 1 {each("-1", "9007199254740993", "99999999999999999999")}") is none
 }
+
+expect parse("on 0 127 1 12:959")
+  == :on(0, Note { pitch: 127, velocity: 1, start: Stamp { beat: 12, tick: 959 } })
+
+test "a note's numbers have to be in range" {
+  expect parse("on 1 60 90 {each("4", "4:", ":0", "4:960", "-1:0", "4:-1", "4.5")}") is none
+  expect parse("on {each("-1 60 90", "1 128 90", "1 60 0", "1 60 128")} 4:0") is none
+}
