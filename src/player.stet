@@ -1,11 +1,12 @@
 // A player in the room, and what they hear of the others.
 import ./delay { Phrasing }
+import ./deliveries { Deliveries }
 import ./keyboard { Keyboard }
 import ./sync { Estimate, Sync }
 import ./timeline { Beat, Micros, Stamp, Timeline }
 import ./timing { Timing }
 import ./voice { Voice }
-import ./wire { Echo, Message, Name, Note, NoteId }
+import ./wire { Echo, Message, Name, Note, NoteId, Outcome }
 
 // Each visit has a new one.
 pub type PlayerId = Int
@@ -21,6 +22,7 @@ pub type Player {
   pub keyboard: Keyboard = Keyboard(),
   pub outbox: List<Message> = [],
   voices: Map<PlayerId, Voice> = Map(),
+  deliveries: Deliveries = Deliveries(),
 }
 
 pub fn Player.new(id: PlayerId, name: Name, phrasing: Phrasing, now: Micros) -> Player {
@@ -87,7 +89,23 @@ pub fn Player.hear(edit self, from: PlayerId, id: NoteId, note: Note, timing: Ti
   }
 
   @outbox.push(:on(echo))
+  @deliveries.add(from, echo, slot.beat - note.start.beat, timing)
   true
+}
+
+pub fn Player.hear_ending(edit self, id: NoteId, stamp: Stamp, timing: Timing) {
+  @deliveries.end(id, stamp, timing, edit @outbox)
+}
+
+pub fn Player.acknowledge_start(edit self, id: NoteId) { @deliveries.acknowledge_start(id) }
+
+pub fn Player.acknowledge_end(edit self, id: NoteId, outcome: Outcome) {
+  from = @deliveries.acknowledge_end(id) else return
+  if outcome is :missed and edit @voices.get(from) is some(voice) { voice.count_missed() }
+}
+
+pub fn Player.repeat_overdue(edit self, timing: Timing) {
+  @deliveries.repeat_overdue(timing, edit @outbox)
 }
 
 // Stops hearing a player who has left.

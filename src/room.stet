@@ -2,9 +2,9 @@
 // for the server to send.
 import ./delay { Phrasing }
 import ./player { Player, PlayerId }
-import ./timeline { Micros, Tempo, Timeline }
+import ./timeline { Micros, Stamp, Tempo, Timeline }
 import ./timing { horizon }
-import ./wire { Command, Farewell, Message, Name, Note, NoteNumber, Refusal }
+import ./wire { Command, Farewell, Message, Name, Note, NoteId, NoteNumber, Refusal }
 
 const max_players = 16
 
@@ -64,8 +64,8 @@ pub fn Room.receive(edit self, id: PlayerId, text: Str, now: Micros) {
 // A client repeats these until they're answered, so running one twice must do no harm.
 fn needs_ok(command: Command) -> Bool {
   match command {
-    :join(_, _) | :on(_, _) => true
-    :pong(_, _) | :bye => false
+    :join(_, _) | :on(_, _) | :off(_, _, _) => true
+    :pong(_, _) | :ack_on(_) | :ack_off(_, _) | :bye => false
   }
 }
 
@@ -76,6 +76,13 @@ fn Room.run(edit self, id: PlayerId, command: Command, now: Micros) fails Refusa
     }
     :pong(number, reading) => @players[id].sync.record_pong(number, reading, now)
     :on(number, note) => @start_note(id, number, note, now)
+    :off(number, note, end) => {
+      if end > horizon(@timeline, now) { fail :early }
+      @start_note(id, number, note, now)
+      if @players[id].keyboard.release(number) is some(note_id) { @end_note(note_id, end, now) }
+    }
+    :ack_on(note_id) => @players[id].acknowledge_start(note_id)
+    :ack_off(note_id, outcome) => @players[id].acknowledge_end(note_id, outcome)
     :bye => @remove(id, :left)
   }
 }
@@ -88,8 +95,9 @@ fn Room.start_note(edit self, id: PlayerId, number: NoteNumber, note: Note, now:
   if player.keyboard.is_stale(number) { fail :stale }
   if not player.keyboard.is_new(number) { return }
   if note.start > horizon(@timeline, now) { fail :early }
-  player.keyboard.press(number)
+  if player.keyboard.is_full() { fail :too_many_held }
   @note_count += 1
+  player.keyboard.press(number, @note_count)
 
   var drops = List<Message>()
   for listener_id, edit listener in @players {
@@ -104,6 +112,12 @@ fn Room.start_note(edit self, id: PlayerId, number: NoteNumber, note: Note, now:
   @players[id].outbox.append(drops)
 }
 
+fn Room.end_note(edit self, note_id: NoteId, stamp: Stamp, now: Micros) {
+  for _, edit listener in @players {
+    listener.hear_ending(note_id, stamp, listener.timing(@timeline, now) else continue)
+  }
+}
+
 // Does whatever has fallen due.
 pub fn Room.tick(edit self, now: Micros) {
   for id in @players.keys() {
@@ -114,6 +128,7 @@ pub fn Room.tick(edit self, now: Micros) {
   for _, edit listener in @players {
     if listener.timing(@timeline, now) is some(timing) {
       for source in sources { listener.follow(source, timing) }
+      listener.repeat_overdue(timing)
     }
 
     listener.pulse(@timeline, now)

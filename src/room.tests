@@ -57,23 +57,23 @@ fn trio() -> Rehearsal {
 
 test "each pair has its own delay" {
   var band = trio()
-  expect band.latest("ann", "voice ben") == "voice ben 430000 1 0 0"
-  expect band.latest("ben", "voice ann") == "voice ann 430000 1 0 0"
-  expect band.latest("ben", "voice cat") == "voice cat 520000 3 0 0"
-  expect band.latest("cat", "voice ben") == "voice ben 520000 8 0 0"
+  expect band.latest("ann", "voice ben") == "voice ben 430000 1 0 0 0"
+  expect band.latest("ben", "voice ann") == "voice ann 430000 1 0 0 0"
+  expect band.latest("ben", "voice cat") == "voice cat 520000 3 0 0 0"
+  expect band.latest("cat", "voice ben") == "voice ben 520000 8 0 0 0"
   expect band.lines("cat", "voice cat") == []
 
   band.say("ben", "bye")
-  expect band.lines("ann", "gone") == ["gone ben 0 0"]
+  expect band.lines("ann", "gone") == ["gone ben 0 0 0"]
 }
 
 test "a slower route lengthens the delay from the next phrase that isn't yet fixed" {
   var band = trio()
   band.set_travel("ben", 700)
   band.run_until(5900)
-  expect band.latest("ann", "voice ben") == "voice ben 730000 1 0 0"
+  expect band.latest("ann", "voice ben") == "voice ben 730000 1 0 0 0"
   band.run_until(6100)
-  expect band.latest("ann", "voice ben") == "voice ben 730000 2 0 0"
+  expect band.latest("ann", "voice ben") == "voice ben 730000 2 0 0 0"
 }
 
 test "a note keeps its tick, and each listener gets it on their own beat and clock" {
@@ -94,8 +94,8 @@ test "a note is dropped and counted for just the listeners that it can't reach i
   expect band.lines("cat", "on").size == 2
   expect band.lines("ann", "dropped") == ["dropped 2 ben"]
   band.run_until(2100)
-  expect band.latest("ben", "voice ann") == "voice ann 430000 1 1 1"
-  expect band.latest("cat", "voice ann") == "voice ann 130000 8 2 0"
+  expect band.latest("ben", "voice ann") == "voice ann 430000 1 1 1 0"
+  expect band.latest("cat", "voice ann") == "voice ann 130000 8 2 0 0"
 }
 
 test "notes may be reordered and repeated" {
@@ -129,4 +129,67 @@ test "a note has the delay of the phrase that it was played in, whenever it arri
   band.run_until(6400)
   band.say("ben", "on 2 62 90 12:0\non 1 60 90 11:959")
   expect band.lines("ann", "on") == ["on 1 ben 62 90 14:0 7000000", "on 2 ben 60 90 12:959 6499479"]
+}
+
+test "a note that's held while the delay changes keeps its length" {
+  var band = trio()
+  band.set_travel("ben", 700)
+  band.say("ben", "on 1 60 90 4:0")
+  band.run_until(7000)
+  band.say("ben", "off 1 60 90 4:0 13:480")
+  expect band.lines("ann", "off") == ["off 1 ben 60 90 5:0 2500000 14:480 7250000"]
+}
+
+test "an off that overtakes its on makes one whole note" {
+  var band = trio()
+  band.say("cat", "off 1 60 90 4:0 4:480\non 1 60 90 4:0\noff 1 60 90 4:0 4:480")
+  expect band.lines("ann", "on") == ["on 1 cat 60 90 5:0 2500000"]
+  expect band.lines("ann", "off") == ["off 1 cat 60 90 5:0 2500000 5:480 2750000"]
+}
+
+test "an ending is sent however late, and at least a tick after its start" {
+  var band = trio()
+  band.say("cat", "on 1 60 90 3:959")
+  band.run_until(9000)
+  band.say("cat", "off 1 60 90 3:959 {each("0:0", "3:959", "4:0")}")
+  expect band.lines("ann", "off") == ["off 1 cat 60 90 4:959 2499479 5:0 2500000"]
+}
+
+test "a dropped note has no ending" {
+  var band = trio()
+  band.say("cat", "on 1 60 90 2:0\noff 1 60 90 2:0 4:0")
+  expect band.lines("ann", "on") == [] and band.lines("ann", "off") == []
+}
+
+test "a start is repeated until it's acknowledged, or its slot has passed" {
+  var band = trio()
+  band.say("ben", "on 1 60 90 3:240")
+  band.say("cat", "ack on 1")
+  band.run_until(4000)
+  expect band.lines("cat", "on").size == 1
+
+  // Ann's slot was 125 ms away, and her replies are due in 60 ms.
+  expect band.lines("ann", "on") == List<Text>.filled(2, "on 1 ben 60 90 4:240 2125000")
+}
+
+test "an ending is repeated until it's acknowledged, and a missed note is counted once" {
+  var band = trio()
+  band.say("cat", "on 1 60 90 4:0")
+  band.say("ann", "ack off 1 heard")  // She can't have had it yet.
+  band.say("cat", "off 1 60 90 4:0 4:480")
+  band.run_until(8010)
+  expect band.lines("ann", "off").size == 101
+  band.say("ann", "ack off 1 missed\nack off 1 missed")
+  band.run_until(9000)
+  expect band.lines("ann", "off") == []
+  expect band.latest("ann", "voice cat") == "voice cat 130000 1 1 0 1"
+}
+
+test "a player may hold 128 notes, and can release one however old it is" {
+  var band = trio()
+  for i in 0..=128 { band.say("cat", "on {i * 4096} 60 90 4:0") }
+
+  band.say("cat", "off 0 60 90 4:0 5:0")
+  expect band.lines("cat", "refused") == ["refused too_many_held on 524288 60 90 4:0"]
+  expect band.lines("ann", "off") == ["off 1 cat 60 90 5:0 2500000 6:0 3000000"]
 }

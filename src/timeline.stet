@@ -23,6 +23,14 @@ pub Stamp is Shown {
   fn text(self) -> Text { "{@beat}:{@tick}" }
 }
 
+pub fn Stamp.next_tick(self) -> Stamp {
+  if @tick + 1 < ticks_per_beat {
+    Stamp { ..self, tick: @tick + 1 }
+  } else {
+    Stamp { beat: @beat + 1 }
+  }
+}
+
 // The beats before `pivot` have one length, and the rest have another. The pivot is the latest
 // tempo change, which may be still to come. Older tempos are forgotten, since it's enough to know
 // of their beats that they have passed.

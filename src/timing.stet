@@ -28,3 +28,6 @@ pub fn Timing.cue(self, stamp: Stamp) -> Cue {
 pub fn Timing.can_reach(self, slot: Stamp) -> Bool {
   @now + @estimate.best_travel <= @timeline.time_of(slot)
 }
+
+// Returns when to give up waiting for the reply to a datagram that's sent now.
+pub fn Timing.reply_due(self) -> Micros { @now + 2 * (@estimate.best_travel + safety_margin) }

@@ -42,3 +42,5 @@ pub fn Voice.admit(edit self, start: Stamp, timing: Timing) -> Stamp? {
     none
   }
 }
+
+pub fn Voice.count_missed(edit self) { @tally.missed += 1 }

@@ -24,12 +24,23 @@ pub data Cue { stamp: Stamp, time: Micros }
 pub data Echo { id: NoteId, player: Name, pitch: Pitch, velocity: Velocity, start: Cue }
 
 // What became of the notes from one player to one listener.
-pub data Tally { forwarded: Int = 0, dropped: Int = 0 }
+pub data Tally {
+  forwarded: Int = 0,
+  dropped: Int = 0,  // too late when they reached the relay
+  missed: Int = 0,   // forwarded, but too late when they reached the listener
+}
 
+// What a listener did with a note.
+pub type Outcome = heard | missed
+
+// In both directions, an `off` repeats its whole note, so it may overtake the `on` or replace it.
 pub type Command =
   | join(Name, Phrasing)
   | pong(number: Int, reading: Reading)
   | on(NoteNumber, Note)
+  | off(number: NoteNumber, note: Note, end: Stamp)
+  | ack_on(NoteId)
+  | ack_off(NoteId, Outcome)
   | bye
 
 pub type Refusal =
@@ -41,6 +52,7 @@ pub type Refusal =
   | not_synced
   | early
   | stale
+  | too_many_held
 
 // Why a visit ended.
 pub type Farewell = left | timeout | shutdown
@@ -55,6 +67,7 @@ pub type Message =
   | voice(name: Name, lag: Micros, delay: Delay, tally: Tally)
   | gone(name: Name, tally: Tally)
   | on(Echo)
+  | off(echo: Echo, end: Cue)
   | dropped(number: NoteNumber, listener: Name)
   | bye(Farewell)
 
@@ -68,6 +81,13 @@ pub fn parse(line: Str) -> Command? {
       :pong(try whole_number(number), try Reading.of(try whole_number(reading)))
     ["on", number, pitch, velocity, start] =>
       :on(try NoteNumber.of(try whole_number(number)), try parse_note(pitch, velocity, start))
+    ["off", number, pitch, velocity, start, end] => :off(
+      try NoteNumber.of(try whole_number(number)),
+      try parse_note(pitch, velocity, start),
+      try parse_stamp(end),
+    )
+    ["ack", "on", id] => :ack_on(try whole_number(id))
+    ["ack", "off", id, outcome] => :ack_off(try whole_number(id), try Outcome.from_name(outcome))
     ["bye"] => :bye
     else => none
   }
@@ -92,7 +112,7 @@ fn Cue.words(self) -> Text { "{@stamp} {@time}" }
 
 fn Echo.words(self) -> Text { "{@id} {@player} {@pitch} {@velocity} {@start.words()}" }
 
-fn Tally.words(self) -> Text { "{@forwarded} {@dropped}" }
+fn Tally.words(self) -> Text { "{@forwarded} {@dropped} {@missed}" }
 
 pub fn Message.line(self) -> Text {
   match self {
@@ -106,6 +126,7 @@ pub fn Message.line(self) -> Text {
     :voice(name, lag, delay, tally) => "voice {name} {lag} {delay} {tally.words()}"
     :gone(name, tally) => "gone {name} {tally.words()}"
     :on(echo) => "on {echo.words()}"
+    :off(echo, end) => "off {echo.words()} {end.words()}"
     :dropped(number, listener) => "dropped {number} {listener}"
     :bye(reason) => "bye {reason.name}"
   }

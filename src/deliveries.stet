@@ -1,0 +1,96 @@
+// The notes that one listener has been sent. Each stays here until its ending is acknowledged.
+import ./delay { Delay, slot_for }
+import ./player { PlayerId }
+import ./timeline { Micros, Stamp }
+import ./timing { Timing }
+import ./wire { Cue, Echo, Message, NoteId }
+
+// This bounds what a listener who acknowledges nothing can cost.
+const max_repeats_per_tick = 32
+
+pub data Delivery {
+  from: PlayerId,
+  echo: Echo,
+  delay: Delay,
+  repeat_at: Micros,
+  is_start_acknowledged: Bool = false,
+  end: Cue? = none,
+}
+
+pub type Deliveries { pub readonly open: Map<NoteId, Delivery> = Map() }
+  // A note ends after it starts, so a client that plays by either the beats or the times can't be
+  // left with it sounding.
+  claim every _, delivery in @open {
+    if delivery.end is some(end) {
+      end.stamp > delivery.echo.start.stamp and end.time > delivery.echo.start.time
+    }
+  }
+
+  // No note is forgotten before it has an ending.
+  claim every method {
+    every id, delivery in old @open { @open.has(id) or delivery.end is not none }
+  }
+
+pub fn Deliveries.new() -> Deliveries { Deliveries {} }
+
+// Remembers a note that has just been sent.
+pub fn Deliveries.add(edit self, from: PlayerId, take echo: Echo, delay: Delay, timing: Timing) {
+  id = echo.id
+  @open[id] = Delivery { from, echo, delay, repeat_at: timing.reply_due() }
+}
+
+// Ends a note that its player released at `stamp`. A note that was dropped needs no ending.
+pub fn Deliveries.end(
+  edit self,
+  id: NoteId,
+  stamp: Stamp,
+  timing: Timing,
+  edit outbox: List<Message>,
+) {
+  if edit @open.get(id) is some(delivery) { delivery.finish(stamp, timing, edit outbox) }
+}
+
+// An ending has the delay that its note had, so the note keeps its length. It's never too late.
+fn Delivery.finish(edit self, stamp: Stamp, timing: Timing, edit outbox: List<Message>) {
+  claim if old @end is none {
+    @end is some(end) and outbox == old outbox + [:off(@echo, end)]
+  } else {
+    @end == old @end and outbox == old outbox
+  }
+
+  if @end is not none { return }
+  start = @echo.start
+  cue = timing.cue(max(slot_for(stamp, @delay), start.stamp.next_tick()))
+
+  // The estimate of the listener's clock may have moved back since the note was sent.
+  end = Cue { ..cue, time: max(cue.time, start.time + 1) }
+  @end = end
+  @repeat_at = timing.reply_due()
+  outbox.push(:off(@echo, end))
+}
+
+pub fn Deliveries.acknowledge_start(edit self, id: NoteId) {
+  if edit @open.get(id) is some(delivery) { delivery.is_start_acknowledged = true }
+}
+
+// Forgets a note and returns whose it was, unless it has no ending yet or is already forgotten.
+pub fn Deliveries.acknowledge_end(edit self, id: NoteId) -> PlayerId? {
+  if (try @open.get(id)).end is none { return none }
+  @open.swap_remove(id)?.from
+}
+
+// Sends again what hasn't been acknowledged: a start while it could still be on time, and an ending
+// for as long as it takes.
+pub fn Deliveries.repeat_overdue(edit self, timing: Timing, edit outbox: List<Message>) {
+  limit = outbox.size + max_repeats_per_tick
+  for _, edit delivery in @open {
+    if outbox.size == limit { return }
+    if timing.now < delivery.repeat_at { continue }
+    delivery.repeat_at = timing.reply_due()
+    if delivery.end is some(end) {
+      outbox.push(:off(delivery.echo, end))
+    } else if not delivery.is_start_acknowledged and timing.can_reach(delivery.echo.start.stamp) {
+      outbox.push(:on(delivery.echo))
+    }
+  }
+}
