@@ -5,7 +5,8 @@ import ./timeline { Micros, Stamp }
 import ./timing { Timing }
 import ./wire { Cue, Echo, Message, NoteId }
 
-// This bounds what a listener who acknowledges nothing can cost.
+// These bound what a listener who acknowledges nothing can cost.
+const max_open = 16_384
 const max_repeats_per_tick = 32
 
 pub data Delivery {
@@ -33,6 +34,8 @@ pub type Deliveries { pub readonly open: Map<NoteId, Delivery> = Map() }
 
 pub fn Deliveries.new() -> Deliveries { Deliveries {} }
 
+pub fn Deliveries.is_overflowing(self) -> Bool { @open.size > max_open }
+
 // Remembers a note that has just been sent.
 pub fn Deliveries.add(edit self, from: PlayerId, take echo: Echo, delay: Delay, timing: Timing) {
   id = echo.id
@@ -48,6 +51,29 @@ pub fn Deliveries.end(
   edit outbox: List<Message>,
 ) {
   if edit @open.get(id) is some(delivery) { delivery.finish(stamp, timing, edit outbox) }
+}
+
+// Ends a player's notes, as if they had released them all now.
+pub fn Deliveries.end_all_from(
+  edit self,
+  player: PlayerId,
+  timing: Timing,
+  edit outbox: List<Message>,
+) {
+  claim every id, delivery in @open {
+    delivery.end is not none or (delivery.from != player and (old @open).get(id) == delivery)
+  }
+
+  // Each new ending is sent.
+  claim every id, delivery in old @open {
+    if delivery.from == player and delivery.end is none {
+      @open[id].end is some(end) and outbox.has(:off(delivery.echo, end))
+    }
+  }
+
+  for _, edit delivery in @open {
+    if delivery.from == player { delivery.finish(timing.position(), timing, edit outbox) }
+  }
 }
 
 // An ending has the delay that its note had, so the note keeps its length. It's never too late.

@@ -1,5 +1,6 @@
 // Which of a player's notes have arrived, and which are still held. Datagrams can be repeated and
 // reordered, so a player numbers their notes in rising order.
+import ./timeline { Micros }
 import ./wire { NoteId, NoteNumber }
 
 // A note can be overtaken by one less than this many, and still be told from a repeat.
@@ -7,10 +8,15 @@ const window = 4096
 
 const max_held = 128
 
+// After ten minutes, a note's `off` is taken to be lost.
+const max_hold: Micros = 600_000_000
+
+type Held { id: NoteId, since: Micros }
+
 // For each remainder by `window`, `highest` has the highest such number that has arrived.
 pub type Keyboard {
   highest: List<Int> = List.filled(window, -1),
-  held: Map<NoteNumber, NoteId> = Map(),
+  held: Map<NoteNumber, Held> = Map(),
 } where highest.size == window
 
 pub fn Keyboard.new() -> Keyboard { Keyboard {} }
@@ -24,7 +30,7 @@ pub fn Keyboard.is_stale(self, number: NoteNumber) -> Bool {
 
 pub fn Keyboard.is_full(self) -> Bool { @held.size >= max_held }
 
-pub fn Keyboard.press(edit self, number: NoteNumber, id: NoteId) {
+pub fn Keyboard.press(edit self, number: NoteNumber, id: NoteId, now: Micros) {
   require @is_new(number)
 
   // No number is new twice.
@@ -32,8 +38,16 @@ pub fn Keyboard.press(edit self, number: NoteNumber, id: NoteId) {
   claim every other: NoteNumber { (old self).is_new(other) or not @is_new(other) }
 
   @highest[number % window] = number
-  @held[number] = id
+  @held[number] = Held { id, since: now }
 }
 
 // Returns the note's id, if it was still held.
-pub fn Keyboard.release(edit self, number: NoteNumber) -> NoteId? { @held.swap_remove(number) }
+pub fn Keyboard.release(edit self, number: NoteNumber) -> NoteId? { @held.swap_remove(number)?.id }
+
+// Releases the notes that have been held too long, and returns their ids.
+pub fn Keyboard.release_stuck(edit self, now: Micros) -> List<NoteId> {
+  stuck = @held.filter((_, held) => now - held.since >= max_hold)
+  for number, _ in stuck { @held.swap_remove(number) }
+
+  stuck.map((_, held) => held.id)
+}

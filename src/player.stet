@@ -6,7 +6,7 @@ import ./sync { Estimate, Sync }
 import ./timeline { Beat, Micros, Stamp, Timeline }
 import ./timing { Timing }
 import ./voice { Voice }
-import ./wire { Echo, Message, Name, Note, NoteId, Outcome }
+import ./wire { Echo, Farewell, Message, Name, Note, NoteId, Outcome }
 
 // Each visit has a new one.
 pub type PlayerId = Int
@@ -15,23 +15,26 @@ pub type PlayerId = Int
 pub data Source { id: PlayerId, name: Name, estimate: Estimate }
 
 pub type Player {
-  pub readonly id: PlayerId,
   pub readonly name: Name,
   pub readonly phrasing: Phrasing,
   pub sync: Sync,
   pub keyboard: Keyboard = Keyboard(),
   pub outbox: List<Message> = [],
-  voices: Map<PlayerId, Voice> = Map(),
+  pub readonly voices: Map<PlayerId, Voice> = Map(),
   deliveries: Deliveries = Deliveries(),
 }
+  // A note without an ending is from someone that this player still hears.
+  claim every _, delivery in @deliveries.open {
+    delivery.end is not none or @voices.has(delivery.from)
+  }
 
-pub fn Player.new(id: PlayerId, name: Name, phrasing: Phrasing, now: Micros) -> Player {
-  Player { id, name, phrasing, sync: Sync(now) }
+pub fn Player.new(name: Name, phrasing: Phrasing, now: Micros) -> Player {
+  Player { name, phrasing, sync: Sync(now) }
 }
 
 // These two are none until the player's clock is known. Till then they neither play nor hear.
-pub fn Player.as_source(self) -> Source? {
-  Source { id: @id, name: @name, estimate: try @sync.estimate }
+pub fn Player.as_source(self, id: PlayerId) -> Source? {
+  Source { id, name: @name, estimate: try @sync.estimate }
 }
 
 pub fn Player.timing(self, timeline: Timeline, now: Micros) -> Timing? {
@@ -40,7 +43,8 @@ pub fn Player.timing(self, timeline: Timeline, now: Micros) -> Timing? {
 
 // Brings the lag and the delays from `source` up to date.
 pub fn Player.follow(edit self, source: Source, timing: Timing) {
-  if source.id == @id { return }
+  claim every id, _ in @voices { id == source.id or (old @voices).has(id) }
+
   lag = timing.lag_from(source.estimate)
   if not @voices.has(source.id) {
     @voices[source.id] = Voice(source.name, @phrasing, lag, timing)
@@ -104,18 +108,33 @@ pub fn Player.acknowledge_end(edit self, id: NoteId, outcome: Outcome) {
   if outcome is :missed and edit @voices.get(from) is some(voice) { voice.count_missed() }
 }
 
-pub fn Player.repeat_overdue(edit self, timing: Timing) {
-  @deliveries.repeat_overdue(timing, edit @outbox)
+// Stops hearing another player, and ends their notes.
+pub fn Player.part_with(edit self, other: PlayerId, timeline: Timeline, now: Micros) {
+  claim every id, _ in @voices { id != other and (old @voices).has(id) }
+
+  if not @voices.has(other) { return }
+  timing = @timing(timeline, now) else panic("a player hears nobody until their clock is known")
+  @deliveries.end_all_from(other, timing, edit @outbox)
+  voice = @voices[other]
+  @outbox.push(:gone(voice.name, voice.tally))
+  @voices.swap_remove(other)
 }
 
-// Stops hearing a player who has left.
-pub fn Player.part_with(edit self, other: PlayerId) {
-  voice = @voices.swap_remove(other) else return
-  @outbox.push(:gone(voice.name, voice.tally))
+pub fn Player.reason_to_remove(self, now: Micros) -> Farewell? {
+  if @sync.has_timed_out(now) { return :timeout }
+  if @deliveries.is_overflowing() { :backlog } else { none }
+}
+
+// Sends whatever has fallen due.
+pub fn Player.tick(edit self, timeline: Timeline, now: Micros) {
+  claim identical(@voices, old @voices)
+
+  @pulse(timeline, now)
+  if @timing(timeline, now) is some(timing) { @deliveries.repeat_overdue(timing, edit @outbox) }
 }
 
 // All that a player needs to know is repeated with each ping, so a lost datagram is soon made good.
-pub fn Player.pulse(edit self, timeline: Timeline, now: Micros) {
+fn Player.pulse(edit self, timeline: Timeline, now: Micros) {
   @outbox.push(:ping(@sync.next_ping(now) else return))
   timing = @timing(timeline, now) else return
   beat = timing.position().beat

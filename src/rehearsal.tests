@@ -50,6 +50,10 @@ pub fn Rehearsal.latest(edit self, name: Str, word: Str) -> Text? {
   found.pop()
 }
 
+pub fn Rehearsal.discard_lines(edit self) {
+  for _, edit musician in @musicians { musician.inbox.clear() }
+}
+
 pub fn Rehearsal.run_until(edit self, ms: Int) {
   while @now < ms * 1000 {
     for _, edit musician in @musicians {

@@ -18,6 +18,10 @@ pub type Room {
   note_count: Int = 0,
   last_mail: List<Mail> = [],  // for those who have just left
 }
+  // Nobody still hears a player who has gone. With Player's claim, all their notes have endings.
+  claim every _, listener in @players {
+    every source, _ in listener.voices { @players.has(source) }
+  }
 
 pub fn Room.new(opening_tempo: Tempo) -> Room {
   Room { opening_tempo, timeline: Timeline(0, opening_tempo) }
@@ -31,20 +35,22 @@ pub fn Room.join(edit self, name: Name, phrasing: Phrasing, now: Micros) -> Play
   if @players.size >= max_players { fail :full }
   if @is_empty() { @timeline = Timeline(now, @opening_tempo) }
   @visit_count += 1
-  @players[@visit_count] = Player(@visit_count, name, phrasing, now)
+  @players[@visit_count] = Player(name, phrasing, now)
   @visit_count
 }
 
-fn Room.remove(edit self, id: PlayerId, reason: Farewell) {
+// This ends both the notes that the player was holding and those that they were hearing.
+fn Room.remove(edit self, id: PlayerId, reason: Farewell, now: Micros) {
   var player = @players.swap_remove(id) else panic("only a player who is here can leave")
-  for _, edit listener in @players { listener.part_with(id) }
+  for _, edit listener in @players { listener.part_with(id, @timeline, now) }
+  for other in player.voices.keys() { player.part_with(other, @timeline, now) }
 
   player.outbox.push(:bye(reason))
   @last_mail.push(Mail { to: id, messages: player.outbox, is_last: true })
 }
 
-pub fn Room.close(edit self) {
-  for id in @players.keys() { @remove(id, :shutdown) }
+pub fn Room.close(edit self, now: Micros) {
+  for id in @players.keys() { @remove(id, :shutdown, now) }
 }
 
 // Handles the lines of one datagram, as far as the first that's malformed.
@@ -83,7 +89,7 @@ fn Room.run(edit self, id: PlayerId, command: Command, now: Micros) fails Refusa
     }
     :ack_on(note_id) => @players[id].acknowledge_start(note_id)
     :ack_off(note_id, outcome) => @players[id].acknowledge_end(note_id, outcome)
-    :bye => @remove(id, :left)
+    :bye => @remove(id, :left, now)
   }
 }
 
@@ -91,19 +97,19 @@ fn Room.run(edit self, id: PlayerId, command: Command, now: Micros) fails Refusa
 fn Room.start_note(edit self, id: PlayerId, number: NoteNumber, note: Note, now: Micros)
     fails Refusal {
   edit player = @players[id]
-  source = player.as_source() else fail :not_synced
+  if player.sync.estimate is none { fail :not_synced }
   if player.keyboard.is_stale(number) { fail :stale }
   if not player.keyboard.is_new(number) { return }
   if note.start > horizon(@timeline, now) { fail :early }
   if player.keyboard.is_full() { fail :too_many_held }
   @note_count += 1
-  player.keyboard.press(number, @note_count)
+  player.keyboard.press(number, @note_count, now)
+  @plan_delays_from(id, now)
 
   var drops = List<Message>()
   for listener_id, edit listener in @players {
     if listener_id == id { continue }
     timing = listener.timing(@timeline, now) else continue
-    listener.follow(source, timing)
     if not listener.hear(id, @note_count, note, timing) {
       drops.push(:dropped(number, listener.name))
     }
@@ -121,17 +127,22 @@ fn Room.end_note(edit self, note_id: NoteId, stamp: Stamp, now: Micros) {
 // Does whatever has fallen due.
 pub fn Room.tick(edit self, now: Micros) {
   for id in @players.keys() {
-    if @players[id].sync.has_timed_out(now) { @remove(id, :timeout) }
+    stuck = @players[id].keyboard.release_stuck(now)
+    for note_id in stuck { @end_note(note_id, @timeline.stamp_at(now), now) }
+
+    if @players[id].reason_to_remove(now) is some(reason) { @remove(id, reason, now) }
   }
 
-  sources = @players.filter_map((_, player) => player.as_source())
-  for _, edit listener in @players {
-    if listener.timing(@timeline, now) is some(timing) {
-      for source in sources { listener.follow(source, timing) }
-      listener.repeat_overdue(timing)
-    }
+  for id in @players.keys() { @plan_delays_from(id, now) }
+  for _, edit player in @players { player.tick(@timeline, now) }
+}
 
-    listener.pulse(@timeline, now)
+// Brings up to date the delays with which the others hear a player.
+fn Room.plan_delays_from(edit self, id: PlayerId, now: Micros) {
+  source = @players[id].as_source(id) else return
+  for listener_id, edit listener in @players {
+    if listener_id == id { continue }
+    listener.follow(source, listener.timing(@timeline, now) else continue)
   }
 }
 

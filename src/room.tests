@@ -193,3 +193,60 @@ test "a player may hold 128 notes, and can release one however old it is" {
   expect band.lines("cat", "refused") == ["refused too_many_held on 524288 60 90 4:0"]
   expect band.lines("ann", "off") == ["off 1 cat 60 90 5:0 2500000 6:0 3000000"]
 }
+
+test "the notes of a player who disappears are ended, and nobody else's" {
+  var band = trio()
+  band.say("ben", "on 1 60 90 4:0\non 2 64 90 4:0")
+  band.say("cat", "on 1 67 90 4:0")
+  band.disconnect("ben")
+  band.run_until(6800)  // His last pong came at 1.8 s.
+  expect band.lines("ann", "off") == []
+  band.run_until(6810)
+  endings: List<Text> = [
+    "off 1 ben 60 90 5:0 2500000 14:576 7300000",
+    "off 2 ben 64 90 5:0 2500000 14:576 7300000",
+  ]
+  expect band.lines("ann", "off") == endings
+
+  // They're repeated like any others.
+  band.run_until(6870)
+  expect band.lines("ann", "off") == endings
+}
+
+test "a note is ended when its player leaves, its listener leaves or the room closes" {
+  var band = trio()
+  band.say("cat", "on 1 60 90 4:0")
+  band.run_until(3000)
+  match each("cat", "ann", "everyone") {
+    "everyone" => band.room.close(band.now)
+    name => band.say(name, "bye")
+  }
+
+  expect band.lines("ann", "off") == ["off 1 cat 60 90 5:0 2500000 7:0 3500000"]
+  expect band.lines("ann", "gone cat") == ["gone cat 1 0 0"]
+}
+
+test "a note whose off never comes is ended after ten minutes" {
+  var band = trio()
+  band.say("cat", "on 1 60 90 4:0")
+  band.run_until(602_000)
+  expect band.lines("ann", "off") == []
+  band.run_until(602_010)
+  expect band.lines("ann", "off") == ["off 1 cat 60 90 5:0 2500000 1205:0 602500000"]
+}
+
+test "a listener who acknowledges nothing is removed before the backlog grows large" {
+  var band = Rehearsal()
+  band.join("ann 4 beats")
+  band.join("ben 4 beats")
+  for i in 0..=16_384 {
+    band.run_until(2000 + i * 10)
+    expect band.room.players.size == 2
+    beat = band.now / 500_000 + 1  // Ahead, so that none is dropped.
+    band.say("ann", "off {i} 60 90 {beat}:0 {beat}:480")
+    band.discard_lines()
+  }
+
+  band.room.tick(band.now)
+  expect band.lines("ben", "bye") == ["bye backlog"]
+}

@@ -45,7 +45,7 @@ pub fn serve(socket: net.Socket, tempo: Tempo) -> Bool {
     as_cleanup(() => server.send_mail())
   }
 
-  server.room.close()
+  server.room.close(server.now())
   as_cleanup(() => server.send_mail())
   true
 }

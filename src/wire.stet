@@ -55,7 +55,7 @@ pub type Refusal =
   | too_many_held
 
 // Why a visit ended.
-pub type Farewell = left | timeout | shutdown
+pub type Farewell = left | timeout | backlog | shutdown
 
 pub type Message =
   | token(Text)
