@@ -1,7 +1,7 @@
 // The notes that one listener has been sent. Each stays here until its ending is acknowledged.
 import ./delay { Delay, slot_for }
 import ./player { PlayerId }
-import ./timeline { Micros, Stamp }
+import ./timeline { Beat, Micros, Stamp }
 import ./timing { Timing }
 import ./wire { Cue, Echo, Message, NoteId }
 
@@ -18,7 +18,10 @@ pub data Delivery {
   end: Cue? = none,
 }
 
-pub type Deliveries { pub readonly open: Map<NoteId, Delivery> = Map() }
+pub type Deliveries {
+  pub readonly open: Map<NoteId, Delivery> = Map(),
+  closed_until: Beat = 0,  // comes after the ending of every note that's no longer open
+}
   // A note ends after it starts, so a client that plays by either the beats or the times can't be
   // left with it sounding.
   claim every _, delivery in @open {
@@ -35,6 +38,26 @@ pub type Deliveries { pub readonly open: Map<NoteId, Delivery> = Map() }
 pub fn Deliveries.new() -> Deliveries { Deliveries {} }
 
 pub fn Deliveries.is_overflowing(self) -> Bool { @open.size > max_open }
+
+pub spec fn Deliveries.are_before(self, limit: Int) -> Bool {
+  @closed_until <= limit and every _, delivery in @open {
+    delivery.echo.start.stamp.beat < limit
+      and if delivery.end is some(end) { end.stamp.beat < limit }
+  }
+}
+
+// Returns a beat that comes after every start and ending that the listener has been sent.
+pub fn Deliveries.sent_until(self) -> Beat {
+  claim @are_before(result)
+
+  var until = @closed_until
+  for _, delivery in @open {
+    latest = delivery.end else delivery.echo.start
+    until = max(until, latest.stamp.beat + 1)
+  }
+
+  until
+}
 
 // Remembers a note that has just been sent.
 pub fn Deliveries.add(edit self, from: PlayerId, take echo: Echo, delay: Delay, timing: Timing) {
@@ -101,7 +124,8 @@ pub fn Deliveries.acknowledge_start(edit self, id: NoteId) {
 
 // Forgets a note and returns whose it was, unless it has no ending yet or is already forgotten.
 pub fn Deliveries.acknowledge_end(edit self, id: NoteId) -> PlayerId? {
-  if (try @open.get(id)).end is none { return none }
+  end = try (try @open.get(id)).end
+  @closed_until = max(@closed_until, end.stamp.beat + 1)
   @open.swap_remove(id)?.from
 }
 

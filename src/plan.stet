@@ -48,6 +48,15 @@ pub fn Plan.extend(edit self, through: Beat, lag: Micros, timeline: Timeline) {
 // Returns the beat by which the listener has heard all of a phrase.
 fn Plan.echo_end(self, index: Size) -> Beat { @phrase_start(index + 1) + @delays[index] }
 
+// Returns a beat that comes after every slot of every phrase that's fixed.
+pub fn Plan.fixed_until(self) -> Beat {
+  claim every beat: Beat {
+    if @delay_at(beat) is some(delay) { beat + delay < result }
+  }
+
+  List.filled_by(@delays.size, index => @echo_end(index)).max() else 0
+}
+
 // Drops the oldest phrase, if its notes would all be too late by the beat `now`.
 pub fn Plan.forget_heard(edit self, now: Beat) {
   claim every beat: Beat {

@@ -120,6 +120,25 @@ pub fn Player.part_with(edit self, other: PlayerId, timeline: Timeline, now: Mic
   @voices.swap_remove(other)
 }
 
+pub spec fn Player.has_no_promise_from(self, limit: Int) -> Bool {
+  @deliveries.are_before(limit) and every _, voice in @voices {
+    every beat: Beat {
+      if voice.plan.delay_at(beat) is some(delay) { beat + delay < limit }
+    }
+  }
+}
+
+// Returns the first beat at which the tempo could change without moving a note that this player has
+// been sent, or shortening a delay that has been fixed for them.
+pub fn Player.promised_until(self) -> Beat {
+  claim every limit: Beat { limit < result or @has_no_promise_from(limit) }
+
+  var until = @deliveries.sent_until()
+  for _, voice in @voices { until = max(until, voice.plan.fixed_until()) }
+
+  until
+}
+
 pub fn Player.reason_to_remove(self, now: Micros) -> Farewell? {
   if @sync.has_timed_out(now) { return :timeout }
   if @deliveries.is_overflowing() { :backlog } else { none }
@@ -137,14 +156,10 @@ pub fn Player.tick(edit self, timeline: Timeline, now: Micros) {
 fn Player.pulse(edit self, timeline: Timeline, now: Micros) {
   @outbox.push(:ping(@sync.next_ping(now) else return))
   timing = @timing(timeline, now) else return
-  beat = timing.position().beat
   @outbox.push(:clock(timing.estimate))
-  @outbox.push(beat_message(beat, timing))
+  @outbox.push(:beat(timing.anchor(timing.position().beat)))
+  if timeline.has_pending_change(now) { @outbox.push(:tempo(timing.anchor(timeline.pivot))) }
   for _, voice in @voices {
     @outbox.push(:voice(voice.name, voice.lag, voice.delay, voice.tally))
   }
-}
-
-fn beat_message(beat: Beat, timing: Timing) -> Message {
-  :beat(beat, timing.cue(Stamp { beat }).time, timing.timeline.length_of(beat))
 }

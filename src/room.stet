@@ -2,7 +2,7 @@
 // for the server to send.
 import ./delay { Phrasing }
 import ./player { Player, PlayerId }
-import ./timeline { Micros, Stamp, Tempo, Timeline }
+import ./timeline { Beat, Micros, Stamp, Tempo, Timeline }
 import ./timing { horizon }
 import ./wire { Command, Farewell, Message, Name, Note, NoteId, NoteNumber, Refusal }
 
@@ -70,7 +70,7 @@ pub fn Room.receive(edit self, id: PlayerId, text: Str, now: Micros) {
 // A client repeats these until they're answered, so running one twice must do no harm.
 fn needs_ok(command: Command) -> Bool {
   match command {
-    :join(_, _) | :on(_, _) | :off(_, _, _) => true
+    :join(_, _) | :on(_, _) | :off(_, _, _) | :tempo(_) => true
     :pong(_, _) | :ack_on(_) | :ack_off(_, _) | :bye => false
   }
 }
@@ -89,6 +89,7 @@ fn Room.run(edit self, id: PlayerId, command: Command, now: Micros) fails Refusa
     }
     :ack_on(note_id) => @players[id].acknowledge_start(note_id)
     :ack_off(note_id, outcome) => @players[id].acknowledge_end(note_id, outcome)
+    :tempo(tempo) => @change_tempo(id, tempo, now)
     :bye => @remove(id, :left, now)
   }
 }
@@ -122,6 +123,26 @@ fn Room.end_note(edit self, note_id: NoteId, stamp: Stamp, now: Micros) {
   for _, edit listener in @players {
     listener.hear_ending(note_id, stamp, listener.timing(@timeline, now) else continue)
   }
+}
+
+// Schedules the change for the first of the player's phrase boundaries that breaks no promise.
+fn Room.change_tempo(edit self, id: PlayerId, tempo: Tempo, now: Micros) fails Refusal {
+  // The change comes after every slot that's planned, and every note that's on its way.
+  claim @timeline == old @timeline
+    or every _, player in @players { player.has_no_promise_from(@timeline.pivot) }
+
+  if @timeline.ends_in(tempo) { return }
+  if @timeline.has_pending_change(now) { fail :tempo_pending }
+  var earliest = horizon(@timeline, now).beat + 1
+  for _, player in @players {
+    invariant every done, other in @players {
+      _rest.has(done) or every limit: Beat { limit < earliest or other.has_no_promise_from(limit) }
+    }
+
+    earliest = max(earliest, player.promised_until())
+  }
+
+  @timeline.change_tempo(earliest.round_up(@players[id].phrasing.length), tempo)
 }
 
 // Does whatever has fallen due.

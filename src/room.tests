@@ -250,3 +250,41 @@ test "a listener who acknowledges nothing is removed before the backlog grows la
   band.room.tick(band.now)
   expect band.lines("ben", "bye") == ["bye backlog"]
 }
+
+test "a tempo change waits for every phrase that's fixed, and for the change before it" {
+  var band = trio()
+  band.say("ben", "tempo 240\ntempo 240")
+  band.say("ann", "tempo 60")
+  expect band.lines("ben", "ok").size == 2
+  expect band.lines("ann", "refused") == ["refused tempo_pending tempo 60"]
+
+  // Cat hears her first phrase until beat 16, and Ben's next boundary is 18.
+  band.run_until(2010)
+  expect band.lines("ann", "tempo") == ["tempo 18 9000000 250000"]
+  expect band.lines("ben", "tempo") == ["tempo 18 109000000 250000"]
+
+  band.run_until(10_010)
+  expect band.latest("ann", "beat") == "beat 22 10000000 250000"
+  band.say("ann", "tempo 60")
+  expect band.lines("ann", "ok") == ["ok tempo 60"]
+}
+
+test "a note is carried across a tempo change, with a delay that covers the faster tempo" {
+  var band = trio()
+  band.say("ben", "tempo 240")
+  band.run_until(9150)
+  band.say("ben", "off 1 60 90 17:480 17:720")
+  expect band.lines("ann", "off") == ["off 1 ben 60 90 19:480 9375000 19:720 9437500"]
+  expect band.lines("cat", "off") == ["off 1 ben 60 90 25:480 10875000 25:720 10937500"]
+}
+
+test "a tempo change waits for a note that's been sent, even if its player has gone" {
+  var band = trio()
+  band.say("ben", "off 1 60 90 4:0 5:0\nbye")
+  band.run_until(4000)
+  band.say("ann", "off 1 60 90 7:0 8:1\nbye")
+  if each(true, false) { band.say("cat", "ack off 2 heard") }
+  band.say("cat", "tempo 60")
+  band.run_until(4010)
+  expect band.lines("cat", "tempo") == ["tempo 24 12000000 1000000"]
+}

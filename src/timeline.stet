@@ -90,6 +90,10 @@ pub fn Timeline.stamp_at(self, time: Micros) -> Stamp {
   }
 }
 
+pub fn Timeline.has_pending_change(self, now: Micros) -> Bool { now < @pivot_time }
+
+pub fn Timeline.ends_in(self, tempo: Tempo) -> Bool { @length_after == beat_length(tempo) }
+
 pub fn Timeline.change_tempo(edit self, from: Beat, tempo: Tempo) {
   require from >= @pivot
 

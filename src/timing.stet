@@ -1,7 +1,7 @@
 // How one player stands to the piece at one instant.
 import ./sync { Estimate }
-import ./timeline { Micros, Stamp, Timeline }
-import ./wire { Cue }
+import ./timeline { Beat, Micros, Stamp, Timeline }
+import ./wire { Anchor, Cue }
 
 // Delays are fixed this far ahead, so it's also how far ahead a note may be stamped.
 const lookahead: Micros = 1_000_000
@@ -22,6 +22,10 @@ pub fn Timing.lag_from(self, player: Estimate) -> Micros {
 
 pub fn Timing.cue(self, stamp: Stamp) -> Cue {
   Cue { stamp, time: @timeline.time_of(stamp) + @estimate.offset }
+}
+
+pub fn Timing.anchor(self, beat: Beat) -> Anchor {
+  Anchor { beat, time: @cue(Stamp { beat }).time, length: @timeline.length_of(beat) }
 }
 
 // Whether a datagram that's sent now can reach the player by `slot`.

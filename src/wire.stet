@@ -1,7 +1,7 @@
 // The lines that players and the relay send each other.
 import ./delay { Delay, DelayUnit, PhraseLength, Phrasing }
 import ./sync { Estimate, Reading }
-import ./timeline { Beat, Micros, Stamp, Tick }
+import ./timeline { Beat, Micros, Stamp, Tempo, Tick }
 
 const name_characters = ascii_set_where(c => c is 'a'..='z' | '0'..='9' | '_' | '-')
 
@@ -19,6 +19,9 @@ pub data Note { pitch: Pitch, velocity: Velocity, start: Stamp }
 
 // A place in the piece, and its time by the listener's clock.
 pub data Cue { stamp: Stamp, time: Micros }
+
+// When a beat begins by a player's clock, and the length of it and those that follow.
+pub data Anchor { beat: Beat, time: Micros, length: Micros }
 
 // A note as one listener hears it.
 pub data Echo { id: NoteId, player: Name, pitch: Pitch, velocity: Velocity, start: Cue }
@@ -41,6 +44,7 @@ pub type Command =
   | off(number: NoteNumber, note: Note, end: Stamp)
   | ack_on(NoteId)
   | ack_off(NoteId, Outcome)
+  | tempo(Tempo)
   | bye
 
 pub type Refusal =
@@ -53,6 +57,7 @@ pub type Refusal =
   | early
   | stale
   | too_many_held
+  | tempo_pending
 
 // Why a visit ended.
 pub type Farewell = left | timeout | backlog | shutdown
@@ -63,7 +68,8 @@ pub type Message =
   | refused(reason: Refusal, line: Text)
   | ping(number: Int)
   | clock(Estimate)
-  | beat(number: Beat, time: Micros, length: Micros)
+  | beat(Anchor)
+  | tempo(Anchor)
   | voice(name: Name, lag: Micros, delay: Delay, tally: Tally)
   | gone(name: Name, tally: Tally)
   | on(Echo)
@@ -88,6 +94,7 @@ pub fn parse(line: Str) -> Command? {
     )
     ["ack", "on", id] => :ack_on(try whole_number(id))
     ["ack", "off", id, outcome] => :ack_off(try whole_number(id), try Outcome.from_name(outcome))
+    ["tempo", tempo] => :tempo(try Tempo.of(try whole_number(tempo)))
     ["bye"] => :bye
     else => none
   }
@@ -110,6 +117,8 @@ fn parse_note(pitch: Str, velocity: Str, start: Str) -> Note? {
 
 fn Cue.words(self) -> Text { "{@stamp} {@time}" }
 
+fn Anchor.words(self) -> Text { "{@beat} {@time} {@length}" }
+
 fn Echo.words(self) -> Text { "{@id} {@player} {@pitch} {@velocity} {@start.words()}" }
 
 fn Tally.words(self) -> Text { "{@forwarded} {@dropped} {@missed}" }
@@ -122,7 +131,8 @@ pub fn Message.line(self) -> Text {
     :ping(number) => "ping {number}"
     :clock(Estimate { offset, best_travel, worst_travel }) =>
       "clock {offset} {best_travel} {worst_travel}"
-    :beat(number, time, length) => "beat {number} {time} {length}"
+    :beat(anchor) => "beat {anchor.words()}"
+    :tempo(anchor) => "tempo {anchor.words()}"
     :voice(name, lag, delay, tally) => "voice {name} {lag} {delay} {tally.words()}"
     :gone(name, tally) => "gone {name} {tally.words()}"
     :on(echo) => "on {echo.words()}"

@@ -15,3 +15,6 @@ test "a note's numbers have to be in range" {
   expect parse("on 1 60 90 {each("4", "4:", ":0", "4:960", "-1:0", "4:-1", "4.5")}") is none
   expect parse("on {each("-1 60 90", "1 128 90", "1 60 0", "1 60 128")} 4:0") is none
 }
+
+expect parse("tempo 20") == :tempo(20) and parse("tempo 400") == :tempo(400)
+expect parse("tempo 19") is none and parse("tempo 401") is none
