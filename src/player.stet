@@ -2,6 +2,7 @@
 import ./delay { Phrasing }
 import ./deliveries { Deliveries }
 import ./keyboard { Keyboard }
+import ./score { Entry, Score }
 import ./sync { Estimate, Sync }
 import ./timeline { Beat, Micros, Stamp, Timeline }
 import ./timing { Timing }
@@ -22,6 +23,7 @@ pub type Player {
   pub outbox: List<Message> = [],
   pub readonly voices: Map<PlayerId, Voice> = Map(),
   deliveries: Deliveries = Deliveries(),
+  score: Score = Score(),
 }
   // A note without an ending is from someone that this player still hears.
   claim every _, delivery in @deliveries.open {
@@ -83,7 +85,14 @@ pub fn Player.hear(edit self, from: PlayerId, id: NoteId, note: Note, timing: Ti
   claim @voices[from].tally.dropped == before.tally.dropped + if result { 0 } else { 1 }
 
   edit voice = @voices[from]
-  slot = voice.admit(note.start, timing) else return false
+  slot = voice.admit(note.start, timing) else {
+    delay = voice.plan.delay_at(note.start.beat) else voice.delay
+    @score.add(id, Entry { player: voice.name, note, delay, is_late: true })
+    return false
+  }
+
+  delay = slot.beat - note.start.beat
+  @score.add(id, Entry { player: voice.name, note, delay })
   echo = Echo {
     id,
     player: voice.name,
@@ -93,19 +102,32 @@ pub fn Player.hear(edit self, from: PlayerId, id: NoteId, note: Note, timing: Ti
   }
 
   @outbox.push(:on(echo))
-  @deliveries.add(from, echo, slot.beat - note.start.beat, timing)
+  @deliveries.add(from, echo, delay, timing)
   true
+}
+
+pub fn Player.hear_own(edit self, id: NoteId, note: Note) {
+  @score.add(id, Entry { player: @name, note })
 }
 
 pub fn Player.hear_ending(edit self, id: NoteId, stamp: Stamp, timing: Timing) {
   @deliveries.end(id, stamp, timing, edit @outbox)
+  @score.end(id, stamp)
 }
 
 pub fn Player.acknowledge_start(edit self, id: NoteId) { @deliveries.acknowledge_start(id) }
 
 pub fn Player.acknowledge_end(edit self, id: NoteId, outcome: Outcome) {
   from = @deliveries.acknowledge_end(id) else return
-  if outcome is :missed and edit @voices.get(from) is some(voice) { voice.count_missed() }
+  if outcome is :heard { return }
+  @score.mark_late(id)
+  if edit @voices.get(from) is some(voice) { voice.count_missed() }
+}
+
+// The rows are numbered, since a page may take several datagrams.
+pub fn Player.send_score(edit self, first: Beat) {
+  rows = @score.draw(first, @phrasing.length)
+  for index, row in rows { @outbox.push(:score(index + 1, rows.size, row)) }
 }
 
 // Stops hearing another player, and ends their notes.
@@ -116,6 +138,7 @@ pub fn Player.part_with(edit self, other: PlayerId, timeline: Timeline, now: Mic
   timing = @timing(timeline, now) else panic("a player hears nobody until their clock is known")
   @deliveries.end_all_from(other, timing, edit @outbox)
   voice = @voices[other]
+  @score.end_all_from(voice.name, timing.position())
   @outbox.push(:gone(voice.name, voice.tally))
   @voices.swap_remove(other)
 }

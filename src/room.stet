@@ -2,6 +2,7 @@
 // for the server to send.
 import ./delay { Phrasing }
 import ./player { Player, PlayerId }
+import ./score { page_beats }
 import ./timeline { Beat, Micros, Stamp, Tempo, Timeline }
 import ./timing { horizon }
 import ./wire { Command, Farewell, Message, Name, Note, NoteId, NoteNumber, Refusal }
@@ -71,7 +72,7 @@ pub fn Room.receive(edit self, id: PlayerId, text: Str, now: Micros) {
 fn needs_ok(command: Command) -> Bool {
   match command {
     :join(_, _) | :on(_, _) | :off(_, _, _) | :tempo(_) => true
-    :pong(_, _) | :ack_on(_) | :ack_off(_, _) | :bye => false
+    :pong(_, _) | :ack_on(_) | :ack_off(_, _) | :score(_) | :bye => false
   }
 }
 
@@ -90,6 +91,11 @@ fn Room.run(edit self, id: PlayerId, command: Command, now: Micros) fails Refusa
     :ack_on(note_id) => @players[id].acknowledge_start(note_id)
     :ack_off(note_id, outcome) => @players[id].acknowledge_end(note_id, outcome)
     :tempo(tempo) => @change_tempo(id, tempo, now)
+    :score(requested) => {
+      first = requested else max(@timeline.stamp_at(now).beat + 1 - page_beats, 0)
+      if first > horizon(@timeline, now).beat { fail :early }
+      @players[id].send_score(first)
+    }
     :bye => @remove(id, :left, now)
   }
 }
@@ -105,6 +111,7 @@ fn Room.start_note(edit self, id: PlayerId, number: NoteNumber, note: Note, now:
   if player.keyboard.is_full() { fail :too_many_held }
   @note_count += 1
   player.keyboard.press(number, @note_count, now)
+  player.hear_own(@note_count, note)
   @plan_delays_from(id, now)
 
   var drops = List<Message>()

@@ -288,3 +288,30 @@ test "a tempo change waits for a note that's been sent, even if its player has g
   band.run_until(4010)
   expect band.lines("cat", "tempo") == ["tempo 24 12000000 1000000"]
 }
+
+test "each player is shown their own version of the piece" {
+  var band = trio()
+  band.say("ann", "off 1 60 90 4:0 5:0\noff 2 62 90 5:0 5:480\noff 3 59 90 3:0 4:0")
+  band.say("cat", "on 1 67 90 4:0")
+  band.say("ben", "ack off 2 missed")
+  band.run_until(3000)
+  band.say("cat", "score 4\nbye")
+  band.say("ben", "score\nscore 9223372036854775807")
+  expect band.lines("ben", "refused") == ["refused early score 9223372036854775807"]
+  expect band.lines("ben", "score").join("\n") == """
+    score 1 6 beat 0            3            6            9            12           15
+    score 2 6 G4   |.   .   .   |.   .   .   |.   Cccccccc|.   .   .   |.   .   .   |.
+    score 3 6 D4   |.   .   .   |.   .   .   |!   .   .   |.   .   .   |.   .   .   |.
+    score 4 6 C4   |.   .   .   |.   .   Aaaa|.   .   .   |.   .   .   |.   .   .   |.
+    score 5 6 B3   |.   .   .   |.   !   .   |.   .   .   |.   .   .   |.   .   .   |.
+    score 6 6 A ann, C cat, * together, ! too late
+    """
+  expect band.lines("cat", "score").join("\n") == """
+    score 1 6 beat 4               8                                16
+    score 2 6 G4   Cccccccccccccccc|cccccccccccccccccccccccccccccccc|cccccccccccccccc
+    score 3 6 D4   .   .   .   .   |.   .   .   .   .   Aa  .   .   |.   .   .   .
+    score 4 6 C4   .   .   .   .   |.   .   .   .   Aaaa.   .   .   |.   .   .   .
+    score 5 6 B3   .   .   .   .   |.   .   .   Aaaa.   .   .   .   |.   .   .   .
+    score 6 6 A ann, C cat, * together, ! too late
+    """
+}

@@ -45,6 +45,7 @@ pub type Command =
   | ack_on(NoteId)
   | ack_off(NoteId, Outcome)
   | tempo(Tempo)
+  | score(first: Beat?)
   | bye
 
 pub type Refusal =
@@ -75,6 +76,7 @@ pub type Message =
   | on(Echo)
   | off(echo: Echo, end: Cue)
   | dropped(number: NoteNumber, listener: Name)
+  | score(row: Int, row_count: Int, text: Text)
   | bye(Farewell)
 
 pub fn parse(line: Str) -> Command? {
@@ -95,6 +97,8 @@ pub fn parse(line: Str) -> Command? {
     ["ack", "on", id] => :ack_on(try whole_number(id))
     ["ack", "off", id, outcome] => :ack_off(try whole_number(id), try Outcome.from_name(outcome))
     ["tempo", tempo] => :tempo(try Tempo.of(try whole_number(tempo)))
+    ["score"] => :score(none)
+    ["score", first] => :score(try Beat.of(try whole_number(first)))
     ["bye"] => :bye
     else => none
   }
@@ -138,6 +142,7 @@ pub fn Message.line(self) -> Text {
     :on(echo) => "on {echo.words()}"
     :off(echo, end) => "off {echo.words()} {end.words()}"
     :dropped(number, listener) => "dropped {number} {listener}"
+    :score(row, row_count, text) => "score {row} {row_count} {text}"
     :bye(reason) => "bye {reason.name}"
   }
 }
