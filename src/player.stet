@@ -2,6 +2,7 @@
 import ./delay { Phrasing }
 import ./deliveries { Deliveries }
 import ./keyboard { Keyboard }
+import ./quota { Quota }
 import ./score { Entry, Score }
 import ./sync { Estimate, Sync }
 import ./timeline { Beat, Micros, Stamp, Timeline }
@@ -19,6 +20,7 @@ pub type Player {
   pub readonly name: Name,
   pub readonly phrasing: Phrasing,
   pub sync: Sync,
+  pub quota: Quota,
   pub keyboard: Keyboard = Keyboard(),
   pub outbox: List<Message> = [],
   pub readonly voices: Map<PlayerId, Voice> = Map(),
@@ -31,7 +33,7 @@ pub type Player {
   }
 
 pub fn Player.new(name: Name, phrasing: Phrasing, now: Micros) -> Player {
-  Player { name, phrasing, sync: Sync(now) }
+  Player { name, phrasing, sync: Sync(now), quota: Quota(now) }
 }
 
 // These two are none until the player's clock is known. Till then they neither play nor hear.

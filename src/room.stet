@@ -77,6 +77,7 @@ fn needs_ok(command: Command) -> Bool {
 }
 
 fn Room.run(edit self, id: PlayerId, command: Command, now: Micros) fails Refusal {
+  if not @players[id].quota.spend(command, now) { fail :too_fast }
   match command {
     :join(name, phrasing) => {
       if name != @players[id].name or phrasing != @players[id].phrasing { fail :already_joined }

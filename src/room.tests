@@ -315,3 +315,18 @@ test "each player is shown their own version of the piece" {
     score 6 6 A ann, C cat, * together, ! too late
     """
 }
+
+test "a player who sends too fast is held back alone, and may try again" {
+  var band = trio()
+  for i in 0..=400 { band.say("cat", "off {i} 60 90 4:0 5:0") }
+
+  band.say("cat", "score\nack on 1")
+  band.say("ann", "on 1 60 90 4:0")
+  expect band.lines("cat", "refused")
+    == ["refused too_fast off 400 60 90 4:0 5:0", "refused too_fast score"]
+  expect band.lines("ann", "ok") == ["ok on 1 60 90 4:0"]
+
+  band.run_until(2010)
+  band.say("cat", "off 400 60 90 4:0 5:0")
+  expect band.lines("cat", "ok").size == 401
+}

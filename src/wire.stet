@@ -59,6 +59,7 @@ pub type Refusal =
   | stale
   | too_many_held
   | tempo_pending
+  | too_fast
 
 // Why a visit ended.
 pub type Farewell = left | timeout | backlog | shutdown

@@ -1,0 +1,32 @@
+// Limits the work that one player can ask for, so that they can't make everyone else late.
+import rate_limit { Bucket, BucketLimit }
+import ./timeline { Micros }
+import ./wire { Command }
+
+const limit = BucketLimit { n: 200, per: 1s, burst: 400 }
+
+pub type Quota { bucket: Bucket }
+
+// Answers to the relay are free, since the player doesn't choose how many are needed.
+fn cost(command: Command) -> Int {
+  match command {
+    :pong(_, _) | :ack_on(_) | :ack_off(_, _) | :bye => 0
+    :join(_, _) | :on(_, _) | :off(_, _, _) | :tempo(_) => 1
+    :score(_) => 50
+  }
+}
+
+// A bucket only subtracts one time from another, so any origin will do.
+fn monotonic(now: Micros) -> MonotonicTime { MonotonicTime.distant_past() + now * 1us }
+
+pub fn Quota.new(now: Micros) -> Quota { Quota { bucket: Bucket.full(limit, monotonic(now)) } }
+
+// Returns false, and spends nothing, if the player can't afford the command yet.
+pub fn Quota.spend(edit self, command: Command, now: Micros) -> Bool {
+  if cost(command) == 0 { return true }
+  decision = @bucket.try_take_many(limit, monotonic(now), cost(command)) catch _ {
+    panic("no command costs more than a full bucket")
+  }
+
+  decision is :allowed
+}
