@@ -1,0 +1,244 @@
+// Plays whole concerts over a simulated network, and checks NOTES.md's rules from the lines that
+// the room sends. It keeps its own time, and uses none of the relay's arithmetic.
+import random
+import ./delay { Phrasing }
+import ./room { Room }
+
+const step = 10_000
+const names = ["ann", "ben", "cat"]
+
+// Jitter is in microseconds. As many datagrams are repeated as are lost.
+type Weather { jitter: Int = 0, loss_percent: Int = 0 }
+
+type Datagram { arrival: Int, client: Int, is_to_relay: Bool, line: Text }
+type Section { beat: Int, time: Int, beat_length: Int }
+
+// Places in the piece are counted in ticks.
+type Client {
+  id: Int,
+  phrasing: Phrasing,
+  travel: Int,
+  offset: Int,
+  is_connected: Bool = true,
+  starts: List<Int> = [],  // by note number
+  held: List<Text> = [],
+  unanswered: Set<Text> = Set(),
+  started: Set<Text> = Set(),
+  ended: Set<Text> = Set(),
+}
+
+// When a listener was told that a place would come, by the relay's clock.
+type Promise { to: Int, promised: Int, time: Int }
+
+type Concert {
+  rng: random.Rng,
+  weather: Weather,
+  room: Room = Room(120),
+  now: Int = 0,
+  clients: List<Client> = [],
+  in_flight: List<Datagram> = [],
+  sections: List<Section> = [Section { beat: 0, time: 0, beat_length: 500_000 }],
+  accepted: Set<(Int, Int)> = Set(),          // player and note number
+  fates: Map<(Int, Int, Int), Text> = Map(),  // by player, listener and note number
+  delays: Map<(Int, Int, Int), Int> = Map(),  // by player, listener and phrase
+  promises: List<Promise> = [],
+  late_count: Int = 0,
+}
+
+fn number(word: Str) -> Int { word.to_int() else panic("not a number") }
+
+fn place(stamp: Str) -> Int {
+  [beat, tick] = stamp.split(':').list()[..] else panic("not a stamp")
+  number(beat) * 960 + number(tick)
+}
+
+fn client_named(name: Str) -> Int { names.find(name) else panic("not a player") }
+
+fn Concert.new(seed: u32, phrasings: [Phrasing; 3], weather: Weather) -> Concert {
+  var concert = Concert { rng: random.new(seed), weather }
+  for index, phrasing in phrasings {
+    id = concert.room.join(names[index], phrasing, 0)
+    travel = step * (1 + concert.rng.below(50))
+    offset = concert.rng.below(1 << 52)
+    concert.clients.push(Client { id, phrasing, travel, offset })
+  }
+
+  concert
+}
+
+fn Concert.transmit(edit self, client: Int, is_to_relay: Bool, line: Str) {
+  luck = @rng.below(100)
+  copies = if luck < @weather.loss_percent {
+    0
+  } else if luck < 2 * @weather.loss_percent {
+    2
+  } else {
+    1
+  }
+
+  for _ in 0..copies {
+    arrival = @now + @clients[client].travel + @rng.below(@weather.jitter + 1)
+    @in_flight.push(Datagram { arrival, client, is_to_relay, line })
+  }
+}
+
+fn Concert.request(edit self, client: Int, line: Str) {
+  @clients[client].unanswered.add(line)
+  @transmit(client, true, line)
+}
+
+// A note's pitch and velocity spell its number, so that its echoes can be traced.
+fn Concert.improvise(edit self, index: Int) {
+  section = @sections.last_where(each => each.time <= @now) else panic("the first begins at 0")
+  here = section.beat * 960 + (@now - section.time) * 960 / section.beat_length
+  stamp = "{here / 960}:{here % 960}"
+  count = @clients[index].starts.size
+  match @rng.below(400) {
+    0 => @request(index, "tempo {20 + @rng.below(381)}")
+    1..=20 => {
+      note = "{count} {count % 128} {count / 128 + 1} {stamp}"
+      @clients[index].starts.push(here)
+      @clients[index].held.push(note)
+      @request(index, "on {note}")
+    }
+    21..=40 => {
+      if @clients[index].held.pop() is some(note) { @request(index, "off {note} {stamp}") }
+    }
+    else => {}
+  }
+}
+
+fn Concert.client_receives(edit self, index: Int, line: Str) {
+  clock = @now + @clients[index].offset
+  match line.words().list() {
+    ["ping", ping] => @transmit(index, true, "pong {ping} {clock}")
+    ["ok", ..] => @clients[index].unanswered.swap_remove(line.trim_prefix("ok "))
+    ["on", id, _, _, _, _, time] => {
+      if @clients[index].started.add(id) and clock > number(time) { @late_count += 1 }
+      @transmit(index, true, "ack on {id}")
+    }
+    ["off", id, ..] => {
+      @clients[index].ended.add(id)
+      @transmit(index, true, "ack off {id} heard")
+    }
+    else => {}
+  }
+}
+
+// Checks a line as it leaves the relay.
+fn Concert.inspect(edit self, to: Int, line: Str) {
+  Client { phrasing, offset, .. } = @clients[to]
+  match line.words().list() {
+    ["ok", "on" | "off", note, ..] => @accepted.add((to, number(note)))
+    ["on", id, name, pitch, velocity, stamp, time] => {
+      from = client_named(name)
+      note = (number(velocity) - 1) * 128 + number(pitch)
+      played = @clients[from].starts[note]
+      delay = (place(stamp) - played) / 960
+      expect delay >= 1 and place(stamp) == played + delay * 960
+      expect delay % phrasing.length == 0
+        or (phrasing.unit is :beats and phrasing.length % delay == 0)
+      expect @delays.get_or_insert((from, to, played / 960 / phrasing.length), delay) == delay
+      expect @fates.get_or_insert((from, to, note), id) == id
+      @promises.push(Promise { to, promised: place(stamp), time: number(time) - offset })
+    }
+    ["dropped", note, name] => {
+      expect @fates.put((to, client_named(name), number(note)), "dropped") is none
+      @late_count += 1
+    }
+    ["gone", name, forwarded, dropped, _] => {
+      fates = @fates.filter((key, _) => key.0 == client_named(name) and key.1 == to)
+      expect number(dropped) == fates.count((_, fate) => fate == "dropped")
+      expect number(forwarded) + number(dropped) == fates.size
+    }
+    // A bye cancels the notes that a listener has yet to hear.
+    ["bye", _] => @promises.retain(promise => promise.to != to or promise.time <= @now)
+    ["tempo", beat, _, length] => {
+      last = @sections[@sections.size - 1]
+      time = last.time + (number(beat) - last.beat) * last.beat_length
+      @sections.push_unique(Section { beat: number(beat), time, beat_length: number(length) })
+    }
+    else => {}
+  }
+}
+
+fn Concert.advance(edit self) {
+  arrived = @in_flight.filter(datagram => datagram.arrival <= @now)
+  @in_flight.retain(datagram => datagram.arrival > @now)
+  for Datagram { client, is_to_relay, line, .. } in arrived {
+    if not @clients[client].is_connected { continue }
+    if is_to_relay {
+      @room.receive(@clients[client].id, line, @now)
+    } else {
+      @client_receives(client, line)
+    }
+  }
+
+  if @now % 300_000 == 0 {
+    for index in 0..3 {
+      for line in @clients[index].unanswered.keys() { @transmit(index, true, line) }
+    }
+  }
+
+  @room.tick(@now)
+  for mail in @room.take_mail() {
+    to = @clients.find_where(client => client.id == mail.to) else panic("not a player")
+    for message in mail.messages {
+      @inspect(to, message.line())
+      @transmit(to, false, message.line())
+    }
+  }
+
+  @now += step
+}
+
+fn Concert.play_until(edit self, second: Int, players: [Int]) {
+  while @now < second * 1_000_000 {
+    for index in players { @improvise(index) }
+
+    @advance()
+  }
+}
+
+// Cat's line goes dead partway through, and the other two play on.
+fn Concert.perform(edit self) {
+  @play_until(8, [])
+  @play_until(30, [0, 1, 2])
+  @clients[2].is_connected = false
+  @play_until(45, [0, 1])
+  for index in 0..2 {
+    for note in copy @clients[index].held { @request(index, "off {note} 0:0") }
+  }
+
+  @play_until(60, [])
+  for listener in 0..2 {
+    expect not @clients[listener].started.is_empty()
+    expect @clients[listener].ended.has_all(@clients[listener].started)
+    expect @accepted.all(((from, note)) => from == listener or @fates.has((from, listener, note)))
+  }
+
+  // Jitter can make an offset wrong by half of itself. Without it, every promise is exact.
+  for Promise { promised, time, .. } in @promises {
+    section =
+      @sections.last_where(each => each.beat * 960 <= promised) else panic("the first begins at 0")
+    actual = section.time + (promised - section.beat * 960) * section.beat_length / 960
+    expect (time - actual).abs() <= @weather.jitter / 2
+  }
+}
+
+test "on a steady network no note is late, whatever the tempo does" (
+  seed: u32,
+  phrasings: [Phrasing; 3],
+) {
+  var concert = Concert(seed, phrasings, Weather {})
+  concert.perform()
+  expect concert.late_count == 0
+}
+
+test "the rules hold when datagrams are lost, repeated and reordered" (
+  seed: u32,
+  phrasings: [Phrasing; 3],
+) {
+  var concert = Concert(seed, phrasings, Weather { jitter: 200_000, loss_percent: 10 })
+  concert.perform()
+}
