@@ -1,0 +1,55 @@
+// Plays Frère Jacques once through, and prints what it hears. The tune is tied to the relay's beat,
+// so any two of these play in unison, and each hears the other as the second part of a round.
+import cli
+import settings
+import ./client { Client, stamp, ticks_per_beat }
+
+// Each part is sung twice. It has a pitch for each half beat, or 0 to hold the one before.
+const parts = [
+  [60, 0, 62, 0, 64, 0, 60, 0],
+  [64, 0, 65, 0, 67, 0, 0, 0],
+  [67, 69, 67, 65, 64, 0, 60, 0],
+  [60, 0, 55, 0, 60, 0, 0, 0],
+]
+
+const ticks_per_step = ticks_per_beat / 2
+const tune_steps = 64
+
+data Options is cli.Cli {
+  relay: settings.Peer,  // the relay's address
+  name: Text,            // what the others call you
+  phrase: Int = 8,       // how many beats late to hear them
+}
+
+fn wait_for_step(edit player: Client, step: Int) {
+  while player.position() < step * ticks_per_step {
+    for line in player.poll() {
+      ["score", row, row_count, ..] = line.words().list()[..] else continue
+      Console.print(line.trim_prefix("score {row} {row_count} "))
+    }
+  }
+}
+
+fn main() {
+  Options { relay, name, phrase } = cli.read<Options>("round")
+  var player = Client.join(relay.host, relay.port, "{name} {phrase} phrases")
+  first = player.position() / ticks_per_step + 1
+  last = first + tune_steps
+  var held: Text? = none
+  for step in first..=last {
+    wait_for_step(edit player, step)
+    if step == first + tune_steps / 2 or step == last { player.send("score") }
+    pitch = parts[step % tune_steps / 16][step % 8]
+    if pitch == 0 and step < last { continue }
+    here = stamp(step * ticks_per_step)
+    if held.take() is some(note) { player.request("off {note} {here}") }
+    if step < last {
+      note = "{step} {pitch} 90 {here}"
+      player.request("on {note}")
+      held = note
+    }
+  }
+
+  wait_for_step(edit player, last + 2)
+  player.send("bye")
+}
