@@ -60,7 +60,9 @@ fn Entry.is_on_page(self, first: Beat) -> Bool {
 // Returns the page that begins at `first`: a ruler, a row for each pitch in use, and a key.
 pub fn Score.draw(self, first: Beat, phrase: PhraseLength) -> List<Text> {
   var ids = @entries.filter_map((id, entry) => if entry.is_on_page(first) { id } else { none })
-  ids.sort()
+
+  // Where notes of one pitch overlap, the one that was struck last is on top.
+  ids.sort_by(id => (@entries[id].cells(first).0, id))
   letters = choose_letters(Set.of(ids.map(id => @entries[id].player)).keys().sorted())
   var rows = Map<Pitch, Row>()
   for id in ids {
@@ -112,8 +114,8 @@ fn Row.paint(edit self, entry: Entry, letter: u8, first: Beat) {
     match @cells[at] {
       :rest | :held(_) if at == from => @cells[at] = :struck(letter)
       :struck(_) if at == from => @cells[at] = :together
-      :rest => @cells[at] = :held(letter)
-      :held(_) | :struck(_) | :together | :late => {}
+      :rest | :held(_) => @cells[at] = :held(letter)
+      :struck(_) | :together | :late => {}
     }
   }
 }

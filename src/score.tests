@@ -12,7 +12,7 @@ test "a page shows notes that began before it, unisons, and players with the sam
   score.add(6, held("al", 62, 18))
   expect score.draw(2, 8).join("\n") == """
     beat 2                       8                                16
-    G9   .   .   *nnnaaaa.   .   |.   .   .   .   .   .   .   .   |.   .
+    G9   .   .   *aaaaaaa.   .   |.   .   .   .   .   .   .   .   |.   .
     C-1  nnnnnnnnnnnnnnnnnnnnnnnn|nnnnnnnnnnnnnnnnnnnnnnnnnnnnnnnn|nnnnnnnn
     A al, N ann, * together, ! too late
     """
@@ -24,4 +24,11 @@ test "only the latest notes are kept, and the key stays short however many have 
 
   expect score.entries.size == 16_384 and score.entries.keys().min() == 3617
   expect score.draw(0, 4)[2].count("player-") == 26
+}
+
+test "a short note shows on top of a longer one that's heard first" {
+  var score = Score()
+  score.add(1, Entry { ..held("ann", 60, 2), end: Stamp { beat: 3 } })
+  score.add(2, Entry { ..held("ben", 60, 0), delay: 1, end: Stamp { beat: 3 } })
+  expect score.draw(0, 4)[1].starts_with("C4   |.   BbbbAaaabbbb|")
 }
