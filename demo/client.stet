@@ -74,6 +74,8 @@ pub fn Client.request(edit self, line: Str) {
   @send(line)
 }
 
+pub fn Client.is_answered(self) -> Bool { @unanswered.is_empty() }
+
 // Waits a moment for a datagram, answers it, and returns its lines.
 pub fn Client.poll(edit self) -> List<Text> fails Trouble {
   now = Clock.monotonic()
