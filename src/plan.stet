@@ -25,7 +25,11 @@ pub proof fn one_delay_for_each_phrase(plan: Plan, beat: Beat, next: Beat) {
   claim plan.delay_at(next) == plan.delay_at(beat)
 }
 
-fn Plan.phrase_start(self, index: Size) -> Beat { (@first_phrase + index) * @phrasing.length }
+fn Plan.phrase_start(self, index: Size) -> Beat {
+  claim result % @phrasing.length == 0 and @delay_at(result) == @delays.get(index)
+
+  (@first_phrase + index) * @phrasing.length
+}
 
 // Fixes the delays up to the phrase that `through` is in.
 pub fn Plan.extend(edit self, through: Beat, lag: Micros, timeline: Timeline) {
@@ -38,7 +42,7 @@ pub fn Plan.extend(edit self, through: Beat, lag: Micros, timeline: Timeline) {
     @delays[index] == smallest_delay(@phrasing, lag, timeline, @phrase_start(index))
   }
 
-  claim @delay_at(through) is not none or through < @phrase_start(0)
+  claim @delay_at(through) is not none or through < @first_phrase * @phrasing.length
 
   while @first_phrase + @delays.size <= through / @phrasing.length {
     @delays.push(smallest_delay(@phrasing, lag, timeline, @phrase_start(@delays.size)))

@@ -60,6 +60,7 @@ pub fn Player.follow(edit self, source: Source, timing: Timing) {
 // Forwards another player's note to this one. Returns false if it was too late, and was dropped.
 pub fn Player.hear(edit self, from: PlayerId, id: NoteId, note: Note, timing: Timing) -> Bool {
   require @voices.has(from)
+  claim every other, _ in @voices { (old @voices).has(other) }
 
   // A note is forwarded if, and only if, it can arrive by its slot.
   spec before = old @voices[from]
@@ -82,7 +83,10 @@ pub fn Player.hear(edit self, from: PlayerId, id: NoteId, note: Note, timing: Ti
     @outbox == old @outbox
   }
 
-  // Either way, it's counted.
+  // A note that's sent is owed an ending.
+  claim if result { @deliveries.open.get(id)?.from == from }
+
+  // Sent or dropped, it's counted.
   claim @voices[from].tally.forwarded == before.tally.forwarded + if result { 1 } else { 0 }
   claim @voices[from].tally.dropped == before.tally.dropped + if result { 0 } else { 1 }
 

@@ -101,7 +101,7 @@ fn Room.run(edit self, id: PlayerId, command: Command, now: Micros) fails Refusa
   }
 }
 
-// Offers a note to everyone else whose clock is known, unless it's a repeat.
+// A note that has arrived before is accepted, but isn't forwarded again.
 fn Room.start_note(edit self, id: PlayerId, number: NoteNumber, note: Note, now: Micros)
     fails Refusal {
   edit player = @players[id]
@@ -113,15 +113,25 @@ fn Room.start_note(edit self, id: PlayerId, number: NoteNumber, note: Note, now:
   @note_count += 1
   player.keyboard.press(number, @note_count, now)
   player.hear_own(@note_count, note)
-  @plan_delays_from(id, now)
+  @forward(id, number, @note_count, note, now)
+}
 
+// Offers a note to everyone else whose clock is known, and tells its player who it was too late
+// for.
+fn Room.forward(
+  edit self,
+  id: PlayerId,
+  number: NoteNumber,
+  note_id: NoteId,
+  note: Note,
+  now: Micros,
+) {
+  @plan_delays_from(id, now)
   var drops = List<Message>()
   for listener_id, edit listener in @players {
     if listener_id == id { continue }
     timing = listener.timing(@timeline, now) else continue
-    if not listener.hear(id, @note_count, note, timing) {
-      drops.push(:dropped(number, listener.name))
-    }
+    if not listener.hear(id, note_id, note, timing) { drops.push(:dropped(number, listener.name)) }
   }
 
   @players[id].outbox.append(drops)

@@ -330,3 +330,31 @@ test "a player who sends too fast is held back alone, and may try again" {
   band.say("cat", "off 400 60 90 4:0 5:0")
   expect band.lines("cat", "ok").size == 401
 }
+
+type Who = ann | ben | cat
+
+test "no command, however odd, stops the relay or keeps anyone from being dismissed" (
+  steps: List<(Who, Command, u8)>,
+) {
+  var band = trio()
+  for (who, command, pause_ms) in steps {
+    id = Int(who) + 1
+    if band.room.players.has(id) {
+      band.room.run(id, command, band.now) catch _ {}
+    }
+
+    band.run_until(band.now / 1000 + pause_ms)
+  }
+
+  band.room.close(band.now)
+  for who in Who.all { expect band.lines(who.name, "bye").size == 1 }
+}
+
+test "a clock that leaps back can't put an ending before its start" {
+  var band = trio()
+  band.say("ann", "on 1 60 90 4:0\n")
+  band.say("ben", "pong 8 0\r\n")
+  band.say("ann", "off 1 60 90 4:0 5:0")
+  expect band.lines("ben", "off") == ["off 1 ann 60 90 5:0 102500000 6:0 102500001"]
+  expect band.lines("ann", "refused") == []
+}
