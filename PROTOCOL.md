@@ -1,0 +1,64 @@
+# The protocol
+
+A datagram is text of at most 1,200 bytes, with one message on each line. demo/client.stet is a small client.
+
+- A **time** is in microseconds, by the client's own clock. That should be a steady one, and may read anything from 0 to 2^53.
+- A **stamp** is `BEAT:TICK`, with 960 ticks to the beat, so `4:320` is a third of the way through beat 4. Everyone shares one count of beats, which starts at 0 when a player joins an empty relay.
+- A listener's **phrases** begin at the multiples of their phrase length.
+- A **pitch** (0 to 127) and a **velocity** (1 to 127) are as in MIDI.
+
+## Dialing in
+1. Send `hello`, padded with spaces to 64 bytes. The reply is `token TOKEN`.
+2. Begin every later datagram with the token and a space. It's good only from the same address and port, and until the relay restarts. Anything without it gets no reply.
+3. Send `join`, and answer each `ping` at once. After four answers the relay knows your clock, and sends `beat`. From then on you can play, and you hear what the others play.
+
+## To the relay
+| Line | Meaning |
+|-|-|
+| `join NAME PHRASE UNIT` | The name has up to 32 of `a-z 0-9 _ -`, and the phrase 1 to 64 beats. With the unit `phrases`, you hear the others a whole number of phrases late. With `beats`, a delay may also be a number of beats that divides your phrase. |
+| `pong N TIME` | Ping N arrived at this time. |
+| `on NUMBER PITCH VELOCITY START` | You struck a note at the stamp START. Number your notes 0, 1, 2 and so on. |
+| `off NUMBER PITCH VELOCITY START END` | You released it. If its `on` hasn't arrived, this stands for both. |
+| `ack on ID` | You got that `on`. |
+| `ack off ID heard`, `ack off ID missed` | You got that `off`. A note is missed if you first learned of it after its start. |
+| `tempo BPM` | Change everyone's tempo, to a whole number from 20 to 400. It takes effect on your first phrase boundary after everyone has heard the phrases that are already fixed. |
+| `score`, `score BEAT` | Show the latest 16 beats as you hear them, or the 16 from BEAT on. |
+| `bye` | Leave. |
+
+`join`, `on`, `off` and `tempo` are answered with `ok LINE`. Repeat them until they're answered, which does no harm. Any line may be answered with `refused REASON LINE`, and then it had no effect.
+
+| Reason | Meaning |
+|-|-|
+| `malformed` | It isn't a command, or a number is out of range. The rest of its datagram is skipped. |
+| `not_joined`, `not_synced` | You haven't joined, or your clock isn't known yet. |
+| `already_joined` | Your address has joined with another token, name or phrase. |
+| `name_taken`, `full` | Someone has that name, or there are 16 players. |
+| `early` | A stamp or a beat is more than a second ahead. Send it again later. |
+| `stale` | This number is 4,096 or more behind another, and might be a repeat. |
+| `too_many_held` | You're holding 128 notes. |
+| `too_fast` | You may send 200 commands a second, and 400 at once. A `score` counts as 50, and `pong`, `ack` and `bye` are free. |
+| `tempo_pending` | Another tempo change is still to come. |
+
+## From the relay
+These come together, four times a second:
+
+| Line | Meaning |
+|-|-|
+| `ping N` | Answer with `pong`. |
+| `clock OFFSET BEST WORST` | Your clock minus the relay's, and your best and worst recent travel times, one way. |
+| `beat BEAT TIME LENGTH` | The current beat began at TIME, and each beat lasts LENGTH. Stamp your notes by this. |
+| `tempo BEAT TIME LENGTH` | The same, for the beat on which the tempo will change. |
+| `voice NAME LAG DELAY FORWARDED DROPPED MISSED` | The lag from that player to you, the delay in beats for what they're playing now, and counts of their notes. The missed ones are among the forwarded. |
+
+These come when there's cause:
+
+| Line | Meaning |
+|-|-|
+| `on ID NAME PITCH VELOCITY STAMP TIME` | Start this note at TIME. If that has passed, don't play it. It's repeated until you acknowledge it or it's too late. |
+| `off ID NAME PITCH VELOCITY STAMP TIME STAMP TIME` | The same note, and when to end it. If that has passed, end it now. It's repeated until you acknowledge it. |
+| `dropped NUMBER NAME` | Your note was too late for that listener. |
+| `gone NAME FORWARDED DROPPED MISSED` | You no longer hear that player. |
+| `score ROW ROWS TEXT` | One row of a page, counted from 1. If a row is lost, ask again. |
+| `bye REASON` | Your visit is over: `left`, `timeout` (no `pong` for 5 seconds), `backlog` (over 16,384 notes without an `ack off`) or `shutdown`. |
+
+An `off` may overtake its `on`, and either may come twice, so start a note only the first time that you see its id. After a `bye`, or 5 seconds without a datagram, silence every note and cancel those to come, since no ending can reach you any more.
