@@ -1,7 +1,9 @@
 // Plays whole concerts over a simulated network, and checks NOTES.md's rules from the lines that
-// the room sends. It keeps its own time, and uses none of the relay's arithmetic.
+// the room sends. It keeps its own time, and uses none of the relay's arithmetic. Those lines also
+// have to be exactly the model's, which settles each delay, each drop and each ending.
 import random
 import ./delay { Phrasing }
+import ./model { Model, number, place, stamp_of }
 import ./room { Room }
 
 const step = 10_000
@@ -25,6 +27,7 @@ type Client {
   unanswered: Set<Text> = Set(),
   started: Set<Text> = Set(),
   ended: Set<Text> = Set(),
+  outcomes: Map<Text, Text> = Map(),  // by note id
 }
 
 // When a listener was told that a place would come, by the relay's clock.
@@ -34,6 +37,7 @@ type Concert {
   rng: random.Rng,
   weather: Weather,
   room: Room = Room(120),
+  model: Model = Model(),
   now: Int = 0,
   clients: List<Client> = [],
   in_flight: List<Datagram> = [],
@@ -42,22 +46,22 @@ type Concert {
   fates: Map<(Int, Int, Int), Text> = Map(),  // by player, listener and note number
   delays: Map<(Int, Int, Int), Int> = Map(),  // by player, listener and phrase
   promises: List<Promise> = [],
+  notes_sent: Set<(Int, Text)> = Set(),  // each `on` and `off`, with its listener
   late_count: Int = 0,
 }
 
-fn number(word: Str) -> Int { word.to_int() else panic("not a number") }
-
-fn place(stamp: Str) -> Int {
-  [beat, tick] = stamp.split(':').list()[..] else panic("not a stamp")
-  number(beat) * 960 + number(tick)
-}
-
 fn client_named(name: Str) -> Int { names.find(name) else panic("not a player") }
+
+// The first news of a note decides whether it was missed.
+fn Client.outcome(edit self, id: Str, is_in_time: Bool) -> Text {
+  @outcomes.get_or_insert(id, if is_in_time { "heard" } else { "missed" })
+}
 
 fn Concert.new(seed: u32, phrasings: [Phrasing; 3], weather: Weather) -> Concert {
   var concert = Concert { rng: random.new(seed), weather }
   for index, phrasing in phrasings {
     id = concert.room.join(names[index], phrasing, 0)
+    concert.model.join(index, names[index], phrasing)
     travel = step * (1 + concert.rng.below(50))
     offset = concert.rng.below(1 << 52)
     concert.clients.push(Client { id, phrasing, travel, offset })
@@ -91,7 +95,7 @@ fn Concert.request(edit self, client: Int, line: Str) {
 fn Concert.improvise(edit self, index: Int) {
   section = @sections.last_where(each => each.time <= @now) else panic("the first begins at 0")
   here = section.beat * 960 + (@now - section.time) * 960 / section.beat_length
-  stamp = "{here / 960}:{here % 960}"
+  stamp = stamp_of(here)
   count = @clients[index].starts.size
   match @rng.below(400) {
     0 => @request(index, "tempo {20 + @rng.below(381)}")
@@ -115,11 +119,13 @@ fn Concert.client_receives(edit self, index: Int, line: Str) {
     ["ok", ..] => @clients[index].unanswered.swap_remove(line.trim_prefix("ok "))
     ["on", id, _, _, _, _, time] => {
       if @clients[index].started.add(id) and clock > number(time) { @late_count += 1 }
+      _ = @clients[index].outcome(id, clock <= number(time))
       @transmit(index, true, "ack on {id}")
     }
-    ["off", id, ..] => {
+    ["off", id, _, _, _, _, time, ..] => {
       @clients[index].ended.add(id)
-      @transmit(index, true, "ack off {id} heard")
+      outcome = @clients[index].outcome(id, clock <= number(time))
+      @transmit(index, true, "ack off {id} {outcome}")
     }
     else => {}
   }
@@ -169,6 +175,7 @@ fn Concert.advance(edit self) {
     if not @clients[client].is_connected { continue }
     if is_to_relay {
       @room.receive(@clients[client].id, line, @now)
+      @model.receive(client, line)
     } else {
       @client_receives(client, line)
     }
@@ -181,15 +188,26 @@ fn Concert.advance(edit self) {
   }
 
   @room.tick(@now)
+  @model.tick()
+  @send_mail()
+  @now += step
+  @model.now = @now
+}
+
+fn Concert.send_mail(edit self) {
+  var sent = List<(Int, Text)>()
   for mail in @room.take_mail() {
     to = @clients.find_where(client => client.id == mail.to) else panic("not a player")
     for message in mail.messages {
-      @inspect(to, message.line())
-      @transmit(to, false, message.line())
+      line = message.line()
+      is_repeat = message is :on(_) | :off(_, _) and not @notes_sent.add((to, line))
+      if not is_repeat { sent.push((to, line)) }
+      @inspect(to, line)
+      @transmit(to, false, line)
     }
   }
 
-  @now += step
+  expect sent.sorted() == @model.take_lines().sorted()
 }
 
 fn Concert.play_until(edit self, second: Int, players: [Int]) {

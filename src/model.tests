@@ -1,0 +1,268 @@
+// A slow, plain relay for the concerts to compare the real one with. It shares none of its code,
+// and says which lines are due. It leaves out repeats, scores and the limits on a player.
+import ./delay { Phrasing }
+
+const second = 1_000_000
+
+type Section { beat: Int, time: Int, beat_length: Int }
+
+// A ping's two legs, each timed from one clock to the other.
+type Trip { down: Int, up: Int }
+
+type Visit {
+  name: Text,
+  phrasing: Phrasing,
+  last_answer: Int,
+  pings: List<Int> = [],  // when each was sent
+  answered: Set<Int> = Set(),
+  trips: List<Trip> = [],
+  note_ids: Map<Text, Int> = Map(),  // by note number
+  latest_place_sent: Int = 0,
+}
+
+// `delays` has one for each of the listener's phrases, from the start of the piece.
+type Pair { delays: List<Int> = [], forwarded: Int = 0, dropped: Int = 0, missed: Int = 0 }
+
+// Places in the piece are counted in ticks.
+type Echo { from: Int, words: Text, start: Int, time: Int, delay: Int, is_ended: Bool = false }
+
+pub type Model {
+  pub now: Int = 0,
+  earlier: Section = Section { beat: 0, time: 0, beat_length: 500_000 },
+  latest: Section = Section { beat: 0, time: 0, beat_length: 500_000 },
+  visits: Map<Int, Visit> = Map(),
+  pairs: Map<(Int, Int), Pair> = Map(),   // by player and listener
+  echoes: Map<(Int, Int), Echo> = Map(),  // by note id and listener
+  note_count: Int = 0,
+  due: List<(Int, Text)> = [],
+}
+
+pub fn Model.new() -> Model { Model {} }
+
+pub fn number(word: Str) -> Int { word.to_int() else panic("not a number") }
+
+pub fn place(stamp: Str) -> Int {
+  [beat, tick] = stamp.split(':').list()[..] else panic("not a stamp")
+  number(beat) * 960 + number(tick)
+}
+
+pub fn stamp_of(ticks: Int) -> Text { "{ticks / 960}:{ticks % 960}" }
+
+fn Trip.total(self) -> Int { @down + @up }
+
+fn Trip.offset(self) -> Int { @down - @total() / 2 }
+
+fn Visit.is_known(self) -> Bool { @answered.size >= 4 }
+
+fn Visit.quickest(self) -> Trip {
+  @trips.min_by(trip => trip.total()) else panic("no pong yet")
+}
+
+fn Visit.offset(self) -> Int { @quickest().offset() }
+
+fn Visit.best(self) -> Int { @quickest().total() / 2 }
+
+fn Visit.worst(self) -> Int {
+  offset = @offset()
+  @trips.map(trip => max(trip.down - offset, trip.up + offset)).max() else panic("no pong yet")
+}
+
+fn Pair.counts(self) -> Text { "{@forwarded} {@dropped} {@missed}" }
+
+fn Model.place_at(self, time: Int) -> Int {
+  section = if time < @latest.time { @earlier } else { @latest }
+  section.beat * 960 + (time - section.time) * 960 / section.beat_length
+}
+
+fn Model.time_of(self, ticks: Int) -> Int {
+  section = if ticks < @latest.beat * 960 { @earlier } else { @latest }
+  section.time + ((ticks - section.beat * 960) * section.beat_length).floor_div(960)
+}
+
+fn Model.horizon(self) -> Int { @place_at(@now + second) }
+
+fn Model.listeners(self, from: Int) -> List<Int> {
+  @visits.keys().filter(to => to != from and @visits[to].is_known() and @visits[from].is_known())
+}
+
+fn Model.lag(self, from: Int, to: Int) -> Int {
+  @visits[from].worst() + @visits[to].worst() + 20_000
+}
+
+fn Model.smallest_delay(self, phrasing: Phrasing, phrase: Int, lag: Int) -> Int {
+  Phrasing { length, unit } = phrasing
+  beats = List.filled_by(length + 1, index => phrase * length + index)
+  for delay in 1..1000 {
+    if delay % length != 0 and (unit is :phrases or length % delay != 0) { continue }
+    if beats.all(beat => @time_of(beat * 960) + lag <= @time_of((beat + delay) * 960)) {
+      return delay
+    }
+  }
+
+  panic("no lag is that long")
+}
+
+fn Model.fix_delays(edit self, from: Int) {
+  for to in @listeners(from) {
+    phrasing = @visits[to].phrasing
+    fixed = @pairs.get_or_insert((from, to), Pair {}).delays.size
+    for phrase in fixed..@horizon() / 960 / phrasing.length + 1 {
+      delay = @smallest_delay(phrasing, phrase, @lag(from, to))
+      @pairs[(from, to)].delays.push(delay)
+    }
+  }
+}
+
+fn Model.delay_at(self, from: Int, to: Int, ticks: Int) -> Int {
+  @pairs[(from, to)].delays[ticks / 960 / @visits[to].phrasing.length]
+}
+
+pub fn Model.join(edit self, who: Int, name: Str, phrasing: Phrasing) {
+  @visits[who] = Visit { name, phrasing, last_answer: @now }
+}
+
+pub fn Model.receive(edit self, from: Int, line: Str) {
+  if not @visits.has(from) { return }
+  answer = match line.words().list() {
+    ["pong", ping, reading] => return @record_pong(from, number(ping), number(reading))
+    ["on", note, pitch, velocity, start] => @strike(from, note, "{pitch} {velocity}", place(start))
+    ["off", _, _, _, _, end] if place(end) > @horizon() => "refused early"
+    ["off", note, pitch, velocity, start, end] => {
+      struck = @strike(from, note, "{pitch} {velocity}", place(start))
+      for (id, to) in @echoes.keys() {
+        if id == @visits[from].note_ids.get(note) { @end_echo(id, to, place(end)) }
+      }
+
+      struck
+    }
+    ["tempo", tempo] => @change_tempo(from, 60 * second / number(tempo))
+    ["ack", "on", _] => return
+    ["ack", "off", id, outcome] => return @close_echo(number(id), from, outcome)
+    ["bye"] => return @remove(from, "left")
+    else => panic("the model doesn't know that line")
+  }
+
+  @due.push((from, "{answer} {line}"))
+}
+
+fn Model.record_pong(edit self, from: Int, ping: Int, reading: Int) {
+  edit visit = @visits[from]
+  if not visit.answered.add(ping) { return }
+  trip = Trip { down: reading - visit.pings[ping - 1], up: @now - reading }
+  same_clock = visit.trips.filter(other => {
+    (other.offset() - trip.offset()).abs() <= (other.total() + trip.total()) / 2 + 20_000
+  })
+
+  visit.trips = same_clock.last_items(31) + [trip]
+  visit.last_answer = @now
+}
+
+fn Model.strike(edit self, from: Int, note: Str, sound: Str, played: Int) -> Text {
+  if not @visits[from].is_known() { return "refused not_synced" }
+  if @visits[from].note_ids.has(note) { return "ok" }
+  if played > @horizon() { return "refused early" }
+  @note_count += 1
+  @visits[from].note_ids[note] = @note_count
+  @fix_delays(from)
+  for to in @listeners(from) {
+    delay = @delay_at(from, to, played)
+    start = played + delay * 960
+    if @now + @visits[to].best() > @time_of(start) {
+      @pairs[(from, to)].dropped += 1
+      @due.push((from, "dropped {note} {@visits[to].name}"))
+      continue
+    }
+
+    time = @time_of(start) + @visits[to].offset()
+    words = "{@note_count} {@visits[from].name} {sound} {stamp_of(start)} {time}"
+    @pairs[(from, to)].forwarded += 1
+    @echoes[(@note_count, to)] = Echo { from, words, start, time, delay }
+    @send_cue(to, start, "on {words}")
+  }
+
+  "ok"
+}
+
+fn Model.send_cue(edit self, to: Int, ticks: Int, line: Str) {
+  @visits[to].latest_place_sent = max(@visits[to].latest_place_sent, ticks)
+  @due.push((to, line))
+}
+
+fn Model.end_echo(edit self, id: Int, to: Int, released: Int) {
+  if replace(edit @echoes[(id, to)].is_ended, true) { return }
+  echo = @echoes[(id, to)]
+  end = max(released + echo.delay * 960, echo.start + 1)
+  time = max(@time_of(end) + @visits[to].offset(), echo.time + 1)
+  @send_cue(to, end, "off {echo.words} {stamp_of(end)} {time}")
+}
+
+fn Model.close_echo(edit self, id: Int, to: Int, outcome: Str) {
+  echo = @echoes.swap_remove((id, to)) else return
+  if outcome == "missed" and edit @pairs.get((echo.from, to)) is some(pair) { pair.missed += 1 }
+}
+
+fn Model.change_tempo(edit self, from: Int, beat_length: Int) -> Text {
+  if beat_length == @latest.beat_length { return "ok" }
+  if @now < @latest.time { return "refused tempo_pending" }
+  var taken = @visits.values().map(visit => visit.latest_place_sent) + [@horizon()]
+  for (_, to), pair in @pairs {
+    length = @visits[to].phrasing.length
+    for phrase, delay in pair.delays { taken.push(((phrase + 1) * length + delay) * 960 - 1) }
+  }
+
+  var beat = 0
+  while taken.any(ticks => ticks >= beat * 960) { beat += @visits[from].phrasing.length }
+
+  (@earlier, @latest) = (@latest, Section { beat, time: @time_of(beat * 960), beat_length })
+  "ok"
+}
+
+fn Model.remove(edit self, who: Int, reason: Str) {
+  for (id, to), echo in copy @echoes {
+    if who == to or who == echo.from { @end_echo(id, to, @place_at(@now)) }
+  }
+
+  for (from, to), pair in @pairs {
+    if who == to or who == from { @due.push((to, "gone {@visits[from].name} {pair.counts()}")) }
+  }
+
+  @pairs.retain((key, _) => key.0 != who and key.1 != who)
+  @visits.swap_remove(who)
+  @due.push((who, "bye {reason}"))
+}
+
+pub fn Model.tick(edit self) {
+  for who in @visits.keys() {
+    if @now - @visits[who].last_answer >= 5 * second { @remove(who, "timeout") }
+  }
+
+  for who in @visits.keys() { @fix_delays(who) }
+  for who in @visits.keys() {
+    if @visits[who].pings.last() is some(sent) and @now - sent < second / 4 { continue }
+    @visits[who].pings.push(@now)
+    @due.push((who, "ping {@visits[who].pings.size}"))
+    if @visits[who].is_known() { @due.append(@report(who).map(line => (who, line))) }
+  }
+}
+
+fn Model.report(self, to: Int) -> List<Text> {
+  visit = @visits[to]
+  here = @place_at(@now)
+  var lines = @listeners(to).map(from => {
+    delay = @delay_at(from, to, here)
+    "voice {@visits[from].name} {@lag(from, to)} {delay} {@pairs[(from, to)].counts()}"
+  })
+
+  lines.push("clock {visit.offset()} {visit.best()} {visit.worst()}")
+  lines.push("beat {@anchor(here / 960, visit)}")
+  if @now < @latest.time { lines.push("tempo {@anchor(@latest.beat, visit)}") }
+  lines
+}
+
+fn Model.anchor(self, beat: Int, visit: Visit) -> Text {
+  time = @time_of(beat * 960)
+  "{beat} {time + visit.offset()} {@time_of((beat + 1) * 960) - time}"
+}
+
+// Returns the lines that have fallen due since the last call, each with who it's for.
+pub fn Model.take_lines(edit self) -> List<(Int, Text)> { replace(edit @due, []) }
