@@ -7,10 +7,14 @@ import ./model { Model, number, place, stamp_of }
 import ./room { Room }
 
 const step = 10_000
+const memory = 20_000_000  // 32 pongs take less than this, even in bad weather
 const names = ["ann", "ben", "cat"]
 
 // Jitter is in microseconds. As many datagrams are repeated as are lost.
-type Weather { jitter: Int = 0, loss_percent: Int = 0 }
+// In a storm, routes change their travel times and clocks jump.
+type Weather { jitter: Int = 0, loss_percent: Int = 0, drift_ppm: Int = 0, has_storm: Bool = false }
+
+const lossy = Weather { jitter: 200_000, loss_percent: 10 }
 
 type Datagram { arrival: Int, client: Int, is_to_relay: Bool, line: Text }
 type Section { beat: Int, time: Int, beat_length: Int }
@@ -20,7 +24,11 @@ type Client {
   id: Int,
   phrasing: Phrasing,
   travel: Int,
-  offset: Int,
+  first_offset: Int,  // before any drift
+  drift_ppm: Int,
+  settled_at: Int = 0,    // when the relay will have forgotten any earlier route or clock
+  beat: Section? = none,  // These two are by the client's own clock.
+  tempo_change: Section? = none,
   is_connected: Bool = true,
   starts: List<Int> = [],  // by note number
   held: List<Text> = [],
@@ -50,7 +58,28 @@ type Concert {
   late_count: Int = 0,
 }
 
+// Jitter can make an offset wrong by half of itself, and drift by as much as the clock has gained
+// since the ping. Without them, every promise is exact.
+fn Weather.offset_error(self) -> Int { @jitter / 2 + memory * @drift_ppm / 1_000_000 }
+
 fn client_named(name: Str) -> Int { names.find(name) else panic("not a player") }
+
+fn Client.offset(self, now: Int) -> Int { @first_offset + now * @drift_ppm / 1_000_000 }
+
+// Returns where the client believes that the piece is.
+fn Client.place(self, now: Int) -> Int? {
+  clock = now + @offset(now)
+  var section = try @beat
+  if @tempo_change is some(change) and change.time <= clock and change.beat > section.beat {
+    section = change
+  }
+
+  max(section.beat * 960 + (clock - section.time) * 960 / section.beat_length, 0)
+}
+
+fn Client.has_unanswered_note(self) -> Bool {
+  @unanswered.any(line => not line.starts_with("tempo"))
+}
 
 // The first news of a note decides whether it was missed.
 fn Client.outcome(edit self, id: Str, is_in_time: Bool) -> Text {
@@ -63,8 +92,9 @@ fn Concert.new(seed: u32, phrasings: [Phrasing; 3], weather: Weather) -> Concert
     id = concert.room.join(names[index], phrasing, 0)
     concert.model.join(index, names[index], phrasing)
     travel = step * (1 + concert.rng.below(50))
-    offset = concert.rng.below(1 << 52)
-    concert.clients.push(Client { id, phrasing, travel, offset })
+    first_offset = concert.rng.below(1 << 52)
+    drift_ppm = concert.rng.below(2 * weather.drift_ppm + 1) - weather.drift_ppm
+    concert.clients.push(Client { id, phrasing, travel, first_offset, drift_ppm })
   }
 
   concert
@@ -93,8 +123,7 @@ fn Concert.request(edit self, client: Int, line: Str) {
 
 // A note's pitch and velocity spell its number, so that its echoes can be traced.
 fn Concert.improvise(edit self, index: Int) {
-  section = @sections.last_where(each => each.time <= @now) else panic("the first begins at 0")
-  here = section.beat * 960 + (@now - section.time) * 960 / section.beat_length
+  here = @clients[index].place(@now) else return
   stamp = stamp_of(here)
   count = @clients[index].starts.size
   match @rng.below(400) {
@@ -112,10 +141,27 @@ fn Concert.improvise(edit self, index: Int) {
   }
 }
 
+// A small jump can't be told from a slow trip, and a large one can.
+fn Concert.unsettle(edit self, index: Int) {
+  edit client = @clients[index]
+  match @rng.below(3000) {
+    0 | 1 => client.travel = step * (1 + @rng.below(90))
+    2 => client.first_offset += @rng.below(400_000) - 200_000
+    3 => client.first_offset += @rng.below(20_000_000) - 10_000_000
+    else => return
+  }
+
+  client.settled_at = @now + memory
+}
+
 fn Concert.client_receives(edit self, index: Int, line: Str) {
-  clock = @now + @clients[index].offset
+  clock = @now + @clients[index].offset(@now)
   match line.words().list() {
     ["ping", ping] => @transmit(index, true, "pong {ping} {clock}")
+    [kind, beat, time, length] if kind is "beat" | "tempo" => {
+      edit anchor = if kind == "beat" { @clients[index].beat } else { @clients[index].tempo_change }
+      anchor = Section { beat: number(beat), time: number(time), beat_length: number(length) }
+    }
     ["ok", ..] => @clients[index].unanswered.swap_remove(line.trim_prefix("ok "))
     ["on", id, _, _, _, _, time] => {
       if @clients[index].started.add(id) and clock > number(time) { @late_count += 1 }
@@ -133,7 +179,8 @@ fn Concert.client_receives(edit self, index: Int, line: Str) {
 
 // Checks a line as it leaves the relay.
 fn Concert.inspect(edit self, to: Int, line: Str) {
-  Client { phrasing, offset, .. } = @clients[to]
+  Client { phrasing, travel, settled_at, .. } = @clients[to]
+  offset = @clients[to].offset(@now)
   match line.words().list() {
     ["ok", "on" | "off", note, ..] => @accepted.add((to, number(note)))
     ["on", id, name, pitch, velocity, stamp, time] => {
@@ -146,7 +193,14 @@ fn Concert.inspect(edit self, to: Int, line: Str) {
         or (phrasing.unit is :beats and phrasing.length % delay == 0)
       expect @delays.get_or_insert((from, to, played / 960 / phrasing.length), delay) == delay
       expect @fates.get_or_insert((from, to, note), id) == id
-      @promises.push(Promise { to, promised: place(stamp), time: number(time) - offset })
+      if @now >= settled_at {
+        @promises.push(Promise { to, promised: place(stamp), time: number(time) - offset })
+      }
+    }
+    ["clock", estimate, best, worst] if @now >= settled_at => {
+      expect (number(estimate) - offset).abs() <= @weather.offset_error()
+      expect travel <= number(best) <= number(worst)
+      expect number(worst) <= travel + @weather.jitter + @weather.offset_error()
     }
     ["dropped", note, name] => {
       expect @fates.put((to, client_named(name), number(note)), "dropped") is none
@@ -212,7 +266,10 @@ fn Concert.send_mail(edit self) {
 
 fn Concert.play_until(edit self, second: Int, players: [Int]) {
   while @now < second * 1_000_000 {
-    for index in players { @improvise(index) }
+    for index in players {
+      if @weather.has_storm and @now < 22_000_000 { @unsettle(index) }
+      @improvise(index)
+    }
 
     @advance()
   }
@@ -228,19 +285,26 @@ fn Concert.perform(edit self) {
     for note in copy @clients[index].held { @request(index, "off {note} 0:0") }
   }
 
-  @play_until(60, [])
+  @play_until(50, [])
+
+  // A clock that leapt ahead may have stamped a release that's refused as early even now.
+  while @weather.has_storm and @clients[..2].any(client => client.has_unanswered_note()) {
+    expect @now < 500_000_000
+    @advance()
+  }
+
+  @play_until(@now / 1_000_000 + 10, [])
   for listener in 0..2 {
     expect not @clients[listener].started.is_empty()
     expect @clients[listener].ended.has_all(@clients[listener].started)
     expect @accepted.all(((from, note)) => from == listener or @fates.has((from, listener, note)))
   }
 
-  // Jitter can make an offset wrong by half of itself. Without it, every promise is exact.
   for Promise { promised, time, .. } in @promises {
     section =
       @sections.last_where(each => each.beat * 960 <= promised) else panic("the first begins at 0")
     actual = section.time + (promised - section.beat * 960) * section.beat_length / 960
-    expect (time - actual).abs() <= @weather.jitter / 2
+    expect (time - actual).abs() <= @weather.offset_error()
   }
 }
 
@@ -257,6 +321,16 @@ test "the rules hold when datagrams are lost, repeated and reordered" (
   seed: u32,
   phrasings: [Phrasing; 3],
 ) {
-  var concert = Concert(seed, phrasings, Weather { jitter: 200_000, loss_percent: 10 })
+  var concert = Concert(seed, phrasings, lossy)
+  concert.perform()
+}
+
+test "the rules hold when routes change, and clocks drift and jump" (
+  seed: u32,
+  phrasings: [Phrasing; 3],
+  is_lossy: Bool,
+) {
+  base = if is_lossy { lossy } else { Weather {} }
+  var concert = Concert(seed, phrasings, Weather { ..base, drift_ppm: 500, has_storm: true })
   concert.perform()
 }

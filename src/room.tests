@@ -155,6 +155,16 @@ test "an ending is sent however late, and at least a tick after its start" {
   expect band.lines("ann", "off") == ["off 1 cat 60 90 4:959 2499479 5:0 2500000"]
 }
 
+test "a release that's stamped too far ahead ends its note when it's sent again" {
+  var band = trio()
+  band.say("cat", "on 1 60 90 4:0\noff 1 60 90 4:0 20:0")
+  expect band.lines("cat", "refused") == ["refused early off 1 60 90 4:0 20:0"]
+  band.run_until(9000)
+  expect band.lines("ann", "off") == []
+  band.say("cat", "off 1 60 90 4:0 20:0")
+  expect band.lines("ann", "off") == ["off 1 cat 60 90 5:0 2500000 21:0 10500000"]
+}
+
 test "a dropped note has no ending" {
   var band = trio()
   band.say("cat", "on 1 60 90 2:0\noff 1 60 90 2:0 4:0")
