@@ -10,7 +10,7 @@ A datagram is text of at most 1,200 bytes, with one message on each line. demo/c
 ## Dialing in
 1. Send `hello`, padded with spaces to 64 bytes. The reply is `token TOKEN`.
 2. Begin every later datagram with the token and a space. It's good only from the same address and port, and until the relay restarts. Anything without it gets no reply.
-3. Send `join`, and answer each `ping` at once. After four answers the relay knows your clock, and sends `beat`. From then on you can play, and you hear what the others play.
+3. Send `join`, and answer each `ping` at once. After four answers the relay knows your clock, and sends `beat`. If your clock jumps before that, it needs four from after the jump. From then on you can play, and you hear what the others play.
 
 ## To the relay
 | Line | Meaning |
@@ -37,7 +37,7 @@ A datagram is text of at most 1,200 bytes, with one message on each line. demo/c
 | `stale` | This number is 4,096 or more behind another, and might be a repeat. |
 | `too_many_held` | You're holding 128 notes. |
 | `too_fast` | You may send 200 commands a second, and 400 at once. A `score` counts as 50, and `pong`, `ack` and `bye` are free. |
-| `tempo_pending` | Another tempo change is still to come. |
+| `tempo_pending` | Another tempo change is still to come, or came less than the slowest player's travel time ago. |
 
 ## From the relay
 These come together, four times a second:

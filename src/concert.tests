@@ -2,13 +2,12 @@
 // the room sends. It keeps its own time, and uses none of the relay's arithmetic. Those lines also
 // have to be exactly the model's, which settles each delay, each drop and each ending.
 import random
-import ./delay { Phrasing }
+import ./delay { DelayUnit, Phrasing }
 import ./model { Model, number, place, stamp_of }
 import ./room { Room }
 
 const step = 10_000
 const memory = 20_000_000  // 32 pongs take less than this, even in bad weather
-const names = ["ann", "ben", "cat"]
 
 // Jitter is in microseconds. As many datagrams are repeated as are lost.
 // In a storm, routes change their travel times and clocks jump.
@@ -19,9 +18,10 @@ const lossy = Weather { jitter: 200_000, loss_percent: 10 }
 type Datagram { arrival: Int, client: Int, is_to_relay: Bool, line: Text }
 type Section { beat: Int, time: Int, beat_length: Int }
 
-// Places in the piece are counted in ticks.
+// One visit of a player. Places in the piece are counted in ticks.
 type Client {
   id: Int,
+  name: Text,
   phrasing: Phrasing,
   travel: Int,
   first_offset: Int,  // before any drift
@@ -29,7 +29,10 @@ type Client {
   settled_at: Int = 0,    // when the relay will have forgotten any earlier route or clock
   beat: Section? = none,  // These two are by the client's own clock.
   tempo_change: Section? = none,
+  has_joined_mid_change: Bool,
   is_connected: Bool = true,
+  is_dismissed: Bool = false,
+  known_at: Int? = none,   // when the relay first sent its estimate
   starts: List<Int> = [],  // by note number
   held: List<Text> = [],
   unanswered: Set<Text> = Set(),
@@ -50,7 +53,7 @@ type Concert {
   clients: List<Client> = [],
   in_flight: List<Datagram> = [],
   sections: List<Section> = [Section { beat: 0, time: 0, beat_length: 500_000 }],
-  accepted: Set<(Int, Int)> = Set(),          // player and note number
+  accepted: Map<(Int, Int), Int> = Map(),     // when, by player and note number
   fates: Map<(Int, Int, Int), Text> = Map(),  // by player, listener and note number
   delays: Map<(Int, Int, Int), Int> = Map(),  // by player, listener and phrase
   promises: List<Promise> = [],
@@ -61,8 +64,6 @@ type Concert {
 // Jitter can make an offset wrong by half of itself, and drift by as much as the clock has gained
 // since the ping. Without them, every promise is exact.
 fn Weather.offset_error(self) -> Int { @jitter / 2 + memory * @drift_ppm / 1_000_000 }
-
-fn client_named(name: Str) -> Int { names.find(name) else panic("not a player") }
 
 fn Client.offset(self, now: Int) -> Int { @first_offset + now * @drift_ppm / 1_000_000 }
 
@@ -88,16 +89,45 @@ fn Client.outcome(edit self, id: Str, is_in_time: Bool) -> Text {
 
 fn Concert.new(seed: u32, phrasings: [Phrasing; 3], weather: Weather) -> Concert {
   var concert = Concert { rng: random.new(seed), weather }
-  for index, phrasing in phrasings {
-    id = concert.room.join(names[index], phrasing, 0)
-    concert.model.join(index, names[index], phrasing)
-    travel = step * (1 + concert.rng.below(50))
-    first_offset = concert.rng.below(1 << 52)
-    drift_ppm = concert.rng.below(2 * weather.drift_ppm + 1) - weather.drift_ppm
-    concert.clients.push(Client { id, phrasing, travel, first_offset, drift_ppm })
-  }
+  for index, name in ["ann", "ben", "cat"] { concert.dial_in(name, phrasings[index]) }
 
   concert
+}
+
+fn Concert.dial_in(edit self, name: Str, phrasing: Phrasing) {
+  id = @room.join(name, phrasing, @now)
+  @model.join(@clients.size, name, phrasing)
+  travel = step * (1 + @rng.below(50))
+  first_offset = @rng.below(1 << 52)
+  drift_ppm = @rng.below(2 * @weather.drift_ppm + 1) - @weather.drift_ppm
+  has_joined_mid_change = @sections.any(section => section.time > @now)
+  @clients.push(Client {
+    id,
+    name,
+    phrasing,
+    travel,
+    first_offset,
+    drift_ppm,
+    has_joined_mid_change,
+  })
+}
+
+// Returns the latest visit under that name.
+fn Concert.client_named(self, name: Str) -> Int {
+  @clients.find_last_where(client => client.name == name) else panic("not a player")
+}
+
+// Dan drops in and out, and Cat comes back some time after the relay has given her up.
+fn Concert.come_and_go(edit self) {
+  for name in ["cat", "dan"] {
+    visit = @clients.find_where(client => client.name == name and not client.is_dismissed)
+    if visit is none and @rng.below(100) == 0 {
+      unit = DelayUnit.all[@rng.below(2)]
+      @dial_in(name, Phrasing { length: 1 + @rng.below(8), unit })
+    } else if name == "dan" and visit is some(index) and @rng.below(500) == 0 {
+      @transmit(index, true, "bye")
+    }
+  }
 }
 
 fn Concert.transmit(edit self, client: Int, is_to_relay: Bool, line: Str) {
@@ -182,9 +212,9 @@ fn Concert.inspect(edit self, to: Int, line: Str) {
   Client { phrasing, travel, settled_at, .. } = @clients[to]
   offset = @clients[to].offset(@now)
   match line.words().list() {
-    ["ok", "on" | "off", note, ..] => @accepted.add((to, number(note)))
+    ["ok", "on" | "off", note, ..] => { _ = @accepted.get_or_insert((to, number(note)), @now) }
     ["on", id, name, pitch, velocity, stamp, time] => {
-      from = client_named(name)
+      from = @client_named(name)
       note = (number(velocity) - 1) * 128 + number(pitch)
       played = @clients[from].starts[note]
       delay = (place(stamp) - played) / 960
@@ -197,22 +227,28 @@ fn Concert.inspect(edit self, to: Int, line: Str) {
         @promises.push(Promise { to, promised: place(stamp), time: number(time) - offset })
       }
     }
-    ["clock", estimate, best, worst] if @now >= settled_at => {
+    ["clock", estimate, best, worst] => {
+      @clients[to].known_at = @clients[to].known_at else @now
+      if @now < settled_at { return }
       expect (number(estimate) - offset).abs() <= @weather.offset_error()
       expect travel <= number(best) <= number(worst)
       expect number(worst) <= travel + @weather.jitter + @weather.offset_error()
     }
     ["dropped", note, name] => {
-      expect @fates.put((to, client_named(name), number(note)), "dropped") is none
+      expect @fates.put((to, @client_named(name), number(note)), "dropped") is none
       @late_count += 1
     }
     ["gone", name, forwarded, dropped, _] => {
-      fates = @fates.filter((key, _) => key.0 == client_named(name) and key.1 == to)
+      fates = @fates.filter((key, _) => key.0 == @client_named(name) and key.1 == to)
       expect number(dropped) == fates.count((_, fate) => fate == "dropped")
       expect number(forwarded) + number(dropped) == fates.size
     }
-    // A bye cancels the notes that a listener has yet to hear.
-    ["bye", _] => @promises.retain(promise => promise.to != to or promise.time <= @now)
+    ["bye", _] => {
+      @clients[to].is_dismissed = true
+
+      // A bye cancels the notes that a listener has yet to hear.
+      @promises.retain(promise => promise.to != to or promise.time <= @now)
+    }
     ["tempo", beat, _, length] => {
       last = @sections[@sections.size - 1]
       time = last.time + (number(beat) - last.beat) * last.beat_length
@@ -236,7 +272,7 @@ fn Concert.advance(edit self) {
   }
 
   if @now % 300_000 == 0 {
-    for index in 0..3 {
+    for index in @present() {
       for line in @clients[index].unanswered.keys() { @transmit(index, true, line) }
     }
   }
@@ -264,9 +300,14 @@ fn Concert.send_mail(edit self) {
   expect sent.sorted() == @model.take_lines().sorted()
 }
 
-fn Concert.play_until(edit self, second: Int, players: [Int]) {
+fn Concert.rest_until(edit self, second: Int) {
+  while @now < second * 1_000_000 { @advance() }
+}
+
+fn Concert.play_until(edit self, second: Int) {
   while @now < second * 1_000_000 {
-    for index in players {
+    @come_and_go()
+    for index in @present() {
       if @weather.has_storm and @now < 22_000_000 { @unsettle(index) }
       @improvise(index)
     }
@@ -275,29 +316,42 @@ fn Concert.play_until(edit self, second: Int, players: [Int]) {
   }
 }
 
-// Cat's line goes dead partway through, and the other two play on.
+fn Concert.present(self) -> List<Int> {
+  List
+    .filled_by(@clients.size, index => Int(index))
+    .filter(index => @clients[index].is_connected and not @clients[index].is_dismissed)
+}
+
+// Cat's line goes dead partway through, and the others play on.
 fn Concert.perform(edit self) {
-  @play_until(8, [])
-  @play_until(30, [0, 1, 2])
+  @rest_until(8)
+  @play_until(30)
   @clients[2].is_connected = false
-  @play_until(45, [0, 1])
-  for index in 0..2 {
+  @play_until(45)
+  for index in @present() {
     for note in copy @clients[index].held { @request(index, "off {note} 0:0") }
   }
 
-  @play_until(50, [])
+  @rest_until(50)
 
   // A clock that leapt ahead may have stamped a release that's refused as early even now.
-  while @weather.has_storm and @clients[..2].any(client => client.has_unanswered_note()) {
+  while @weather.has_storm and @present().any(index => @clients[index].has_unanswered_note()) {
     expect @now < 500_000_000
     @advance()
   }
 
-  @play_until(@now / 1_000_000 + 10, [])
+  @rest_until(@now / 1_000_000 + 10)
   for listener in 0..2 {
-    expect not @clients[listener].started.is_empty()
-    expect @clients[listener].ended.has_all(@clients[listener].started)
-    expect @accepted.all(((from, note)) => from == listener or @fates.has((from, listener, note)))
+    expect @present().has(listener) and not @clients[listener].started.is_empty()
+  }
+
+  for listener in @present() {
+    client = @clients[listener]
+    expect client.ended.has_all(client.started)
+    known_at = client.known_at else panic("there's been time for four pings")
+    for (from, note), time in @accepted {
+      expect from == listener or time <= known_at or @fates.has((from, listener, note))
+    }
   }
 
   for Promise { promised, time, .. } in @promises {
@@ -333,4 +387,15 @@ test "the rules hold when routes change, and clocks drift and jump" (
   base = if is_lossy { lossy } else { Weather {} }
   var concert = Concert(seed, phrasings, Weather { ..base, drift_ppm: 500, has_storm: true })
   concert.perform()
+}
+
+// Generated concerts would pass even if none of this ever happened in them.
+test "a storm drops notes, and players come back while a tempo change is pending" {
+  phrasing = Phrasing { length: 2, unit: :beats }
+  var concert = Concert(1, [phrasing; 3], Weather { drift_ppm: 500, has_storm: true })
+  concert.perform()
+  expect concert.fates.any((_, fate) => fate == "dropped")
+  expect concert.sections.size > 4
+  expect concert.clients.count(client => client.name == "cat") == 2
+  expect concert.clients.count(client => client.name == "dan" and client.has_joined_mid_change) > 1
 }

@@ -16,6 +16,7 @@ type Visit {
   pings: List<Int> = [],  // when each was sent
   answered: Set<Int> = Set(),
   trips: List<Trip> = [],
+  is_known: Bool = false,
   note_ids: Map<Text, Int> = Map(),  // by note number
   latest_place_sent: Int = 0,
 }
@@ -52,8 +53,6 @@ fn Trip.total(self) -> Int { @down + @up }
 
 fn Trip.offset(self) -> Int { @down - @total() / 2 }
 
-fn Visit.is_known(self) -> Bool { @answered.size >= 4 }
-
 fn Visit.quickest(self) -> Trip {
   @trips.min_by(trip => trip.total()) else panic("no pong yet")
 }
@@ -82,7 +81,7 @@ fn Model.time_of(self, ticks: Int) -> Int {
 fn Model.horizon(self) -> Int { @place_at(@now + second) }
 
 fn Model.listeners(self, from: Int) -> List<Int> {
-  @visits.keys().filter(to => to != from and @visits[to].is_known() and @visits[from].is_known())
+  @visits.keys().filter(to => to != from and @visits[to].is_known and @visits[from].is_known)
 }
 
 fn Model.lag(self, from: Int, to: Int) -> Int {
@@ -155,10 +154,11 @@ fn Model.record_pong(edit self, from: Int, ping: Int, reading: Int) {
 
   visit.trips = same_clock.last_items(31) + [trip]
   visit.last_answer = @now
+  if visit.trips.size == 4 { visit.is_known = true }
 }
 
 fn Model.strike(edit self, from: Int, note: Str, sound: Str, played: Int) -> Text {
-  if not @visits[from].is_known() { return "refused not_synced" }
+  if not @visits[from].is_known { return "refused not_synced" }
   if @visits[from].note_ids.has(note) { return "ok" }
   if played > @horizon() { return "refused early" }
   @note_count += 1
@@ -203,7 +203,8 @@ fn Model.close_echo(edit self, id: Int, to: Int, outcome: Str) {
 
 fn Model.change_tempo(edit self, from: Int, beat_length: Int) -> Text {
   if beat_length == @latest.beat_length { return "ok" }
-  if @now < @latest.time { return "refused tempo_pending" }
+  slowest = @visits.values().filter(visit => visit.is_known).map(visit => visit.worst()).max()
+  if @now < @latest.time + (slowest else 0) { return "refused tempo_pending" }
   var taken = @visits.values().map(visit => visit.latest_place_sent) + [@horizon()]
   for (_, to), pair in @pairs {
     length = @visits[to].phrasing.length
@@ -241,7 +242,7 @@ pub fn Model.tick(edit self) {
     if @visits[who].pings.last() is some(sent) and @now - sent < second / 4 { continue }
     @visits[who].pings.push(@now)
     @due.push((who, "ping {@visits[who].pings.size}"))
-    if @visits[who].is_known() { @due.append(@report(who).map(line => (who, line))) }
+    if @visits[who].is_known { @due.append(@report(who).map(line => (who, line))) }
   }
 }
 

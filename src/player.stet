@@ -45,6 +45,11 @@ pub fn Player.timing(self, timeline: Timeline, now: Micros) -> Timing? {
   Timing { now, timeline, estimate: try @sync.estimate }
 }
 
+// Whether a note that they played before `time` may have yet to arrive.
+pub fn Player.may_be_behind(self, time: Micros, now: Micros) -> Bool {
+  @sync.estimate is some(estimate) and now - estimate.worst_travel < time
+}
+
 // Brings the lag and the delays from `source` up to date.
 pub fn Player.follow(edit self, source: Source, timing: Timing) {
   claim every id, _ in @voices { id == source.id or (old @voices).has(id) }

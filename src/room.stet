@@ -151,6 +151,13 @@ fn Room.change_tempo(edit self, id: PlayerId, tempo: Tempo, now: Micros) fails R
 
   if @timeline.ends_in(tempo) { return }
   if @timeline.has_pending_change(now) { fail :tempo_pending }
+
+  // A change forgets the tempo before the last one. Notes that were played in it may still be on
+  // their way, and a newcomer's delay has to cover them.
+  if @players.any((_, player) => player.may_be_behind(@timeline.pivot_time, now)) {
+    fail :tempo_pending
+  }
+
   var earliest = horizon(@timeline, now).beat + 1
   for _, player in @players {
     invariant every done, other in @players {

@@ -299,6 +299,28 @@ test "a tempo change waits for a note that's been sent, even if its player has g
   expect band.lines("cat", "tempo") == ["tempo 24 12000000 1000000"]
 }
 
+test "a tempo isn't forgotten while a newcomer may still be sent notes that were played in it" {
+  var band = Rehearsal()
+  band.join("ben 4 beats", travel_ms: 400)
+  band.say("ben", "tempo 400")
+  band.run_until(3000)
+  band.say("ben", "tempo 60")  // This comes on beat 20, at 4.4 s.
+  band.run_until(3700)
+  band.join("ann 4 beats", travel_ms: 10)
+  band.run_until(4420)
+  band.say("ben", "tempo 90")
+  band.run_until(4500)
+  band.say("ben", "on 1 60 90 18:0")
+  expect band.lines("ann", "on") == ["on 1 ben 60 90 22:0 6400000"]
+
+  band.run_until(4790)
+  band.say("ben", "tempo 90")
+  expect band.lines("ben", "refused") == List<Text>.filled(2, "refused tempo_pending tempo 90")
+  band.run_until(4800)
+  band.say("ben", "tempo 90")
+  expect band.latest("ben", "ok") == "ok tempo 90"
+}
+
 test "each player is shown their own version of the piece" {
   var band = trio()
   band.say("ann", "off 1 60 90 4:0 5:0\noff 2 62 90 5:0 5:480\noff 3 59 90 3:0 4:0")

@@ -63,3 +63,15 @@ test "a clock that's reset is followed at once, and isn't taken for lag" {
   sync.record_pong(number, 0, 4_080_000)
   expect sync.estimate == Estimate { ..steady, offset: -4_040_000 }
 }
+
+test "a clock that's reset before it's known needs four answers from after that" {
+  var sync = Sync(0)
+  number = sync.next_ping(0) else panic("a ping is due")
+  sync.record_pong(number, 0, 80_000)
+  for second in 1..5 {
+    expect sync.estimate is none
+    sync.exchange(second, 40_000, 40_000)
+  }
+
+  expect sync.estimate == steady
+}
