@@ -292,9 +292,14 @@ fn Concert.send_mail(edit self) {
       line = message.line()
       is_repeat = message is :on(_) | :off(_, _) and not @notes_sent.add((to, line))
       if not is_repeat { sent.push((to, line)) }
-      @inspect(to, line)
+      if message is not :gone(_, _) { @inspect(to, line) }
       @transmit(to, false, line)
     }
+  }
+
+  // A final count may include a drop that's reported in a later mail of this step.
+  for (to, line) in sent {
+    if line.starts_with("gone ") { @inspect(to, line) }
   }
 
   expect sent.sorted() == @model.take_lines().sorted()

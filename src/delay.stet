@@ -1,5 +1,5 @@
 // Stretches a network lag to a musical delay.
-import ./timeline { Beat, Micros, Stamp, Timeline }
+import ./timeline { Beat, Micros, Stamp, Timeline, shortest_beat }
 
 // These are both in beats.
 pub type Delay = Int where 1 <= it
@@ -40,9 +40,16 @@ spec fn leaves_time(delay: Int, lag: Int, timeline: Timeline, first: Int, last: 
   }
 }
 
+// Returns a delay that covers the lag at any tempo.
+pub fn longest_delay(phrasing: Phrasing, lag: Micros) -> Delay {
+  claim result % phrasing.length == 0 and result * shortest_beat >= lag
+
+  max(lag.ceil_div(shortest_beat), 1).round_up(phrasing.length)
+}
+
 // Returns the delay for the listener's phrase that begins at `start`.
 pub fn smallest_delay(phrasing: Phrasing, lag: Micros, timeline: Timeline, start: Beat) -> Delay {
-  claim phrasing.allows(result)
+  claim phrasing.allows(result) and result <= longest_delay(phrasing, lag)
   claim leaves_time(result, lag, timeline, start, start + phrasing.length)
   claim every shorter in 1..result {
     if phrasing.allows(shorter) {
@@ -53,7 +60,13 @@ pub fn smallest_delay(phrasing: Phrasing, lag: Micros, timeline: Timeline, start
   // The next phrase's first beat is included for the sake of the notes just before it.
   end = start + phrasing.length
   var delay: Delay = 1
-  while not (phrasing.allows(delay) and covers(delay, lag, timeline, start, end)) { delay += 1 }
+  spec longest = longest_delay(phrasing, lag)
+  prove leaves_time(longest, lag, timeline, start, end)
+  while not (phrasing.allows(delay) and covers(delay, lag, timeline, start, end)) {
+    invariant delay <= longest
+
+    delay += 1
+  }
 
   delay
 }

@@ -299,13 +299,19 @@ test "a tempo change waits for a note that's been sent, even if its player has g
   expect band.lines("cat", "tempo") == ["tempo 24 12000000 1000000"]
 }
 
-test "a tempo isn't forgotten while a newcomer may still be sent notes that were played in it" {
+// Ben is alone. It's 3.7 s, and the tempo will fall on beat 20, at 4.4 s.
+fn about_to_slow() -> Rehearsal {
   var band = Rehearsal()
   band.join("ben 4 beats", travel_ms: 400)
   band.say("ben", "tempo 400")
   band.run_until(3000)
-  band.say("ben", "tempo 60")  // This comes on beat 20, at 4.4 s.
+  band.say("ben", "tempo 60")
   band.run_until(3700)
+  band
+}
+
+test "a tempo isn't forgotten while a newcomer may still be sent notes that were played in it" {
+  var band = about_to_slow()
   band.join("ann 4 beats", travel_ms: 10)
   band.run_until(4420)
   band.say("ben", "tempo 90")
@@ -319,6 +325,14 @@ test "a tempo isn't forgotten while a newcomer may still be sent notes that were
   band.run_until(4800)
   band.say("ben", "tempo 90")
   expect band.latest("ben", "ok") == "ok tempo 90"
+}
+
+test "a newcomer is sent a note from before the tempo fell, whose slot is still to come" {
+  var band = about_to_slow()
+  band.join("ann 1 beats", travel_ms: 10)
+  band.run_until(4500)
+  band.say("ben", "on 1 60 90 18:0")
+  expect band.lines("ann", "on") == ["on 1 ben 60 90 21:0 5400000"]
 }
 
 test "each player is shown their own version of the piece" {

@@ -12,7 +12,10 @@ pub type Tick = Int where 0 <= it < ticks_per_beat
 // Beats per minute.
 pub type Tempo = Int where 20 <= it <= 400
 
-type BeatLength = Int where 150_000 <= it <= 3_000_000
+pub const shortest_beat = 150_000
+const longest_beat = 3_000_000
+
+type BeatLength = Int where shortest_beat <= it <= longest_beat
 
 // A place in the piece.
 pub data Stamp { beat: Beat, tick: Tick = 0 }

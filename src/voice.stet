@@ -1,5 +1,5 @@
 // One player, as one listener hears them.
-import ./delay { Delay, Phrasing, slot_for, smallest_delay }
+import ./delay { Delay, Phrasing, longest_delay, slot_for, smallest_delay }
 import ./plan { Plan }
 import ./timeline { Micros, Stamp }
 import ./timing { Timing, horizon }
@@ -17,8 +17,9 @@ pub fn Voice.new(name: Name, phrasing: Phrasing, lag: Micros, timing: Timing) ->
   beat = timing.position().beat
   delay = smallest_delay(phrasing, lag, timing.timeline, beat)
 
-  // The plan reaches back, for the notes that are already on their way.
-  Voice { name, lag, delay, plan: Plan(phrasing, max(beat - delay, 0)) }
+  // The plan reaches back, for the notes that are already on their way. Their delay may be longer
+  // than this one, if the tempo has fallen.
+  Voice { name, lag, delay, plan: Plan(phrasing, max(beat - longest_delay(phrasing, lag), 0)) }
 }
 
 // Keeps the plan ahead of the music.
