@@ -1,5 +1,5 @@
 // Estimates a player's clock offset and travel time from pings, much as NTP does.
-import ./timeline { Micros }
+import ./timeline { Instant, Micros }
 
 const ping_interval: Micros = 250_000
 const min_samples = 4
@@ -15,30 +15,36 @@ const timeout: Micros = 5_000_000
 // time.
 pub type Reading = Int where 0 <= it <= 1 << 53
 
-// Travel times are one way.
-pub data Estimate {
-  offset: Micros,  // the player's clock minus the relay's
-  best_travel: Micros,
-  worst_travel: Micros,
-}
+// A player's clock minus the relay's.
+type Offset = Micros where -(1 << 53) <= it <= 1 << 53
 
-type Sample { round_trip: Micros, offset: Micros }
+type RoundTrip = Micros where 0 <= it < timeout
+
+// A travel time is one way. Whatever a player's pongs say, it can't be longer than this, so they
+// can't keep the relay searching for an enormous delay.
+pub const max_travel: Micros = 3 * timeout
+
+type Travel = Micros where 0 <= it <= max_travel
+
+pub data Estimate { offset: Offset, best_travel: Travel, worst_travel: Travel }
+
+type Sample { round_trip: RoundTrip, offset: Offset }
 
 pub type Sync {
-  last_answer: Micros,
+  last_answer: Instant,
   next_ping_at: Micros,
   ping_count: Int = 0,
-  unanswered: Map<Int, Micros> = Map(),  // when each ping was sent, by its number
+  unanswered: Map<Int, Instant> = Map(),  // when each ping was sent, by its number
   samples: List<Sample> = [],
   pub readonly estimate: Estimate? = none,
 }
 
-pub fn Sync.new(now: Micros) -> Sync { Sync { last_answer: now, next_ping_at: now } }
+pub fn Sync.new(now: Instant) -> Sync { Sync { last_answer: now, next_ping_at: now } }
 
-pub fn Sync.has_timed_out(self, now: Micros) -> Bool { now - @last_answer >= timeout }
+pub fn Sync.has_timed_out(self, now: Instant) -> Bool { now - @last_answer >= timeout }
 
 // Returns the number of the ping to send now, if one is due.
-pub fn Sync.next_ping(edit self, now: Micros) -> Int? {
+pub fn Sync.next_ping(edit self, now: Instant) -> Int? {
   if now < @next_ping_at { return none }
   @next_ping_at = now + ping_interval
   @unanswered.retain((_, sent) => now - sent < timeout)
@@ -48,10 +54,15 @@ pub fn Sync.next_ping(edit self, now: Micros) -> Int? {
 }
 
 // `reading` is what the player's clock said when the ping arrived. Only a ping's first answer
-// counts.
-pub fn Sync.record_pong(edit self, number: Int, reading: Reading, now: Micros) {
+// counts, and only if it comes before the timeout.
+pub fn Sync.record_pong(edit self, number: Int, reading: Reading, now: Instant) {
+  claim never panics
+
+  // A clock that's known stays known.
+  claim old @estimate is none or @estimate is not none
+
   sent = @unanswered.swap_remove(number) else return
-  round_trip = now - sent
+  round_trip = RoundTrip.of(now - sent) else return
   @last_answer = now
   sample = Sample { round_trip, offset: reading - (sent + round_trip / 2) }
   @samples.retain(earlier => earlier.agrees_with(sample))
@@ -67,13 +78,19 @@ fn Sample.agrees_with(self, other: Sample) -> Bool {
 }
 
 // Returns the longer half of the round trip, given the true offset.
-fn Sample.slower_leg(self, offset: Micros) -> Micros {
+fn Sample.slower_leg(self, offset: Offset) -> Micros {
   down = @round_trip / 2 + (@offset - offset)
   max(down, @round_trip - down)
 }
 
 // The quickest round trip waited least in queues, so its offset is the most accurate.
 fn estimate_from(samples: [Sample]) -> Estimate? {
+  proved require every one in samples, other in samples {
+    one.offset - other.offset <= 2 * (timeout + clock_tolerance)
+  }
+
+  claim (result is none) == samples.is_empty()
+
   Sample { round_trip, offset } = try samples.min_by(sample => sample.round_trip)
   worst_travel = try samples.map(sample => sample.slower_leg(offset)).max()
   Estimate { offset, best_travel: round_trip / 2, worst_travel }

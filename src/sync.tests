@@ -75,3 +75,9 @@ test "a clock that's reset before it's known needs four answers from after that"
 
   expect sync.estimate == steady
 }
+
+test "a pong that waited out a stall of the relay isn't taken for lag" {
+  var sync = steady_sync()
+  sync.exchange(4, 40_000, each(4_960_000, 3_600_000_000))
+  expect sync.estimate == steady and sync.has_timed_out(9_000_000)
+}

@@ -6,6 +6,11 @@ const micros_per_minute = 60_000_000
 // A clock's reading or a length of time, in microseconds.
 pub type Micros = Int
 
+// The relay's own clock starts at 0, and lasts for 142 years.
+pub const last_instant = 1 << 52
+
+pub type Instant = Micros where 0 <= it <= last_instant
+
 pub type Beat = Int where 0 <= it
 pub type Tick = Int where 0 <= it < ticks_per_beat
 
