@@ -1,8 +1,14 @@
 // Stretches a network lag to a musical delay.
-import ./timeline { Beat, Micros, Stamp, Timeline, shortest_beat }
+import ./sync { max_travel }
+import ./timeline { Beat, Micros, Stamp, Timeline, last_beat, shortest_beat }
+
+// This has room for two travel times and a margin.
+pub type Lag = Micros where 0 <= it <= 3 * max_travel
+
+pub const max_delay = 3 * max_travel / shortest_beat + 64
 
 // These are both in beats.
-pub type Delay = Int where 1 <= it
+pub type Delay = Int where 1 <= it <= max_delay
 pub type PhraseLength = Int where 1 <= it <= 64
 
 pub type DelayUnit = beats | phrases
@@ -20,11 +26,16 @@ fn Phrasing.allows(self, delay: Delay) -> Bool {
 }
 
 // Returns where a note that's played at `stamp` is heard.
-pub fn slot_for(stamp: Stamp, delay: Delay) -> Stamp { Stamp { ..stamp, beat: stamp.beat + delay } }
+pub fn slot_for(stamp: Stamp, delay: Delay) -> Stamp {
+  proved require stamp.beat <= last_beat
+
+  Stamp { ..stamp, beat: stamp.beat + delay }
+}
 
 // Whether a note that's played on any beat from `first` to `last` has `lag` to reach its slot.
 // The tempo may change on its way.
-fn covers(delay: Delay, lag: Micros, timeline: Timeline, first: Beat, last: Beat) -> Bool {
+fn covers(delay: Delay, lag: Lag, timeline: Timeline, first: Beat, last: Beat) -> Bool {
+  proved require last <= last_beat + 64
   claim result == leaves_time(delay, lag, timeline, first, last)
 
   for beat in first..=last {
@@ -41,14 +52,16 @@ spec fn leaves_time(delay: Int, lag: Int, timeline: Timeline, first: Int, last: 
 }
 
 // Returns a delay that covers the lag at any tempo.
-pub fn longest_delay(phrasing: Phrasing, lag: Micros) -> Delay {
+pub fn longest_delay(phrasing: Phrasing, lag: Lag) -> Delay {
   claim result % phrasing.length == 0 and result * shortest_beat >= lag
 
   max(lag.ceil_div(shortest_beat), 1).round_up(phrasing.length)
 }
 
 // Returns the delay for the listener's phrase that begins at `start`.
-pub fn smallest_delay(phrasing: Phrasing, lag: Micros, timeline: Timeline, start: Beat) -> Delay {
+pub fn smallest_delay(phrasing: Phrasing, lag: Lag, timeline: Timeline, start: Beat) -> Delay {
+  proved require start <= last_beat
+  claim terminates
   claim phrasing.allows(result) and result <= longest_delay(phrasing, lag)
   claim leaves_time(result, lag, timeline, start, start + phrasing.length)
   claim every shorter in 1..result {
@@ -74,12 +87,12 @@ pub fn smallest_delay(phrasing: Phrasing, lag: Micros, timeline: Timeline, start
 // Though only whole beats are tried, no note between them is left short of time.
 pub proof fn every_note_has_time(
   phrasing: Phrasing,
-  lag: Micros,
+  lag: Lag,
   timeline: Timeline,
   start: Beat,
   stamp: Stamp,
 ) {
-  require start <= stamp.beat < start + phrasing.length
+  require start <= stamp.beat < start + phrasing.length, stamp.beat <= last_beat
   claim timeline.time_of(stamp) + lag
     <= timeline.time_of(slot_for(stamp, smallest_delay(phrasing, lag, timeline, start)))
 

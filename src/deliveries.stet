@@ -1,13 +1,15 @@
 // The notes that one listener has been sent. Each stays here until its ending is acknowledged.
-import ./delay { Delay, slot_for }
+import ./delay { Delay, max_delay, slot_for }
 import ./player { PlayerId }
-import ./timeline { Beat, Micros, Stamp }
+import ./timeline { Beat, Micros, Stamp, last_beat }
 import ./timing { Timing }
 import ./wire { Cue, Echo, Message, NoteId }
 
 // These bound what a listener who acknowledges nothing can cost.
 const max_open = 16_384
 const max_repeats_per_tick = 32
+
+pub const last_slot = last_beat + max_delay
 
 pub data Delivery {
   from: PlayerId,
@@ -16,6 +18,12 @@ pub data Delivery {
   repeat_at: Micros,
   is_start_acknowledged: Bool = false,
   end: Cue? = none,
+}
+
+spec fn can_start_at(cue: Cue) -> Bool { cue.stamp.beat <= last_slot and cue.time < 1 << 62 }
+
+spec fn Delivery.is_in_range(self) -> Bool {
+  can_start_at(@echo.start) and if @end is some(end) { end.stamp.beat <= last_slot + 1 }
 }
 
 pub type Deliveries {
@@ -29,6 +37,9 @@ pub type Deliveries {
       end.stamp > delivery.echo.start.stamp and end.time > delivery.echo.start.time
     }
   }
+
+  claim every _, delivery in @open { delivery.is_in_range() }
+  claim @closed_until <= last_slot + 2
 
   // No note is forgotten before it has an ending.
   claim every method {
@@ -48,7 +59,7 @@ pub spec fn Deliveries.are_before(self, limit: Int) -> Bool {
 
 // Returns a beat that comes after every start and ending that the listener has been sent.
 pub fn Deliveries.sent_until(self) -> Beat {
-  claim @are_before(result)
+  claim @are_before(result) and result <= last_slot + 2
 
   var until = @closed_until
   for _, delivery in @open {
@@ -61,6 +72,8 @@ pub fn Deliveries.sent_until(self) -> Beat {
 
 // Remembers a note that has just been sent.
 pub fn Deliveries.add(edit self, from: PlayerId, take echo: Echo, delay: Delay, timing: Timing) {
+  proved require can_start_at(echo.start)
+
   id = echo.id
   @open[id] = Delivery { from, echo, delay, repeat_at: timing.reply_due() }
 }
@@ -73,6 +86,8 @@ pub fn Deliveries.end(
   timing: Timing,
   edit outbox: List<Message>,
 ) {
+  proved require stamp.beat <= last_beat
+
   if edit @open.get(id) is some(delivery) { delivery.finish(stamp, timing, edit outbox) }
 }
 
@@ -101,6 +116,8 @@ pub fn Deliveries.end_all_from(
 
 // An ending has the delay that its note had, so the note keeps its length. It's never too late.
 fn Delivery.finish(edit self, stamp: Stamp, timing: Timing, edit outbox: List<Message>) {
+  proved require stamp.beat <= last_beat and @is_in_range()
+  claim @is_in_range()
   claim if old @end is none {
     @end is some(end) and outbox == old outbox + [:off(@echo, end)]
   } else {

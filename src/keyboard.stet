@@ -1,6 +1,6 @@
 // Which of a player's notes have arrived, and which are still held. Datagrams can be repeated and
 // reordered, so a player numbers their notes in rising order.
-import ./timeline { Micros }
+import ./timeline { Instant, Micros }
 import ./wire { NoteId, NoteNumber }
 
 // A note can be overtaken by one less than this many, and still be told from a repeat.
@@ -11,7 +11,7 @@ const max_held = 128
 // After ten minutes, a note's `off` is taken to be lost.
 const max_hold: Micros = 600_000_000
 
-type Held { id: NoteId, since: Micros }
+type Held { id: NoteId, since: Instant }
 
 // For each remainder by `window`, `highest` has the highest such number that has arrived.
 pub type Keyboard {
@@ -30,7 +30,7 @@ pub fn Keyboard.is_stale(self, number: NoteNumber) -> Bool {
 
 pub fn Keyboard.is_full(self) -> Bool { @held.size >= max_held }
 
-pub fn Keyboard.press(edit self, number: NoteNumber, id: NoteId, now: Micros) {
+pub fn Keyboard.press(edit self, number: NoteNumber, id: NoteId, now: Instant) {
   require @is_new(number)
 
   // No number is new twice.
@@ -45,7 +45,7 @@ pub fn Keyboard.press(edit self, number: NoteNumber, id: NoteId, now: Micros) {
 pub fn Keyboard.release(edit self, number: NoteNumber) -> NoteId? { @held.swap_remove(number)?.id }
 
 // Releases the notes that have been held too long, and returns their ids.
-pub fn Keyboard.release_stuck(edit self, now: Micros) -> List<NoteId> {
+pub fn Keyboard.release_stuck(edit self, now: Instant) -> List<NoteId> {
   stuck = @held.filter((_, held) => now - held.since >= max_hold)
   for number, _ in stuck { @held.swap_remove(number) }
 

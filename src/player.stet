@@ -1,11 +1,11 @@
 // A player in the room, and what they hear of the others.
 import ./delay { Phrasing }
-import ./deliveries { Deliveries }
+import ./deliveries { Deliveries, last_slot }
 import ./keyboard { Keyboard }
 import ./quota { Quota }
 import ./score { Entry, Score }
 import ./sync { Estimate, Sync }
-import ./timeline { Beat, Micros, Stamp, Timeline }
+import ./timeline { Beat, Instant, Micros, Stamp, Timeline, last_beat }
 import ./timing { Timing }
 import ./voice { Voice }
 import ./wire { Echo, Farewell, Message, Name, Note, NoteId, Outcome }
@@ -32,7 +32,16 @@ pub type Player {
     delivery.end is not none or @voices.has(delivery.from)
   }
 
-pub fn Player.new(name: Name, phrasing: Phrasing, now: Micros) -> Player {
+  claim every method except [follow, part_with] { have_same_plans(old @voices, @voices) }
+
+pub type Voices = Map<PlayerId, Voice>
+
+pub spec fn have_same_plans(before: Voices, after: Voices) -> Bool {
+  (every id, _ in before { after.has(id) })
+    and every id, voice in after { before.has(id) and voice.plan == before[id].plan }
+}
+
+pub fn Player.new(name: Name, phrasing: Phrasing, now: Instant) -> Player {
   Player { name, phrasing, sync: Sync(now), quota: Quota(now) }
 }
 
@@ -41,17 +50,25 @@ pub fn Player.as_source(self, id: PlayerId) -> Source? {
   Source { id, name: @name, estimate: try @sync.estimate }
 }
 
-pub fn Player.timing(self, timeline: Timeline, now: Micros) -> Timing? {
-  Timing { now, timeline, estimate: try @sync.estimate }
+pub fn Player.timing(self, timeline: Timeline, now: Instant) -> Timing? {
+  proved require timeline.beat_at(now) >= 0
+
+  Timing(now, timeline, try @sync.estimate)
 }
 
 // Whether a note that they played before `time` may have yet to arrive.
-pub fn Player.may_be_behind(self, time: Micros, now: Micros) -> Bool {
+pub fn Player.may_be_behind(self, time: Micros, now: Instant) -> Bool {
   @sync.estimate is some(estimate) and now - estimate.worst_travel < time
+}
+
+pub spec fn Player.plans_begin_by(self, beat: Int) -> Bool {
+  every _, voice in @voices { voice.plan.first_beat() <= beat }
 }
 
 // Brings the lag and the delays from `source` up to date.
 pub fn Player.follow(edit self, source: Source, timing: Timing) {
+  proved require @plans_begin_by(timing.beat())
+  claim @plans_begin_by(timing.beat())
   claim every id, _ in @voices { id == source.id or (old @voices).has(id) }
 
   lag = timing.lag_from(source.estimate)
@@ -65,7 +82,7 @@ pub fn Player.follow(edit self, source: Source, timing: Timing) {
 // Forwards another player's note to this one. Returns false if it was too late, and was dropped.
 pub fn Player.hear(edit self, from: PlayerId, id: NoteId, note: Note, timing: Timing) -> Bool {
   require @voices.has(from)
-  claim every other, _ in @voices { (old @voices).has(other) }
+  proved require id >= 0 and note.start.beat <= last_beat
 
   // A note is forwarded if, and only if, it can arrive by its slot.
   spec before = old @voices[from]
@@ -118,10 +135,14 @@ pub fn Player.hear(edit self, from: PlayerId, id: NoteId, note: Note, timing: Ti
 }
 
 pub fn Player.hear_own(edit self, id: NoteId, note: Note) {
+  proved require id >= 0
+
   @score.add(id, Entry { player: @name, note })
 }
 
 pub fn Player.hear_ending(edit self, id: NoteId, stamp: Stamp, timing: Timing) {
+  proved require stamp.beat <= last_beat
+
   @deliveries.end(id, stamp, timing, edit @outbox)
   @score.end(id, stamp)
 }
@@ -142,7 +163,8 @@ pub fn Player.send_score(edit self, first: Beat) {
 }
 
 // Stops hearing another player, and ends their notes.
-pub fn Player.part_with(edit self, other: PlayerId, timeline: Timeline, now: Micros) {
+pub fn Player.part_with(edit self, other: PlayerId, timeline: Timeline, now: Instant) {
+  proved require timeline.beat_at(now) >= 0
   claim every id, _ in @voices { id != other and (old @voices).has(id) }
 
   if not @voices.has(other) { return }
@@ -165,6 +187,7 @@ pub spec fn Player.has_no_promise_from(self, limit: Int) -> Bool {
 // Returns the first beat at which the tempo could change without moving a note that this player has
 // been sent, or shortening a delay that has been fixed for them.
 pub fn Player.promised_until(self) -> Beat {
+  claim result <= last_slot + 64
   claim every limit: Beat { limit < result or @has_no_promise_from(limit) }
 
   var until = @deliveries.sent_until()
@@ -173,13 +196,14 @@ pub fn Player.promised_until(self) -> Beat {
   until
 }
 
-pub fn Player.reason_to_remove(self, now: Micros) -> Farewell? {
+pub fn Player.reason_to_remove(self, now: Instant) -> Farewell? {
   if @sync.has_timed_out(now) { return :timeout }
   if @deliveries.is_overflowing() { :backlog } else { none }
 }
 
 // Sends whatever has fallen due.
-pub fn Player.tick(edit self, timeline: Timeline, now: Micros) {
+pub fn Player.tick(edit self, timeline: Timeline, now: Instant) {
+  proved require timeline.beat_at(now) >= 0
   claim identical(@voices, old @voices)
 
   @pulse(timeline, now)
@@ -187,7 +211,9 @@ pub fn Player.tick(edit self, timeline: Timeline, now: Micros) {
 }
 
 // All that a player needs to know is repeated with each ping, so a lost datagram is soon made good.
-fn Player.pulse(edit self, timeline: Timeline, now: Micros) {
+fn Player.pulse(edit self, timeline: Timeline, now: Instant) {
+  proved require timeline.beat_at(now) >= 0
+
   @outbox.push(:ping(@sync.next_ping(now) else return))
   timing = @timing(timeline, now) else return
   @outbox.push(:clock(timing.estimate))

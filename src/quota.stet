@@ -1,6 +1,6 @@
 // Limits the work that one player can ask for, so that they can't make everyone else late.
 import rate_limit { Bucket, BucketLimit }
-import ./timeline { Micros }
+import ./timeline { Instant, Micros }
 import ./wire { Command }
 
 const limit = BucketLimit { n: 200, per: 1s, burst: 400 }
@@ -17,12 +17,12 @@ fn cost(command: Command) -> Int {
 }
 
 // A bucket only subtracts one time from another, so any origin will do.
-fn monotonic(now: Micros) -> MonotonicTime { MonotonicTime.distant_past() + now * 1us }
+fn monotonic(now: Instant) -> MonotonicTime { MonotonicTime.distant_past() + now * 1us }
 
-pub fn Quota.new(now: Micros) -> Quota { Quota { bucket: Bucket.full(limit, monotonic(now)) } }
+pub fn Quota.new(now: Instant) -> Quota { Quota { bucket: Bucket.full(limit, monotonic(now)) } }
 
 // Returns false, and spends nothing, if the player can't afford the command yet.
-pub fn Quota.spend(edit self, command: Command, now: Micros) -> Bool {
+pub fn Quota.spend(edit self, command: Command, now: Instant) -> Bool {
   if cost(command) == 0 { return true }
   decision = @bucket.try_take_many(limit, monotonic(now), cost(command)) catch _ {
     panic("no command costs more than a full bucket")

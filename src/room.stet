@@ -1,9 +1,10 @@
 // The players of one piece. The room is given their lines and the time, and collects its replies
 // for the server to send.
+import ./assumptions { clock_has_failed, count_one }
 import ./delay { Phrasing }
 import ./player { Player, PlayerId }
 import ./score { page_beats }
-import ./timeline { Beat, Micros, Stamp, Tempo, Timeline }
+import ./timeline { Beat, Instant, Stamp, Tempo, Timeline, beats_never_go_back, last_beat }
 import ./timing { horizon }
 import ./wire { Command, Farewell, Message, Name, Note, NoteId, NoteNumber, Refusal }
 
@@ -14,6 +15,7 @@ pub data Mail { to: PlayerId, messages: List<Message>, is_last: Bool = false }
 pub type Room {
   opening_tempo: Tempo,
   timeline: Timeline,
+  now: Instant = 0,
   players: Map<PlayerId, Player> = Map(),
   visit_count: Int = 0,
   note_count: Int = 0,
@@ -24,42 +26,57 @@ pub type Room {
     every source, _ in listener.voices { @players.has(source) }
   }
 
+  claim @note_count >= 0 and @timeline.beat_at(@now) >= 0
+  claim every _, listener in @players { listener.plans_begin_by(@timeline.beat_at(@now)) }
+
 pub fn Room.new(opening_tempo: Tempo) -> Room {
   Room { opening_tempo, timeline: Timeline(0, opening_tempo) }
 }
 
 pub fn Room.is_empty(self) -> Bool { @players.is_empty() }
 
+fn Room.advance(edit self, now: Instant) {
+  claim @now == now
+
+  if now < @now { clock_has_failed() }
+  proof beats_never_go_back(@timeline, @now, now)
+  @now = now
+}
+
 // The first player in an empty room starts a new piece.
-pub fn Room.join(edit self, name: Name, phrasing: Phrasing, now: Micros) -> PlayerId fails Refusal {
+pub fn Room.join(edit self, name: Name, phrasing: Phrasing, now: Instant) -> PlayerId
+    fails Refusal {
+  @advance(now)
   if @players.any((_, player) => player.name == name) { fail :name_taken }
   if @players.size >= max_players { fail :full }
   if @is_empty() { @timeline = Timeline(now, @opening_tempo) }
-  @visit_count += 1
+  count_one(edit @visit_count)
   @players[@visit_count] = Player(name, phrasing, now)
   @visit_count
 }
 
 // This ends both the notes that the player was holding and those that they were hearing.
-fn Room.remove(edit self, id: PlayerId, reason: Farewell, now: Micros) {
+fn Room.remove(edit self, id: PlayerId, reason: Farewell) {
   var player = @players.swap_remove(id) else panic("only a player who is here can leave")
-  for _, edit listener in @players { listener.part_with(id, @timeline, now) }
-  for other in player.voices.keys() { player.part_with(other, @timeline, now) }
+  for _, edit listener in @players { listener.part_with(id, @timeline, @now) }
+  for other in player.voices.keys() { player.part_with(other, @timeline, @now) }
 
   player.outbox.push(:bye(reason))
   @last_mail.push(Mail { to: id, messages: player.outbox, is_last: true })
 }
 
-pub fn Room.close(edit self, now: Micros) {
-  for id in @players.keys() { @remove(id, :shutdown, now) }
+pub fn Room.close(edit self, now: Instant) {
+  @advance(now)
+  for id in @players.keys() { @remove(id, :shutdown) }
 }
 
 // Handles the lines of one datagram, as far as the first that's malformed.
-pub fn Room.receive(edit self, id: PlayerId, text: Str, now: Micros) {
+pub fn Room.receive(edit self, id: PlayerId, text: Str, now: Instant) {
+  @advance(now)
   for line in text.lines() {
     if not @players.has(id) { return }
     command = wire.parse(line) else return @players[id].outbox.push(:refused(:malformed, line))
-    @run(id, command, now) catch reason {
+    @run(id, command) catch reason {
       @players[id].outbox.push(:refused(reason, line))
       continue
     }
@@ -76,90 +93,93 @@ fn needs_ok(command: Command) -> Bool {
   }
 }
 
-fn Room.run(edit self, id: PlayerId, command: Command, now: Micros) fails Refusal {
-  if not @players[id].quota.spend(command, now) { fail :too_fast }
+fn Room.run(edit self, id: PlayerId, command: Command) fails Refusal {
+  if not @players[id].quota.spend(command, @now) { fail :too_fast }
   match command {
     :join(name, phrasing) => {
       if name != @players[id].name or phrasing != @players[id].phrasing { fail :already_joined }
     }
-    :pong(number, reading) => @players[id].sync.record_pong(number, reading, now)
-    :on(number, note) => @start_note(id, number, note, now)
+    :pong(number, reading) => @players[id].sync.record_pong(number, reading, @now)
+    :on(number, note) => @start_note(id, number, note)
     :off(number, note, end) => {
-      if end > horizon(@timeline, now) { fail :early }
-      @start_note(id, number, note, now)
-      if @players[id].keyboard.release(number) is some(note_id) { @end_note(note_id, end, now) }
+      if end > horizon(@timeline, @now) { fail :early }
+      @start_note(id, number, note)
+      if @players[id].keyboard.release(number) is some(note_id) { @end_note(note_id, end) }
     }
     :ack_on(note_id) => @players[id].acknowledge_start(note_id)
     :ack_off(note_id, outcome) => @players[id].acknowledge_end(note_id, outcome)
-    :tempo(tempo) => @change_tempo(id, tempo, now)
+    :tempo(tempo) => @change_tempo(id, tempo)
     :score(requested) => {
-      first = requested else max(@timeline.stamp_at(now).beat + 1 - page_beats, 0)
-      if first > horizon(@timeline, now).beat { fail :early }
+      first = requested else max(@timeline.stamp_at(@now).beat + 1 - page_beats, 0)
+      if first > horizon(@timeline, @now).beat { fail :early }
       @players[id].send_score(first)
     }
-    :bye => @remove(id, :left, now)
+    :bye => @remove(id, :left)
   }
 }
 
 // A note that has arrived before is accepted, but isn't forwarded again.
-fn Room.start_note(edit self, id: PlayerId, number: NoteNumber, note: Note, now: Micros)
-    fails Refusal {
+fn Room.start_note(edit self, id: PlayerId, number: NoteNumber, note: Note) fails Refusal {
   edit player = @players[id]
   if player.sync.estimate is none { fail :not_synced }
   if player.keyboard.is_stale(number) { fail :stale }
   if not player.keyboard.is_new(number) { return }
-  if note.start > horizon(@timeline, now) { fail :early }
+  if note.start > horizon(@timeline, @now) { fail :early }
   if player.keyboard.is_full() { fail :too_many_held }
-  @note_count += 1
-  player.keyboard.press(number, @note_count, now)
+  count_one(edit @note_count)
+  player.keyboard.press(number, @note_count, @now)
   player.hear_own(@note_count, note)
-  @forward(id, number, @note_count, note, now)
+  @forward(id, number, @note_count, note)
 }
 
 // Offers a note to everyone else whose clock is known, and tells its player who it was too late
 // for.
-fn Room.forward(
-  edit self,
-  id: PlayerId,
-  number: NoteNumber,
-  note_id: NoteId,
-  note: Note,
-  now: Micros,
-) {
-  @plan_delays_from(id, now)
+fn Room.forward(edit self, id: PlayerId, number: NoteNumber, note_id: NoteId, note: Note) {
+  proved require note_id >= 0 and note.start.beat <= last_beat
+
+  @plan_delays_from(id)
   var drops = List<Message>()
   for listener_id, edit listener in @players {
+    invariant every _, other in @players {
+      every source, _ in other.voices { @players.has(source) }
+    }
+
+    invariant every _, other in @players { other.plans_begin_by(@timeline.beat_at(@now)) }
+
     if listener_id == id { continue }
-    timing = listener.timing(@timeline, now) else continue
+    timing = listener.timing(@timeline, @now) else continue
     if not listener.hear(id, note_id, note, timing) { drops.push(:dropped(number, listener.name)) }
   }
 
   @players[id].outbox.append(drops)
 }
 
-fn Room.end_note(edit self, note_id: NoteId, stamp: Stamp, now: Micros) {
+fn Room.end_note(edit self, note_id: NoteId, stamp: Stamp) {
+  proved require stamp.beat <= last_beat
+
   for _, edit listener in @players {
-    listener.hear_ending(note_id, stamp, listener.timing(@timeline, now) else continue)
+    listener.hear_ending(note_id, stamp, listener.timing(@timeline, @now) else continue)
   }
 }
 
 // Schedules the change for the first of the player's phrase boundaries that breaks no promise.
-fn Room.change_tempo(edit self, id: PlayerId, tempo: Tempo, now: Micros) fails Refusal {
+fn Room.change_tempo(edit self, id: PlayerId, tempo: Tempo) fails Refusal {
   // The change comes after every slot that's planned, and every note that's on its way.
   claim @timeline == old @timeline
     or every _, player in @players { player.has_no_promise_from(@timeline.pivot) }
 
   if @timeline.ends_in(tempo) { return }
-  if @timeline.has_pending_change(now) { fail :tempo_pending }
+  if @timeline.has_pending_change(@now) { fail :tempo_pending }
 
   // A change forgets the tempo before the last one. Notes that were played in it may still be on
   // their way, and a newcomer's delay has to cover them.
-  if @players.any((_, player) => player.may_be_behind(@timeline.pivot_time, now)) {
+  if @players.any((_, player) => player.may_be_behind(@timeline.pivot_time, @now)) {
     fail :tempo_pending
   }
 
-  var earliest = horizon(@timeline, now).beat + 1
+  var earliest = horizon(@timeline, @now).beat + 1
   for _, player in @players {
+    invariant @timeline.beat_at(@now) < earliest <= last_beat + 1000
     invariant every done, other in @players {
       _rest.has(done) or every limit: Beat { limit < earliest or other.has_no_promise_from(limit) }
     }
@@ -167,28 +187,31 @@ fn Room.change_tempo(edit self, id: PlayerId, tempo: Tempo, now: Micros) fails R
     earliest = max(earliest, player.promised_until())
   }
 
+  spec beat = @timeline.beat_at(@now)
   @timeline.change_tempo(earliest.round_up(@players[id].phrasing.length), tempo)
+  prove @timeline.beat_at(@now) == beat
 }
 
 // Does whatever has fallen due.
-pub fn Room.tick(edit self, now: Micros) {
+pub fn Room.tick(edit self, now: Instant) {
+  @advance(now)
   for id in @players.keys() {
     stuck = @players[id].keyboard.release_stuck(now)
-    for note_id in stuck { @end_note(note_id, @timeline.stamp_at(now), now) }
+    for note_id in stuck { @end_note(note_id, @timeline.stamp_at(now)) }
 
-    if @players[id].reason_to_remove(now) is some(reason) { @remove(id, reason, now) }
+    if @players[id].reason_to_remove(now) is some(reason) { @remove(id, reason) }
   }
 
-  for id in @players.keys() { @plan_delays_from(id, now) }
+  for id in @players.keys() { @plan_delays_from(id) }
   for _, edit player in @players { player.tick(@timeline, now) }
 }
 
 // Brings up to date the delays with which the others hear a player.
-fn Room.plan_delays_from(edit self, id: PlayerId, now: Micros) {
+fn Room.plan_delays_from(edit self, id: PlayerId) {
   source = @players[id].as_source(id) else return
   for listener_id, edit listener in @players {
     if listener_id == id { continue }
-    listener.follow(source, listener.timing(@timeline, now) else continue)
+    listener.follow(source, listener.timing(@timeline, @now) else continue)
   }
 }
 

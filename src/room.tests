@@ -386,7 +386,8 @@ test "no command, however odd, stops the relay or keeps anyone from being dismis
   for (who, command, pause_ms) in steps {
     id = Int(who) + 1
     if band.room.players.has(id) {
-      band.room.run(id, command, band.now) catch _ {}
+      band.room.advance(band.now)
+      band.room.run(id, command) catch _ {}
     }
 
     band.run_until(band.now / 1000 + pause_ms)

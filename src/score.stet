@@ -15,7 +15,7 @@ const pitch_names = ["C", "C#", "D", "D#", "E", "F", "F#", "G", "G#", "A", "A#",
 pub data Entry {
   player: Name,
   note: Note,
-  delay: Int = 0,
+  delay: Beat = 0,
   is_late: Bool = false,
   end: Stamp? = none,
 }
@@ -26,6 +26,8 @@ pub fn Score.new() -> Score { Score {} }
 
 // A score is given every note from its first on, so the ids have no gaps.
 pub fn Score.add(edit self, id: NoteId, take entry: Entry) {
+  proved require id >= 0
+
   @entries.swap_remove(id - max_entries)
   @entries[id] = entry
 }

@@ -1,9 +1,10 @@
 // The socket, and who is at each address. One task owns the room, so nothing is shared.
 import net
 import tasks
+import ./assumptions { clock_has_failed }
 import ./player { PlayerId }
 import ./room { Room }
-import ./timeline { Micros, Tempo }
+import ./timeline { Instant, Micros, Tempo }
 import ./tokens { Signer }
 import ./wire { Message, Name, Refusal }
 
@@ -50,7 +51,9 @@ pub fn serve(socket: net.Socket, tempo: Tempo) -> Bool {
   true
 }
 
-fn Server.now(self) -> Micros { (Clock.monotonic() - @started).micros() }
+fn Server.now(self) -> Instant {
+  Instant.of((Clock.monotonic() - @started).micros()) else clock_has_failed()
+}
 
 // Handles the next datagram and those queued behind it. Returns false if the socket failed.
 fn Server.receive_batch(edit self, wait: Duration) -> Bool {

@@ -1,4 +1,5 @@
 // Estimates a player's clock offset and travel time from pings, much as NTP does.
+import ./assumptions { count_one }
 import ./timeline { Instant, Micros }
 
 const ping_interval: Micros = 250_000
@@ -48,7 +49,7 @@ pub fn Sync.next_ping(edit self, now: Instant) -> Int? {
   if now < @next_ping_at { return none }
   @next_ping_at = now + ping_interval
   @unanswered.retain((_, sent) => now - sent < timeout)
-  @ping_count += 1
+  count_one(edit @ping_count)
   @unanswered[@ping_count] = now
   @ping_count
 }

@@ -11,7 +11,11 @@ pub const last_instant = 1 << 52
 
 pub type Instant = Micros where 0 <= it <= last_instant
 
-pub type Beat = Int where 0 <= it
+// No piece gets as far as this while the clock lasts. A Beat has room for delays beyond it.
+pub const last_beat = 1 << 35
+pub const max_beat = 2 * last_beat
+
+pub type Beat = Int where 0 <= it <= max_beat
 pub type Tick = Int where 0 <= it < ticks_per_beat
 
 // Beats per minute.
@@ -32,6 +36,8 @@ pub Stamp is Shown {
 }
 
 pub fn Stamp.next_tick(self) -> Stamp {
+  proved require @beat < max_beat
+
   if @tick + 1 < ticks_per_beat {
     Stamp { ..self, tick: @tick + 1 }
   } else {
@@ -48,11 +54,16 @@ pub type Timeline {
   pub readonly length_before: BeatLength,
   pub readonly length_after: BeatLength,
 }
+  // The beats outlast the clock, and their times fit in an Int.
+  claim @pivot * shortest_beat <= @pivot_time <= last_instant + @pivot * longest_beat
+  claim @exact_start(last_beat) >= last_beat * shortest_beat
 
 fn beat_length(tempo: Tempo) -> BeatLength { micros_per_minute / tempo }
 
 // Returns a timeline whose beat 0 is at `start`.
-pub fn Timeline.new(start: Micros, tempo: Tempo) -> Timeline {
+pub fn Timeline.new(start: Instant, tempo: Tempo) -> Timeline {
+  claim result.beat_at(start) == 0
+
   length = beat_length(tempo)
   Timeline { pivot: 0, pivot_time: start, length_before: length, length_after: length }
 }
@@ -75,21 +86,54 @@ pub spec fn Timeline.exact_length(self, beat: Int) -> Int {
   @exact_start(beat + 1) - @exact_start(beat)
 }
 
+// A tick is the same share of its beat at any tempo.
+pub spec fn Timeline.exact_time(self, beat: Int, tick: Int) -> Int {
+  @exact_start(beat) + tick * @exact_length(beat) / 960
+}
+
+pub spec fn Timeline.beat_at(self, time: Int) -> Int {
+  opaque
+
+  claim @exact_start(result) <= time < @exact_start(result + 1)
+
+  if time < @pivot_time {
+    @pivot + (time - @pivot_time).floor_div(@length_before)
+  } else {
+    @pivot + (time - @pivot_time).floor_div(@length_after)
+  }
+}
+
+pub proof fn beats_are_in_order(timeline: Timeline, beat: Int, time: Int) {
+  claim (timeline.exact_start(beat) <= time) == (beat <= timeline.beat_at(time))
+}
+
+pub proof fn beats_never_go_back(timeline: Timeline, earlier: Int, later: Int) {
+  require earlier <= later
+  claim timeline.beat_at(earlier) <= timeline.beat_at(later)
+
+  beats_are_in_order(timeline, timeline.beat_at(earlier), later)
+}
+
 pub fn Timeline.start_of(self, beat: Beat) -> Micros {
   claim result == @exact_start(beat)
+  claim -(1 << 59) <= result <= 1 << 59
 
   @pivot_time + (beat - @pivot) * @length_of(beat)
 }
 
 pub fn Timeline.time_of(self, stamp: Stamp) -> Micros {
-  // A tick is the same share of its beat at any tempo.
-  claim result == @exact_start(stamp.beat) + stamp.tick * @exact_length(stamp.beat) / 960
+  claim result == @exact_time(stamp.beat, stamp.tick)
+  claim -(1 << 60) <= result <= 1 << 60
 
   @start_of(stamp.beat) + stamp.tick * @length_of(stamp.beat) / ticks_per_beat
 }
 
 // Returns where the piece is at `time`, which mustn't be before the previous pivot.
 pub fn Timeline.stamp_at(self, time: Micros) -> Stamp {
+  proved require 0 <= time < last_beat * shortest_beat and @beat_at(time) >= 0
+  claim result.beat == @beat_at(time) and result.beat < last_beat
+
+  proof beats_are_in_order(self, last_beat, time)
   elapsed = time - @pivot_time
   length = if elapsed < 0 { @length_before } else { @length_after }
   Stamp {
@@ -98,17 +142,24 @@ pub fn Timeline.stamp_at(self, time: Micros) -> Stamp {
   }
 }
 
-pub fn Timeline.has_pending_change(self, now: Micros) -> Bool { now < @pivot_time }
+pub fn Timeline.has_pending_change(self, now: Instant) -> Bool { now < @pivot_time }
 
 pub fn Timeline.ends_in(self, tempo: Tempo) -> Bool { @length_after == beat_length(tempo) }
 
 pub fn Timeline.change_tempo(edit self, from: Beat, tempo: Tempo) {
   require from >= @pivot
+  proved require @pivot_time <= last_instant
 
   // Nothing up to the change is moved, and each beat after it has the new tempo.
   claim every stamp: Stamp {
     if old @pivot <= stamp.beat and stamp <= Stamp { beat: from } {
       @time_of(stamp) == (old self).time_of(stamp)
+    }
+  }
+
+  claim every time: Instant {
+    if old @pivot_time <= time and (old self).beat_at(time) < from {
+      @beat_at(time) == (old self).beat_at(time)
     }
   }
 

@@ -1,6 +1,7 @@
 // How one player stands to the piece at one instant.
+import ./delay { Lag }
 import ./sync { Estimate }
-import ./timeline { Beat, Micros, Stamp, Timeline }
+import ./timeline { Beat, Instant, Micros, Stamp, Timeline, beats_never_go_back, last_beat }
 import ./wire { Anchor, Cue }
 
 // Delays are fixed this far ahead, so it's also how far ahead a note may be stamped.
@@ -9,14 +10,34 @@ const lookahead: Micros = 1_000_000
 // This allows for the time that the relay and the clients take to handle a note.
 const safety_margin: Micros = 20_000
 
-pub fn horizon(timeline: Timeline, now: Micros) -> Stamp { timeline.stamp_at(now + lookahead) }
+pub fn horizon(timeline: Timeline, now: Instant) -> Stamp {
+  proved require timeline.beat_at(now) >= 0
+  claim result.beat == timeline.beat_at(now + 1_000_000)
+  claim timeline.beat_at(now) <= result.beat < last_beat
 
-pub data Timing { now: Micros, timeline: Timeline, estimate: Estimate }
+  proof beats_never_go_back(timeline, now, now + lookahead)
+  timeline.stamp_at(now + lookahead)
+}
+
+pub type Timing {
+  pub readonly now: Instant,
+  pub readonly timeline: Timeline,
+  pub readonly estimate: Estimate,
+}
+  claim @timeline.beat_at(@now) >= 0
+
+pub fn Timing.new(now: Instant, timeline: Timeline, estimate: Estimate) -> Timing {
+  proved require timeline.beat_at(now) >= 0
+
+  Timing { now, timeline, estimate }
+}
+
+pub spec fn Timing.beat(self) -> Int { @timeline.beat_at(@now) }
 
 pub fn Timing.position(self) -> Stamp { @timeline.stamp_at(@now) }
 
 // Returns how long to allow for a note to come from the player with that estimate.
-pub fn Timing.lag_from(self, player: Estimate) -> Micros {
+pub fn Timing.lag_from(self, player: Estimate) -> Lag {
   player.worst_travel + @estimate.worst_travel + safety_margin
 }
 

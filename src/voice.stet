@@ -1,19 +1,22 @@
 // One player, as one listener hears them.
-import ./delay { Delay, Phrasing, longest_delay, slot_for, smallest_delay }
+import ./assumptions { count_one }
+import ./delay { Delay, Lag, Phrasing, longest_delay, slot_for, smallest_delay }
 import ./plan { Plan }
-import ./timeline { Micros, Stamp }
+import ./timeline { Stamp, last_beat }
 import ./timing { Timing, horizon }
 import ./wire { Name, Tally }
 
 pub type Voice {
   pub readonly name: Name,
-  pub readonly lag: Micros,
+  pub readonly lag: Lag,
   pub readonly delay: Delay,  // for what's being played now
   pub readonly plan: Plan,
   pub readonly tally: Tally = Tally {},
 }
 
-pub fn Voice.new(name: Name, phrasing: Phrasing, lag: Micros, timing: Timing) -> Voice {
+pub fn Voice.new(name: Name, phrasing: Phrasing, lag: Lag, timing: Timing) -> Voice {
+  claim result.plan.first_beat() <= timing.beat()
+
   beat = timing.position().beat
   delay = smallest_delay(phrasing, lag, timing.timeline, beat)
 
@@ -23,7 +26,10 @@ pub fn Voice.new(name: Name, phrasing: Phrasing, lag: Micros, timing: Timing) ->
 }
 
 // Keeps the plan ahead of the music.
-pub fn Voice.follow(edit self, lag: Micros, timing: Timing) {
+pub fn Voice.follow(edit self, lag: Lag, timing: Timing) {
+  proved require @plan.first_beat() <= timing.beat()
+  claim @plan.first_beat() <= timing.beat()
+
   beat = timing.position().beat
   @plan.extend(horizon(timing.timeline, timing.now).beat, lag, timing.timeline)
   @plan.forget_heard(beat)
@@ -33,15 +39,17 @@ pub fn Voice.follow(edit self, lag: Micros, timing: Timing) {
 
 // Counts a note that was played at `start`. Returns its slot, or none if it's too late for that.
 pub fn Voice.admit(edit self, start: Stamp, timing: Timing) -> Stamp? {
+  proved require start.beat <= last_beat
+
   // A phrase is missing from the plan only when its slots have all passed.
   slot = @plan.delay_at(start.beat).map(delay => slot_for(start, delay))
   if slot is some(stamp) and timing.can_reach(stamp) {
-    @tally.forwarded += 1
+    count_one(edit @tally.forwarded)
     stamp
   } else {
-    @tally.dropped += 1
+    count_one(edit @tally.dropped)
     none
   }
 }
 
-pub fn Voice.count_missed(edit self) { @tally.missed += 1 }
+pub fn Voice.count_missed(edit self) { count_one(edit @tally.missed) }

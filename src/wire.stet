@@ -1,7 +1,7 @@
 // The lines that players and the relay send each other.
 import ./delay { Delay, DelayUnit, PhraseLength, Phrasing }
 import ./sync { Estimate, Reading }
-import ./timeline { Beat, Micros, Stamp, Tempo, Tick }
+import ./timeline { Beat, Micros, Stamp, Tempo, Tick, max_beat }
 
 const name_characters = ascii_set_where(c => c is 'a'..='z' | '0'..='9' | '_' | '-')
 
@@ -99,7 +99,7 @@ pub fn parse(line: Str) -> Command? {
     ["ack", "off", id, outcome] => :ack_off(try whole_number(id), try Outcome.from_name(outcome))
     ["tempo", tempo] => :tempo(try Tempo.of(try whole_number(tempo)))
     ["score"] => :score(none)
-    ["score", first] => :score(try Beat.of(try whole_number(first)))
+    ["score", first] => :score(try parse_beat(first))
     ["bye"] => :bye
     else => none
   }
@@ -107,9 +107,12 @@ pub fn parse(line: Str) -> Command? {
 
 fn whole_number(word: Str) -> Int? { word.parse_digits(10) }
 
+// A beat beyond `max_beat` is refused as early, just as that one is.
+fn parse_beat(word: Str) -> Beat? { Beat.of(min(try whole_number(word), max_beat)) }
+
 fn parse_stamp(word: Str) -> Stamp? {
   (beat, tick) = word.cut(':')
-  Stamp { beat: try Beat.of(try whole_number(beat)), tick: try Tick.of(try whole_number(try tick)) }
+  Stamp { beat: try parse_beat(beat), tick: try Tick.of(try whole_number(try tick)) }
 }
 
 fn parse_note(pitch: Str, velocity: Str, start: Str) -> Note? {
