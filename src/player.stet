@@ -4,7 +4,7 @@ import ./deliveries { Deliveries, last_slot }
 import ./keyboard { Keyboard }
 import ./quota { Quota }
 import ./score { Entry, Score }
-import ./sync { Estimate, Sync }
+import ./sync { Estimate, Reading, Sync }
 import ./timeline { Beat, Instant, Micros, Stamp, Timeline, last_beat }
 import ./timing { Timing }
 import ./voice { Voice }
@@ -19,7 +19,7 @@ pub data Source { id: PlayerId, name: Name, estimate: Estimate }
 pub type Player {
   pub readonly name: Name,
   pub readonly phrasing: Phrasing,
-  pub sync: Sync,
+  pub readonly sync: Sync,
   pub quota: Quota,
   pub keyboard: Keyboard = Keyboard(),
   pub outbox: List<Message> = [],
@@ -32,6 +32,7 @@ pub type Player {
     delivery.end is not none or @voices.has(delivery.from)
   }
 
+  claim every _, _ in @voices { @sync.estimate is not none }
   claim every method except [follow, part_with] { have_same_plans(old @voices, @voices) }
 
 pub type Voices = Map<PlayerId, Voice>
@@ -43,6 +44,10 @@ pub spec fn have_same_plans(before: Voices, after: Voices) -> Bool {
 
 pub fn Player.new(name: Name, phrasing: Phrasing, now: Instant) -> Player {
   Player { name, phrasing, sync: Sync(now), quota: Quota(now) }
+}
+
+pub fn Player.record_pong(edit self, number: Int, reading: Reading, now: Instant) {
+  @sync.record_pong(number, reading, now)
 }
 
 // These two are none until the player's clock is known. Till then they neither play nor hear.
@@ -67,8 +72,8 @@ pub spec fn Player.plans_begin_by(self, beat: Int) -> Bool {
 
 // Brings the lag and the delays from `source` up to date.
 pub fn Player.follow(edit self, source: Source, timing: Timing) {
-  proved require @plans_begin_by(timing.beat())
-  claim @plans_begin_by(timing.beat())
+  proved require @sync.estimate == timing.estimate and @plans_begin_by(timing.beat())
+  claim @voices.has(source.id) and @plans_begin_by(timing.beat())
   claim every id, _ in @voices { id == source.id or (old @voices).has(id) }
 
   lag = timing.lag_from(source.estimate)

@@ -29,6 +29,10 @@ pub type Room {
   claim @note_count >= 0 and @timeline.beat_at(@now) >= 0
   claim every _, listener in @players { listener.plans_begin_by(@timeline.beat_at(@now)) }
 
+  claim every method except [join, remove, close, receive, run, tick] {
+    every id: PlayerId { @players.has(id) == (old @players).has(id) }
+  }
+
 pub fn Room.new(opening_tempo: Tempo) -> Room {
   Room { opening_tempo, timeline: Timeline(0, opening_tempo) }
 }
@@ -46,6 +50,8 @@ fn Room.advance(edit self, now: Instant) {
 // The first player in an empty room starts a new piece.
 pub fn Room.join(edit self, name: Name, phrasing: Phrasing, now: Instant) -> PlayerId
     fails Refusal {
+  claim never panics except [count_one, clock_has_failed]
+
   @advance(now)
   if @players.any((_, player) => player.name == name) { fail :name_taken }
   if @players.size >= max_players { fail :full }
@@ -57,6 +63,11 @@ pub fn Room.join(edit self, name: Name, phrasing: Phrasing, now: Instant) -> Pla
 
 // This ends both the notes that the player was holding and those that they were hearing.
 fn Room.remove(edit self, id: PlayerId, reason: Farewell) {
+  proved require @players.has(id)
+  claim every other: PlayerId {
+    @players.has(other) == (other != id and (old @players).has(other))
+  }
+
   var player = @players.swap_remove(id) else panic("only a player who is here can leave")
   for _, edit listener in @players { listener.part_with(id, @timeline, @now) }
   for other in player.voices.keys() { player.part_with(other, @timeline, @now) }
@@ -66,12 +77,16 @@ fn Room.remove(edit self, id: PlayerId, reason: Farewell) {
 }
 
 pub fn Room.close(edit self, now: Instant) {
+  claim never panics except [count_one, clock_has_failed]
+
   @advance(now)
   for id in @players.keys() { @remove(id, :shutdown) }
 }
 
 // Handles the lines of one datagram, as far as the first that's malformed.
 pub fn Room.receive(edit self, id: PlayerId, text: Str, now: Instant) {
+  claim never panics except [count_one, clock_has_failed]
+
   @advance(now)
   for line in text.lines() {
     if not @players.has(id) { return }
@@ -94,12 +109,15 @@ fn needs_ok(command: Command) -> Bool {
 }
 
 fn Room.run(edit self, id: PlayerId, command: Command) fails Refusal {
+  proved require @players.has(id)
+  claim @players.has(id) or (succeeds and command is :bye)
+
   if not @players[id].quota.spend(command, @now) { fail :too_fast }
   match command {
     :join(name, phrasing) => {
       if name != @players[id].name or phrasing != @players[id].phrasing { fail :already_joined }
     }
-    :pong(number, reading) => @players[id].sync.record_pong(number, reading, @now)
+    :pong(number, reading) => @players[id].record_pong(number, reading, @now)
     :on(number, note) => @start_note(id, number, note)
     :off(number, note, end) => {
       if end > horizon(@timeline, @now) { fail :early }
@@ -120,6 +138,8 @@ fn Room.run(edit self, id: PlayerId, command: Command) fails Refusal {
 
 // A note that has arrived before is accepted, but isn't forwarded again.
 fn Room.start_note(edit self, id: PlayerId, number: NoteNumber, note: Note) fails Refusal {
+  proved require @players.has(id)
+
   edit player = @players[id]
   if player.sync.estimate is none { fail :not_synced }
   if player.keyboard.is_stale(number) { fail :stale }
@@ -135,6 +155,7 @@ fn Room.start_note(edit self, id: PlayerId, number: NoteNumber, note: Note) fail
 // Offers a note to everyone else whose clock is known, and tells its player who it was too late
 // for.
 fn Room.forward(edit self, id: PlayerId, number: NoteNumber, note_id: NoteId, note: Note) {
+  proved require @players.has(id) and @players[id].sync.estimate is not none
   proved require note_id >= 0 and note.start.beat <= last_beat
 
   @plan_delays_from(id)
@@ -145,6 +166,10 @@ fn Room.forward(edit self, id: PlayerId, number: NoteNumber, note_id: NoteId, no
     }
 
     invariant every _, other in @players { other.plans_begin_by(@timeline.beat_at(@now)) }
+    invariant @players.has(id)
+    invariant every other_id, other in @players {
+      other_id == id or other.sync.estimate is none or other.voices.has(id)
+    }
 
     if listener_id == id { continue }
     timing = listener.timing(@timeline, @now) else continue
@@ -162,8 +187,17 @@ fn Room.end_note(edit self, note_id: NoteId, stamp: Stamp) {
   }
 }
 
+fn Room.end_stuck_notes(edit self, id: PlayerId) {
+  proved require @players.has(id)
+
+  stuck = @players[id].keyboard.release_stuck(@now)
+  for note_id in stuck { @end_note(note_id, @timeline.stamp_at(@now)) }
+}
+
 // Schedules the change for the first of the player's phrase boundaries that breaks no promise.
 fn Room.change_tempo(edit self, id: PlayerId, tempo: Tempo) fails Refusal {
+  proved require @players.has(id)
+
   // The change comes after every slot that's planned, and every note that's on its way.
   claim @timeline == old @timeline
     or every _, player in @players { player.has_no_promise_from(@timeline.pivot) }
@@ -194,11 +228,14 @@ fn Room.change_tempo(edit self, id: PlayerId, tempo: Tempo) fails Refusal {
 
 // Does whatever has fallen due.
 pub fn Room.tick(edit self, now: Instant) {
-  @advance(now)
-  for id in @players.keys() {
-    stuck = @players[id].keyboard.release_stuck(now)
-    for note_id in stuck { @end_note(note_id, @timeline.stamp_at(now)) }
+  claim never panics except [count_one, clock_has_failed]
 
+  @advance(now)
+  ids = @players.keys()
+  for at, id in ids {
+    invariant every later in at..ids.size { @players.has(ids[later]) }
+
+    @end_stuck_notes(id)
     if @players[id].reason_to_remove(now) is some(reason) { @remove(id, reason) }
   }
 
@@ -208,8 +245,19 @@ pub fn Room.tick(edit self, now: Instant) {
 
 // Brings up to date the delays with which the others hear a player.
 fn Room.plan_delays_from(edit self, id: PlayerId) {
+  proved require @players.has(id)
+  claim every listener_id, listener in @players {
+    if listener_id != id and listener.sync.estimate is not none {
+      listener.voices.has(id) or old @players[id].sync.estimate is none
+    }
+  }
+
   source = @players[id].as_source(id) else return
   for listener_id, edit listener in @players {
+    invariant every done, other in @players {
+      _rest.has(done) or done == id or other.sync.estimate is none or other.voices.has(id)
+    }
+
     if listener_id == id { continue }
     listener.follow(source, listener.timing(@timeline, @now) else continue)
   }

@@ -55,12 +55,16 @@ fn Entry.cells(self, first: Beat) -> (Int, Int) {
 }
 
 fn Entry.is_on_page(self, first: Beat) -> Bool {
+  claim never panics
+
   (from, to) = @cells(first)
   from < page_cells and if @is_late { from >= 0 } else { to > 0 }
 }
 
 // Returns the page that begins at `first`: a ruler, a row for each pitch in use, and a key.
 pub fn Score.draw(self, first: Beat, phrase: PhraseLength) -> List<Text> {
+  claim never panics
+
   var ids = @entries.filter_map((id, entry) => if entry.is_on_page(first) { id } else { none })
 
   // Where notes of one pitch overlap, the one that was struck last is on top.
@@ -90,6 +94,8 @@ pub fn Score.draw(self, first: Beat, phrase: PhraseLength) -> List<Text> {
 
 // Each player gets the first letter of their name that's still free, or else any that is.
 fn choose_letters(names: [Name]) -> Map<Name, u8> {
+  claim every name in names { result.has(name) }
+
   var letters = Map<Name, u8>(), taken = Set<u8>()
   for name in names {
     choices = name.upper_ascii() + "ABCDEFGHIJKLMNOPQRSTUVWXYZ"
@@ -106,6 +112,8 @@ type Cell = rest | held(u8) | struck(u8) | together | late
 type Row { cells: [Cell; page_cells] = [:rest; page_cells] }
 
 fn Row.paint(edit self, entry: Entry, letter: u8, first: Beat) {
+  require entry.is_on_page(first)
+
   (from, to) = entry.cells(first)
   if entry.is_late {
     @cells[from] = :late
