@@ -85,6 +85,47 @@ test "a restarted client can join once its earlier visit has timed out" {
   })
 }
 
+test "nonsense is refused, and nothing after a bye is read" {
+  with_relay(() => {
+    token = get_token("ann")
+    expect send("ann", token) == ""
+    expect send("ann", "{token} sing") == "refused malformed sing\n"
+    replies = send("ann", "{token} join ann 4 beats\nbye\njoin ann 4 beats") + drain("ann")
+    expect replies == "ok join ann 4 beats\nbye left\n"
+    expect send("ann", "{token} join ann 4 beats").starts_with("ok join")
+  })
+}
+
+// Answers pings until the relay knows the client's clock, and returns the token.
+fn join_and_sync(client: Str) -> Text {
+  token = join(client)
+  var answer = ""
+  for _ in 0..20 {
+    reply = send(client, replace(edit answer, ""))
+    if reply.contains("\nbeat ") { return token }
+    if reply.words().list()[..] is ["ping", ping] {
+      answer = "{token} pong {ping} {checkpoint().at * 1000}"
+    }
+  }
+
+  panic("the relay never sent the beat")
+}
+
+test "a note that's held at a shutdown is ended before the bye" {
+  with_relay(() => {
+    _ = join_and_sync("ann")
+    token = join_and_sync("ben")
+    _ = send("ben", "{token} on 1 60 90 5:320")
+    send_sigterm()
+    heard = drain("ann")
+    lines = heard.lines()
+    start = lines.first_where(line => line.starts_with("on ")) else panic("no note came")
+    expect start.starts_with("on 1 ben 60 90 6:320 ")
+    expect lines[lines.size - 3].starts_with("off {start.trim_prefix("on ")} 6:321 ")
+    expect lines.last_items(2).join("\n") == "gone ben 1 0 0\nbye shutdown"
+  })
+}
+
 test "a shutdown is prompt, and the players are told" {
   with_relay(() => {
     _ = join("ann")

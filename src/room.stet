@@ -17,7 +17,7 @@ pub type Room {
   timeline: Timeline,
   now: Instant = 0,
   players: Map<PlayerId, Player> = Map(),
-  visit_count: Int = 0,
+  pub readonly visit_count: Int = 0,
   note_count: Int = 0,
   last_mail: List<Mail> = [],  // for those who have just left
 }
@@ -33,7 +33,27 @@ pub type Room {
     every id: PlayerId { @players.has(id) == (old @players).has(id) }
   }
 
+  // A visit has one last mail, and nothing after it.
+  claim every id, _ in @players { id <= @visit_count }
+  claim every mail in @last_mail { mail.to <= @visit_count and not @players.has(mail.to) }
+  claim is_in_order(@last_mail)
+  claim every method except [join] {
+    every id: PlayerId { (old self).may_write_to(id) or not @may_write_to(id) }
+  }
+
+pub spec fn Room.may_write_to(self, id: PlayerId) -> Bool {
+  @players.has(id) or any mail in @last_mail { mail.to == id }
+}
+
+pub spec fn is_in_order(mail: [Mail]) -> Bool {
+  every later in 0..mail.size, earlier in 0..later {
+    not mail[earlier].is_last or mail[earlier].to != mail[later].to
+  }
+}
+
 pub fn Room.new(opening_tempo: Tempo) -> Room {
+  claim every id: PlayerId { not result.may_write_to(id) }
+
   Room { opening_tempo, timeline: Timeline(0, opening_tempo) }
 }
 
@@ -50,7 +70,11 @@ fn Room.advance(edit self, now: Instant) {
 // The first player in an empty room starts a new piece.
 pub fn Room.join(edit self, name: Name, phrasing: Phrasing, now: Instant) -> PlayerId
     fails Refusal {
-  claim never panics except [count_one, clock_has_failed]
+  claim @visit_count >= old @visit_count
+  claim if succeeds { old @visit_count < result <= @visit_count }
+  claim every id: PlayerId {
+    if @may_write_to(id) { (old self).may_write_to(id) or (succeeds and id == result) }
+  }
 
   @advance(now)
   if @players.any((_, player) => player.name == name) { fail :name_taken }
@@ -77,16 +101,12 @@ fn Room.remove(edit self, id: PlayerId, reason: Farewell) {
 }
 
 pub fn Room.close(edit self, now: Instant) {
-  claim never panics except [count_one, clock_has_failed]
-
   @advance(now)
   for id in @players.keys() { @remove(id, :shutdown) }
 }
 
 // Handles the lines of one datagram, as far as the first that's malformed.
 pub fn Room.receive(edit self, id: PlayerId, text: Str, now: Instant) {
-  claim never panics except [count_one, clock_has_failed]
-
   @advance(now)
   for line in text.lines() {
     if not @players.has(id) { return }
@@ -228,8 +248,6 @@ fn Room.change_tempo(edit self, id: PlayerId, tempo: Tempo) fails Refusal {
 
 // Does whatever has fallen due.
 pub fn Room.tick(edit self, now: Instant) {
-  claim never panics except [count_one, clock_has_failed]
-
   @advance(now)
   ids = @players.keys()
   for at, id in ids {
@@ -264,6 +282,11 @@ fn Room.plan_delays_from(edit self, id: PlayerId) {
 }
 
 pub fn Room.take_mail(edit self) -> List<Mail> {
+  claim is_in_order(result)
+  claim every mail in result {
+    (old self).may_write_to(mail.to) and not (mail.is_last and @may_write_to(mail.to))
+  }
+
   var mail = replace(edit @last_mail, [])
   for id, edit player in @players {
     if not player.outbox.is_empty() {

@@ -55,16 +55,12 @@ fn Entry.cells(self, first: Beat) -> (Int, Int) {
 }
 
 fn Entry.is_on_page(self, first: Beat) -> Bool {
-  claim never panics
-
   (from, to) = @cells(first)
   from < page_cells and if @is_late { from >= 0 } else { to > 0 }
 }
 
 // Returns the page that begins at `first`: a ruler, a row for each pitch in use, and a key.
 pub fn Score.draw(self, first: Beat, phrase: PhraseLength) -> List<Text> {
-  claim never panics
-
   var ids = @entries.filter_map((id, entry) => if entry.is_on_page(first) { id } else { none })
 
   // Where notes of one pitch overlap, the one that was struck last is on top.

@@ -1,7 +1,7 @@
 // The socket, and who is at each address. One task owns the room, so nothing is shared.
 import net
 import tasks
-import ./assumptions { clock_has_failed }
+import ./assumptions { clock_has_failed, count_one }
 import ./player { PlayerId }
 import ./room { Room }
 import ./timeline { Instant, Micros, Tempo }
@@ -28,9 +28,19 @@ type Server {
   sessions: Map<net.Peer, Session> = Map(),
   addresses: Map<PlayerId, net.Peer> = Map(),
 }
+  // Each player has one address, for both their lines and their mail.
+  claim every address, session in @sessions { @addresses.get(session.player) == address }
+  claim every player, address in @addresses {
+    player <= @room.visit_count and @sessions.get(address)?.player == player
+  }
+
+  claim every player: PlayerId { @addresses.has(player) or not @room.may_write_to(player) }
 
 // Runs the relay. Returns true if it was canceled, and false if the socket failed.
 pub fn serve(socket: net.Socket, tempo: Tempo) -> Bool {
+  // A panic would leave every held note unended, and no datagram can cause one.
+  claim never panics except [count_one, clock_has_failed]
+
   var server = Server { socket, signer: Signer(), started: Clock.monotonic(), room: Room(tempo) }
   var next_tick = 0
   while not tasks.is_canceled() {
@@ -113,7 +123,10 @@ fn Server.find_or_join(edit self, sender: net.Peer, token: Str, line: Str) -> Pl
 }
 
 fn Server.send_mail(edit self) {
-  for mail in @room.take_mail() {
+  batch = @room.take_mail()
+  for at, mail in batch {
+    invariant every later in at..batch.size { @addresses.has(batch[later].to) }
+
     address = @addresses[mail.to]
     @send(address, mail.messages)
     if mail.is_last {

@@ -57,8 +57,6 @@ pub fn Sync.next_ping(edit self, now: Instant) -> Int? {
 // `reading` is what the player's clock said when the ping arrived. Only a ping's first answer
 // counts, and only if it comes before the timeout.
 pub fn Sync.record_pong(edit self, number: Int, reading: Reading, now: Instant) {
-  claim never panics
-
   // A clock that's known stays known.
   claim old @estimate is none or @estimate is not none
 
