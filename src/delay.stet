@@ -16,8 +16,12 @@ pub type DelayUnit = beats | phrases
 // How a listener wants to hear the others. Their phrases begin at the multiples of `length`.
 pub data Phrasing { length: PhraseLength, unit: DelayUnit }
 
+spec fn Phrasing.is_musical(self, delay: Int) -> Bool {
+  delay >= 1 and (delay % @length == 0 or (@unit == :beats and @length % delay == 0))
+}
+
 fn Phrasing.allows(self, delay: Delay) -> Bool {
-  claim result == (delay % @length == 0 or (@unit == :beats and @length % delay == 0))
+  claim result == @is_musical(delay)
 
   match @unit {
     :phrases => delay % @length == 0
@@ -51,6 +55,24 @@ spec fn leaves_time(delay: Int, lag: Int, timeline: Timeline, first: Int, last: 
   }
 }
 
+// Whether `delay` is the smallest musical one that covers `lag` for the phrase at `start`.
+pub spec fn is_smallest(
+  delay: Int,
+  phrasing: Phrasing,
+  lag: Int,
+  timeline: Timeline,
+  start: Int,
+) -> Bool {
+  opaque
+
+  end = start + phrasing.length
+  phrasing.is_musical(delay)
+    and leaves_time(delay, lag, timeline, start, end)
+    and every shorter in 1..delay {
+      not (phrasing.is_musical(shorter) and leaves_time(shorter, lag, timeline, start, end))
+    }
+}
+
 // Returns a delay that covers the lag at any tempo.
 pub fn longest_delay(phrasing: Phrasing, lag: Lag) -> Delay {
   claim result % phrasing.length == 0 and result * shortest_beat >= lag
@@ -62,13 +84,8 @@ pub fn longest_delay(phrasing: Phrasing, lag: Lag) -> Delay {
 pub fn smallest_delay(phrasing: Phrasing, lag: Lag, timeline: Timeline, start: Beat) -> Delay {
   proved require start <= last_beat
   claim terminates
-  claim phrasing.allows(result) and result <= longest_delay(phrasing, lag)
-  claim leaves_time(result, lag, timeline, start, start + phrasing.length)
-  claim every shorter in 1..result {
-    if phrasing.allows(shorter) {
-      not leaves_time(shorter, lag, timeline, start, start + phrasing.length)
-    }
-  }
+  claim is_smallest(result, phrasing, lag, timeline, start)
+  claim result <= longest_delay(phrasing, lag)
 
   // The next phrase's first beat is included for the sake of the notes just before it.
   end = start + phrasing.length

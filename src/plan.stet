@@ -1,6 +1,6 @@
 // The delays with which one listener hears one player, phrase by phrase. A phrase's delay is fixed
 // shortly before the phrase begins, and stays whatever the lag does afterward.
-import ./delay { Delay, Lag, Phrasing, max_delay, smallest_delay }
+import ./delay { Delay, Lag, Phrasing, is_smallest, max_delay, smallest_delay }
 import ./timeline { Beat, Timeline, last_beat }
 
 pub type Plan {
@@ -15,7 +15,8 @@ pub spec fn Plan.first_beat(self) -> Int { @first_phrase * @phrasing.length }
 // Returns a plan that will begin with the phrase that `beat` is in.
 pub fn Plan.new(phrasing: Phrasing, beat: Beat) -> Plan {
   proved require beat <= last_beat
-  claim result.first_beat() <= beat
+  claim result.phrasing == phrasing and result.first_beat() <= beat
+  claim every other: Beat { result.delay_at(other) is none }
 
   Plan { phrasing, first_phrase: beat / phrasing.length }
 }
@@ -29,6 +30,43 @@ pub fn Plan.delay_at(self, beat: Beat) -> Delay? {
 pub proof fn one_delay_for_each_phrase(plan: Plan, beat: Beat, next: Beat) {
   require next == beat + 1, next % plan.phrasing.length != 0
   claim plan.delay_at(next) == plan.delay_at(beat)
+}
+
+// Each delay of `before` is still there, unless its slot had passed by the beat `now`. Then it's
+// gone for good.
+pub spec fn Plan.keeps(self, before: Plan, now: Int) -> Bool {
+  opaque
+
+  claim result or self != before
+
+  @first_beat() >= before.first_beat() and every beat: Beat {
+    if before.delay_at(beat) is some(fixed) {
+      @delay_at(beat) == fixed or (beat < @first_beat() and beat + fixed < now)
+    }
+  }
+}
+
+pub proof fn keeps_twice(first: Plan, second: Plan, third: Plan, earlier: Int, now: Int) {
+  require second.keeps(first, earlier), third.keeps(second, now), earlier <= now
+
+  about second.keeps(first, earlier), third.keeps(second, now)
+  claim third.keeps(first, now)
+}
+
+// Each delay that `before` didn't have is the smallest for its phrase.
+pub spec fn Plan.adds_smallest(self, before: Plan?, lag: Int, timeline: Timeline) -> Bool {
+  every beat: Beat {
+    if before?.delay_at(beat) is none and @delay_at(beat) is some(delay) {
+      is_smallest(delay, @phrasing, lag, timeline, beat / @phrasing.length * @phrasing.length)
+    }
+  }
+}
+
+// No beat lacks a delay, from the plan's start to `last`.
+pub spec fn Plan.reaches(self, last: Int) -> Bool {
+  every beat: Beat {
+    if @first_beat() <= beat <= last { @delay_at(beat) is not none }
+  }
 }
 
 fn Plan.phrase_start(self, index: Size) -> Beat {
@@ -48,14 +86,20 @@ pub fn Plan.extend(edit self, through: Beat, lag: Lag, timeline: Timeline) {
     if (old self).delay_at(beat) is some(fixed) { @delay_at(beat) == fixed }
   }
 
-  claim every index in old @delays.size..@delays.size {
-    @delays[index] == smallest_delay(@phrasing, lag, timeline, @phrase_start(index))
-  }
-
-  claim @delay_at(through) is not none or through < @first_beat()
+  claim @adds_smallest(old self, lag, timeline) and @reaches(through)
   claim @first_beat() == (old self).first_beat()
 
   while @first_phrase + @delays.size <= through / @phrasing.length {
+    invariant every index in old @delays.size..@delays.size {
+      is_smallest(
+        @delays[index],
+        @phrasing,
+        lag,
+        timeline,
+        (@first_phrase + index) * @phrasing.length,
+      )
+    }
+
     @delays.push(smallest_delay(@phrasing, lag, timeline, @phrase_start(@delays.size)))
   }
 }
@@ -79,11 +123,9 @@ pub fn Plan.fixed_until(self) -> Beat {
 
 // Drops the oldest phrase, if its notes would all be too late by the beat `now`.
 pub fn Plan.forget_heard(edit self, now: Beat) {
-  claim @first_beat() <= max((old self).first_beat(), now)
+  claim @keeps(old self, now) and @first_beat() <= max((old self).first_beat(), now)
   claim every beat: Beat {
-    if (old self).delay_at(beat) is some(fixed) {
-      @delay_at(beat) == fixed or (@delay_at(beat) is none and beat + fixed < now)
-    }
+    @delay_at(beat) == if beat < @first_beat() { none } else { (old self).delay_at(beat) }
   }
 
   if not @delays.is_empty() and @echo_end(0) <= now {

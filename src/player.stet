@@ -32,7 +32,10 @@ pub type Player {
     delivery.end is not none or @voices.has(delivery.from)
   }
 
-  claim every _, _ in @voices { @sync.estimate is not none }
+  claim every _, voice in @voices {
+    @sync.estimate is not none and voice.plan.phrasing == @phrasing
+  }
+
   claim every method except [follow, part_with] { have_same_plans(old @voices, @voices) }
 
 pub type Voices = Map<PlayerId, Voice>
@@ -70,11 +73,45 @@ pub spec fn Player.plans_begin_by(self, beat: Int) -> Bool {
   every _, voice in @voices { voice.plan.first_beat() <= beat }
 }
 
+// Each delay that `before` had fixed is still there, unless its slot had passed by the beat `now`.
+pub spec fn Player.keeps_delays(self, before: Player, now: Int) -> Bool {
+  opaque
+
+  every from, voice in before.voices {
+    @voices.get(from) is some(after) and after.plan.keeps(voice.plan, now)
+  }
+}
+
+// Each delay from that player that `before` didn't have is the smallest for the pair's lag.
+pub spec fn Player.has_planned(
+  self,
+  before: Player,
+  from: PlayerId,
+  theirs: Estimate,
+  timeline: Timeline,
+) -> Bool {
+  opaque
+
+  @sync.estimate is some(ours)
+    and @voices.get(from) is some(voice)
+    and voice.plan.adds_smallest(
+      before.voices.get(from)?.plan,
+      theirs.worst_travel + ours.worst_travel + 20_000,
+      timeline,
+    )
+}
+
 // Brings the lag and the delays from `source` up to date.
 pub fn Player.follow(edit self, source: Source, timing: Timing) {
   proved require @sync.estimate == timing.estimate and @plans_begin_by(timing.beat())
   claim @voices.has(source.id) and @plans_begin_by(timing.beat())
   claim every id, _ in @voices { id == source.id or (old @voices).has(id) }
+  claim every id, voice in old @voices { id == source.id or @voices.get(id) == voice }
+
+  // A fixed delay stays, and a new one is the smallest for this pair's lag.
+  claim @keeps_delays(old self, timing.beat())
+  claim @has_planned(old self, source.id, source.estimate, timing.timeline)
+  claim @voices[source.id].plan.reaches(timing.horizon_beat())
 
   lag = timing.lag_from(source.estimate)
   if not @voices.has(source.id) {
@@ -171,6 +208,7 @@ pub fn Player.send_score(edit self, first: Beat) {
 pub fn Player.part_with(edit self, other: PlayerId, timeline: Timeline, now: Instant) {
   proved require timeline.beat_at(now) >= 0
   claim every id, _ in @voices { id != other and (old @voices).has(id) }
+  claim every id, voice in old @voices { id == other or @voices.get(id) == voice }
 
   if not @voices.has(other) { return }
   timing = @timing(timeline, now) else panic("a player hears nobody until their clock is known")

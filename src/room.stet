@@ -26,8 +26,8 @@ pub type Room {
     every source, _ in listener.voices { @players.has(source) }
   }
 
-  claim @note_count >= 0 and @timeline.beat_at(@now) >= 0
-  claim every _, listener in @players { listener.plans_begin_by(@timeline.beat_at(@now)) }
+  claim @note_count >= 0 and @beat() >= 0
+  claim every _, listener in @players { listener.plans_begin_by(@beat()) }
 
   claim every method except [join, remove, close, receive, run, tick] {
     every id: PlayerId { @players.has(id) == (old @players).has(id) }
@@ -40,6 +40,35 @@ pub type Room {
   claim every method except [join] {
     every id: PlayerId { (old self).may_write_to(id) or not @may_write_to(id) }
   }
+
+  claim every method except [join] {
+    (old self).beat() <= @beat() and every id, _ in @players { (old @players).has(id) }
+  }
+
+  claim every method { @keeps_delays(old self) }
+
+spec fn Room.beat(self) -> Int { @timeline.beat_at(@now) }
+
+// While both players stay, no delay that's been fixed between them changes.
+spec fn Room.keeps_delays(self, before: Room) -> Bool {
+  opaque
+
+  every id, listener in before.players {
+    every source, voice in listener.voices {
+      if @players.has(id) and @players.has(source) {
+        @players[id].voices.get(source) is some(after) and after.plan.keeps(voice.plan, @beat())
+      }
+    }
+  }
+}
+
+proof fn keeps_delays_twice(first: Room, second: Room, third: Room) {
+  require second.keeps_delays(first), third.keeps_delays(second), second.beat() <= third.beat()
+  require every id, _ in third.players { second.players.has(id) }
+
+  about second.keeps_delays(first), third.keeps_delays(second)
+  claim third.keeps_delays(first)
+}
 
 pub spec fn Room.may_write_to(self, id: PlayerId) -> Bool {
   @players.has(id) or any mail in @last_mail { mail.to == id }
@@ -102,13 +131,21 @@ fn Room.remove(edit self, id: PlayerId, reason: Farewell) {
 
 pub fn Room.close(edit self, now: Instant) {
   @advance(now)
-  for id in @players.keys() { @remove(id, :shutdown) }
+  ids = @players.keys()
+  for at, id in ids {
+    invariant every later in at..ids.size { @players.has(ids[later]) }
+    invariant @keeps_delays(old self)
+
+    @remove(id, :shutdown)
+  }
 }
 
 // Handles the lines of one datagram, as far as the first that's malformed.
 pub fn Room.receive(edit self, id: PlayerId, text: Str, now: Instant) {
   @advance(now)
   for line in text.lines() {
+    invariant @keeps_delays(old self)
+
     if not @players.has(id) { return }
     command = wire.parse(line) else return @players[id].outbox.push(:refused(:malformed, line))
     @run(id, command) catch reason {
@@ -185,7 +222,7 @@ fn Room.forward(edit self, id: PlayerId, number: NoteNumber, note_id: NoteId, no
       every source, _ in other.voices { @players.has(source) }
     }
 
-    invariant every _, other in @players { other.plans_begin_by(@timeline.beat_at(@now)) }
+    invariant every _, other in @players { other.plans_begin_by(@beat()) }
     invariant @players.has(id)
     invariant every other_id, other in @players {
       other_id == id or other.sync.estimate is none or other.voices.has(id)
@@ -233,7 +270,7 @@ fn Room.change_tempo(edit self, id: PlayerId, tempo: Tempo) fails Refusal {
 
   var earliest = horizon(@timeline, @now).beat + 1
   for _, player in @players {
-    invariant @timeline.beat_at(@now) < earliest <= last_beat + 1000
+    invariant @beat() < earliest <= last_beat + 1000
     invariant every done, other in @players {
       _rest.has(done) or every limit: Beat { limit < earliest or other.has_no_promise_from(limit) }
     }
@@ -241,9 +278,9 @@ fn Room.change_tempo(edit self, id: PlayerId, tempo: Tempo) fails Refusal {
     earliest = max(earliest, player.promised_until())
   }
 
-  spec beat = @timeline.beat_at(@now)
+  spec beat = @beat()
   @timeline.change_tempo(earliest.round_up(@players[id].phrasing.length), tempo)
-  prove @timeline.beat_at(@now) == beat
+  prove @beat() == beat
 }
 
 // Does whatever has fallen due.
@@ -252,13 +289,26 @@ pub fn Room.tick(edit self, now: Instant) {
   ids = @players.keys()
   for at, id in ids {
     invariant every later in at..ids.size { @players.has(ids[later]) }
+    invariant @keeps_delays(old self)
 
     @end_stuck_notes(id)
     if @players[id].reason_to_remove(now) is some(reason) { @remove(id, reason) }
   }
 
-  for id in @players.keys() { @plan_delays_from(id) }
-  for _, edit player in @players { player.tick(@timeline, now) }
+  @plan_delays()
+  @tick_players()
+}
+
+fn Room.tick_players(edit self) {
+  for _, edit player in @players { player.tick(@timeline, @now) }
+}
+
+fn Room.plan_delays(edit self) {
+  for id in @players.keys() {
+    invariant @keeps_delays(old self)
+
+    @plan_delays_from(id)
+  }
 }
 
 // Brings up to date the delays with which the others hear a player.
@@ -270,10 +320,24 @@ fn Room.plan_delays_from(edit self, id: PlayerId) {
     }
   }
 
+  claim if old @players[id].sync.estimate is some(estimate) {
+    every listener_id, listener in @players {
+      if listener_id != id and listener.sync.estimate is not none {
+        listener.has_planned(old @players[listener_id], id, estimate, @timeline)
+      }
+    }
+  }
+
   source = @players[id].as_source(id) else return
   for listener_id, edit listener in @players {
-    invariant every done, other in @players {
-      _rest.has(done) or done == id or other.sync.estimate is none or other.voices.has(id)
+    invariant every key, other in @players {
+      (old @players).get(key) is some(before)
+        and if _rest.has(key) or key == id or before.sync.estimate is none {
+          identical(other, before)
+        } else {
+          other.has_planned(before, id, source.estimate, @timeline)
+            and other.keeps_delays(before, @beat())
+        }
     }
 
     if listener_id == id { continue }

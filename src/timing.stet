@@ -34,6 +34,8 @@ pub fn Timing.new(now: Instant, timeline: Timeline, estimate: Estimate) -> Timin
 
 pub spec fn Timing.beat(self) -> Int { @timeline.beat_at(@now) }
 
+pub spec fn Timing.horizon_beat(self) -> Int { @timeline.beat_at(@now + 1_000_000) }
+
 pub fn Timing.position(self) -> Stamp { @timeline.stamp_at(@now) }
 
 // Returns how long to allow for a note to come from the player with that estimate.

@@ -2,7 +2,7 @@
 import ./assumptions { count_one }
 import ./delay { Delay, Lag, Phrasing, longest_delay, slot_for, smallest_delay }
 import ./plan { Plan }
-import ./timeline { Stamp, last_beat }
+import ./timeline { Beat, Stamp, last_beat }
 import ./timing { Timing, horizon }
 import ./wire { Name, Tally }
 
@@ -15,7 +15,8 @@ pub type Voice {
 }
 
 pub fn Voice.new(name: Name, phrasing: Phrasing, lag: Lag, timing: Timing) -> Voice {
-  claim result.plan.first_beat() <= timing.beat()
+  claim result.plan.phrasing == phrasing and result.plan.first_beat() <= timing.beat()
+  claim every beat: Beat { result.plan.delay_at(beat) is none }
 
   beat = timing.position().beat
   delay = smallest_delay(phrasing, lag, timing.timeline, beat)
@@ -28,7 +29,13 @@ pub fn Voice.new(name: Name, phrasing: Phrasing, lag: Lag, timing: Timing) -> Vo
 // Keeps the plan ahead of the music.
 pub fn Voice.follow(edit self, lag: Lag, timing: Timing) {
   proved require @plan.first_beat() <= timing.beat()
-  claim @plan.first_beat() <= timing.beat()
+  claim @plan.phrasing == old @plan.phrasing and @plan.first_beat() <= timing.beat()
+  claim @plan.keeps(old @plan, timing.beat())
+  claim @plan.adds_smallest(old @plan, lag, timing.timeline)
+  claim @plan.reaches(timing.horizon_beat())
+
+  // These are what the listener is told.
+  claim @lag == lag and @plan.delay_at(timing.position().beat) == @delay
 
   beat = timing.position().beat
   @plan.extend(horizon(timing.timeline, timing.now).beat, lag, timing.timeline)
