@@ -8,7 +8,7 @@ import ./sync { Estimate, Reading, Sync }
 import ./timeline { Beat, Instant, Micros, Stamp, Timeline, last_beat }
 import ./timing { Timing }
 import ./voice { Voice }
-import ./wire { Echo, Farewell, Message, Name, Note, NoteId, Outcome }
+import ./wire { Echo, Farewell, Message, Name, Note, NoteId, Outcome, Tally }
 
 // Each visit has a new one.
 pub type PlayerId = Int
@@ -107,6 +107,7 @@ pub fn Player.follow(edit self, source: Source, timing: Timing) {
   claim @voices.has(source.id) and @plans_begin_by(timing.beat())
   claim every id, _ in @voices { id == source.id or (old @voices).has(id) }
   claim every id, voice in old @voices { id == source.id or @voices.get(id) == voice }
+  claim @tally_of(source.id) == (old self).tally_of(source.id)
 
   // A fixed delay stays, and a new one is the smallest for this pair's lag.
   claim @keeps_delays(old self, timing.beat())
@@ -121,38 +122,59 @@ pub fn Player.follow(edit self, source: Source, timing: Timing) {
   @voices[source.id].follow(lag, timing)
 }
 
+pub spec fn Player.tally_of(self, from: PlayerId) -> Tally {
+  @voices.get(from)?.tally else Tally {}
+}
+
+// A note as it reaches the relay.
+pub spec data Offer { from: PlayerId, id: NoteId, note: Note, timeline: Timeline, now: Int }
+
+// Whether the note's phrase has a delay, and the note can arrive by its slot.
+spec fn Player.is_in_time(self, offer: Offer) -> Bool {
+  Stamp { beat, tick } = offer.note.start
+  @sync.estimate is some(estimate)
+    and @voices.get(offer.from)?.plan.delay_at(beat) is some(delay)
+    and offer.now + estimate.best_travel <= offer.timeline.exact_time(beat + delay, tick)
+}
+
+// Whether the note is owed an ending, and starts on the tick where it was played, the planned
+// number of beats later.
+spec fn Player.is_playing(self, offer: Offer) -> Bool {
+  Note { pitch, velocity, start: Stamp { beat, tick } } = offer.note
+  @sync.estimate is some(estimate)
+    and @voices.get(offer.from)?.plan.delay_at(beat) is some(delay)
+    and @deliveries.open.get(offer.id) is some(sent)
+    and (sent.from, sent.delay) == (offer.from, delay)
+    and sent.end is none
+    and (sent.echo.id, sent.echo.pitch, sent.echo.velocity) == (offer.id, pitch, velocity)
+    and sent.echo.start.stamp.tick == tick
+    and sent.echo.start.stamp.beat == beat + delay
+    and sent.echo.start.time == offer.timeline.exact_time(beat + delay, tick) + estimate.offset
+}
+
+// Since the player had this outbox and tally, the note has been sent once if it's in time, and
+// otherwise dropped. Either way, it's been counted.
+pub spec fn Player.was_offered(self, offer: Offer, outbox: [Message], tally: Tally) -> Bool {
+  opaque
+
+  Tally { forwarded, dropped, .. } = @tally_of(offer.from)
+  if @is_in_time(offer) {
+    @is_playing(offer)
+      and @outbox == outbox + [:on(@deliveries.open[offer.id].echo)]
+      and forwarded == tally.forwarded + 1
+      and dropped == tally.dropped
+  } else {
+    @outbox == outbox and forwarded == tally.forwarded and dropped == tally.dropped + 1
+  }
+}
+
 // Forwards another player's note to this one. Returns false if it was too late, and was dropped.
 pub fn Player.hear(edit self, from: PlayerId, id: NoteId, note: Note, timing: Timing) -> Bool {
   require @voices.has(from)
-  proved require id >= 0 and note.start.beat <= last_beat
-
-  // A note is forwarded if, and only if, it can arrive by its slot.
-  spec before = old @voices[from]
-  spec planned = before.plan.delay_at(note.start.beat)
-  claim result
-    == (planned is some(delay)
-      and timing.now + timing.estimate.best_travel
-        <= timing.timeline.time_of(Stamp { beat: note.start.beat + delay, tick: note.start.tick }))
-
-  // It's sent once, on the tick where it was played, and the planned number of beats later.
-  claim if result {
-    @outbox.last() is some(:on(echo))
-      and @outbox == old @outbox + [:on(echo)]
-      and (echo.id, echo.pitch, echo.velocity) == (id, note.pitch, note.velocity)
-      and echo.start.stamp.tick == note.start.tick
-      and planned is some(delay)
-      and echo.start.stamp.beat == note.start.beat + delay
-      and echo.start.time == timing.timeline.time_of(echo.start.stamp) + timing.estimate.offset
-  } else {
-    @outbox == old @outbox
-  }
-
-  // A note that's sent is owed an ending.
-  claim if result { @deliveries.open.get(id)?.from == from }
-
-  // Sent or dropped, it's counted.
-  claim @voices[from].tally.forwarded == before.tally.forwarded + if result { 1 } else { 0 }
-  claim @voices[from].tally.dropped == before.tally.dropped + if result { 0 } else { 1 }
+  proved require @sync.estimate == timing.estimate and id >= 0 and note.start.beat <= last_beat
+  spec offer = Offer { from, id, note, timeline: timing.timeline, now: timing.now }
+  claim result == @is_in_time(offer)
+  claim @was_offered(offer, old @outbox, (old self).tally_of(from))
 
   edit voice = @voices[from]
   slot = voice.admit(note.start, timing) else {

@@ -2,7 +2,7 @@
 // for the server to send.
 import ./assumptions { clock_has_failed, count_one }
 import ./delay { Phrasing }
-import ./player { Player, PlayerId }
+import ./player { Offer, Player, PlayerId, have_same_plans }
 import ./score { page_beats }
 import ./timeline { Beat, Instant, Stamp, Tempo, Timeline, beats_never_go_back, last_beat }
 import ./timing { horizon }
@@ -168,6 +168,9 @@ fn needs_ok(command: Command) -> Bool {
 fn Room.run(edit self, id: PlayerId, command: Command) fails Refusal {
   proved require @players.has(id)
   claim @players.has(id) or (succeeds and command is :bye)
+  claim if succeeds and command is :on(number, note) | :off(number, note, _) {
+    Room.start_note(_, id, number, note) returned _
+  }
 
   if not @players[id].quota.spend(command, @now) { fail :too_fast }
   match command {
@@ -193,9 +196,45 @@ fn Room.run(edit self, id: PlayerId, command: Command) fails Refusal {
   }
 }
 
+spec fn Room.everyone_hears(self, from: PlayerId) -> Bool {
+  every id, listener in @players {
+    id == from or listener.sync.estimate is none or listener.voices.has(from)
+  }
+}
+
+// Since `before`, a note has been offered once to every other player whose clock is known.
+spec fn Room.has_offered(self, before: Room, from: PlayerId, note_id: NoteId, note: Note) -> Bool {
+  offer = Offer { from, id: note_id, note, timeline: @timeline, now: @now }
+  every id, was in before.players {
+    @players.get(id) is some(listener)
+      and if id != from {
+        if listener.sync.estimate is none {
+          listener.outbox == was.outbox
+        } else {
+          listener.was_offered(offer, was.outbox, was.tally_of(from))
+        }
+      }
+  }
+}
+
 // A note that has arrived before is accepted, but isn't forwarded again.
 fn Room.start_note(edit self, id: PlayerId, number: NoteNumber, note: Note) fails Refusal {
   proved require @players.has(id)
+  spec keyboard = old @players[id].keyboard
+
+  // A new note is refused only for the reasons in PROTOCOL.md.
+  claim if keyboard.is_new(number) {
+    succeeds
+      == (old @players[id].sync.estimate is not none
+        and note.start <= horizon(old @timeline, old @now)
+        and not keyboard.is_full())
+  }
+
+  claim if succeeds and keyboard.is_new(number) {
+    @note_count == old @note_count + 1 and @has_offered(old self, id, @note_count, note)
+  } else {
+    identical(self, old self)
+  }
 
   edit player = @players[id]
   if player.sync.estimate is none { fail :not_synced }
@@ -206,16 +245,21 @@ fn Room.start_note(edit self, id: PlayerId, number: NoteNumber, note: Note) fail
   count_one(edit @note_count)
   player.keyboard.press(number, @note_count, @now)
   player.hear_own(@note_count, note)
+  @plan_delays_from(id)
   @forward(id, number, @note_count, note)
 }
 
 // Offers a note to everyone else whose clock is known, and tells its player who it was too late
 // for.
 fn Room.forward(edit self, id: PlayerId, number: NoteNumber, note_id: NoteId, note: Note) {
-  proved require @players.has(id) and @players[id].sync.estimate is not none
+  proved require @players.has(id) and @everyone_hears(id)
   proved require note_id >= 0 and note.start.beat <= last_beat
+  claim @has_offered(old self, id, note_id, note)
+  claim every message in @players[id].outbox {
+    message is :dropped(_, _) or (old @players[id].outbox).has(message)
+  }
 
-  @plan_delays_from(id)
+  spec offer = Offer { from: id, id: note_id, note, timeline: @timeline, now: @now }
   var drops = List<Message>()
   for listener_id, edit listener in @players {
     invariant every _, other in @players {
@@ -224,8 +268,16 @@ fn Room.forward(edit self, id: PlayerId, number: NoteNumber, note_id: NoteId, no
 
     invariant every _, other in @players { other.plans_begin_by(@beat()) }
     invariant @players.has(id)
-    invariant every other_id, other in @players {
-      other_id == id or other.sync.estimate is none or other.voices.has(id)
+    invariant every message in drops { message is :dropped(_, _) }
+    invariant every key, other in @players {
+      (old @players).get(key) is some(before)
+        and if _rest.has(key) or key == id or before.sync.estimate is none {
+          identical(other, before)
+        } else {
+          other.sync.estimate is not none
+            and have_same_plans(before.voices, other.voices)
+            and other.was_offered(offer, before.outbox, before.tally_of(id))
+        }
     }
 
     if listener_id == id { continue }
@@ -314,10 +366,11 @@ fn Room.plan_delays(edit self) {
 // Brings up to date the delays with which the others hear a player.
 fn Room.plan_delays_from(edit self, id: PlayerId) {
   proved require @players.has(id)
-  claim every listener_id, listener in @players {
-    if listener_id != id and listener.sync.estimate is not none {
-      listener.voices.has(id) or old @players[id].sync.estimate is none
-    }
+  claim old @players[id].sync.estimate is none or @everyone_hears(id)
+  claim every key, before in old @players {
+    @players.get(key) is some(after)
+      and after.outbox == before.outbox
+      and after.tally_of(id) == before.tally_of(id)
   }
 
   claim if old @players[id].sync.estimate is some(estimate) {
