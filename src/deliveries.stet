@@ -1,7 +1,7 @@
 // The notes that one listener has been sent. Each stays here until its ending is acknowledged.
 import ./delay { Delay, max_delay, slot_for }
 import ./player { PlayerId }
-import ./timeline { Beat, Micros, Stamp, last_beat }
+import ./timeline { Beat, Micros, Stamp, Timeline, last_beat }
 import ./timing { Timing }
 import ./wire { Cue, Echo, Message, NoteId }
 
@@ -26,6 +26,17 @@ spec fn Delivery.is_in_range(self) -> Bool {
   can_start_at(@echo.start) and if @end is some(end) { end.stamp.beat <= last_slot + 1 }
 }
 
+// The ending has the note's delay, unless that wouldn't put it after the start.
+pub spec fn Delivery.ends_after(self, release: Stamp, timeline: Timeline, offset: Int) -> Bool {
+  opaque
+
+  start = @echo.start
+  @end is some(end)
+    and end.stamp.in_ticks() == max(release.in_ticks() + @delay * 960, start.stamp.in_ticks() + 1)
+    and end.time
+      == max(timeline.exact_time(end.stamp.beat, end.stamp.tick) + offset, start.time + 1)
+}
+
 pub type Deliveries {
   pub readonly open: Map<NoteId, Delivery> = Map(),
   closed_until: Beat = 0,  // comes after the ending of every note that's no longer open
@@ -45,6 +56,17 @@ pub type Deliveries {
   claim every method {
     every id, delivery in old @open { @open.has(id) or delivery.end is not none }
   }
+
+  claim every method except [add] { @is_part_of(old self) }
+
+// No note has been added since `before`, and none has been changed except by being ended.
+pub spec fn Deliveries.is_part_of(self, before: Deliveries) -> Bool {
+  every id, note in @open {
+    before.open.get(id) is some(was)
+      and (note.from, note.echo, note.delay) == (was.from, was.echo, was.delay)
+      and (was.end is none or note.end == was.end)
+  }
+}
 
 pub fn Deliveries.new() -> Deliveries { Deliveries {} }
 
@@ -72,7 +94,7 @@ pub fn Deliveries.sent_until(self) -> Beat {
 
 // Remembers a note that has just been sent.
 pub fn Deliveries.add(edit self, from: PlayerId, take echo: Echo, delay: Delay, timing: Timing) {
-  proved require can_start_at(echo.start)
+  proved require can_start_at(echo.start) and not @open.has(echo.id)
 
   id = echo.id
   @open[id] = Delivery { from, echo, delay, repeat_at: timing.reply_due() }
@@ -119,7 +141,9 @@ fn Delivery.finish(edit self, stamp: Stamp, timing: Timing, edit outbox: List<Me
   proved require stamp.beat <= last_beat and @is_in_range()
   claim @is_in_range()
   claim if old @end is none {
-    @end is some(end) and outbox == old outbox + [:off(@echo, end)]
+    @end is some(end)
+      and outbox == old outbox + [:off(@echo, end)]
+      and @ends_after(stamp, timing.timeline, timing.estimate.offset)
   } else {
     @end == old @end and outbox == old outbox
   }

@@ -18,6 +18,7 @@ pub type Keyboard {
   highest: List<Int> = List.filled(window, -1),
   held: Map<NoteNumber, Held> = Map(),
 } where highest.size == window
+  claim every number, _ in @held { number <= @highest[number % window] }
 
 pub fn Keyboard.new() -> Keyboard { Keyboard {} }
 
@@ -30,6 +31,15 @@ pub fn Keyboard.is_stale(self, number: NoteNumber) -> Bool {
 
 pub fn Keyboard.is_full(self) -> Bool { @held.size >= max_held }
 
+pub spec fn Keyboard.holds(self, id: NoteId) -> Bool {
+  opaque
+
+  any _, held in @held { held.id == id }
+}
+
+// Returns a note's id, if it's still held.
+pub fn Keyboard.id_of(self, number: NoteNumber) -> NoteId? { @held.get(number)?.id }
+
 pub fn Keyboard.press(edit self, number: NoteNumber, id: NoteId, now: Instant) {
   require @is_new(number)
 
@@ -37,17 +47,26 @@ pub fn Keyboard.press(edit self, number: NoteNumber, id: NoteId, now: Instant) {
   claim not @is_new(number)
   claim every other: NoteNumber { (old self).is_new(other) or not @is_new(other) }
 
+  // It's held, and takes no other note's place.
+  claim @id_of(number) == id and @holds(id)
+  claim every other: NoteNumber { other == number or @id_of(other) == (old self).id_of(other) }
+  claim every other: NoteId { @holds(other) or not (old self).holds(other) }
+
   @highest[number % window] = number
   @held[number] = Held { id, since: now }
 }
 
-// Returns the note's id, if it was still held.
-pub fn Keyboard.release(edit self, number: NoteNumber) -> NoteId? { @held.swap_remove(number)?.id }
+pub fn Keyboard.release(edit self, number: NoteNumber) {
+  claim @id_of(number) is none
+  claim every other: NoteNumber { other == number or @id_of(other) == (old self).id_of(other) }
+  claim every id: NoteId {
+    @holds(id) or not (old self).holds(id) or (old self).id_of(number) == id
+  }
 
-// Releases the notes that have been held too long, and returns their ids.
-pub fn Keyboard.release_stuck(edit self, now: Instant) -> List<NoteId> {
-  stuck = @held.filter((_, held) => now - held.since >= max_hold)
-  for number, _ in stuck { @held.swap_remove(number) }
+  @held.swap_remove(number)
+}
 
-  stuck.map((_, held) => held.id)
+// Returns the notes that have been held too long.
+pub fn Keyboard.stuck(self, now: Instant) -> List<NoteNumber> {
+  @held.filter((_, held) => now - held.since >= max_hold).keys()
 }

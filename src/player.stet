@@ -24,7 +24,7 @@ pub type Player {
   pub keyboard: Keyboard = Keyboard(),
   pub outbox: List<Message> = [],
   pub readonly voices: Map<PlayerId, Voice> = Map(),
-  deliveries: Deliveries = Deliveries(),
+  pub readonly deliveries: Deliveries = Deliveries(),
   score: Score = Score(),
 }
   // A note without an ending is from someone that this player still hears.
@@ -37,6 +37,7 @@ pub type Player {
   }
 
   claim every method except [follow, part_with] { have_same_plans(old @voices, @voices) }
+  claim every method except [hear] { @deliveries.is_part_of(old @deliveries) }
 
 pub type Voices = Map<PlayerId, Voice>
 
@@ -172,6 +173,11 @@ pub spec fn Player.was_offered(self, offer: Offer, outbox: [Message], tally: Tal
 pub fn Player.hear(edit self, from: PlayerId, id: NoteId, note: Note, timing: Timing) -> Bool {
   require @voices.has(from)
   proved require @sync.estimate == timing.estimate and id >= 0 and note.start.beat <= last_beat
+  proved require not @deliveries.open.has(id)
+  claim every other, sent in @deliveries.open {
+    if other == id { sent.from == from } else { (old @deliveries).open.get(other) == sent }
+  }
+
   spec offer = Offer { from, id, note, timeline: timing.timeline, now: timing.now }
   claim result == @is_in_time(offer)
   claim @was_offered(offer, old @outbox, (old self).tally_of(from))
@@ -204,8 +210,29 @@ pub fn Player.hear_own(edit self, id: NoteId, note: Note) {
   @score.add(id, Entry { player: @name, note })
 }
 
+// If the note had no ending in `before`, it now has one for that release, which has been sent.
+pub spec fn Player.has_ended(
+  self,
+  before: Player,
+  id: NoteId,
+  release: Stamp,
+  timeline: Timeline,
+) -> Bool {
+  if before.deliveries.open.get(id) is some(was) and was.end is none {
+    @sync.estimate is some(estimate)
+      and @deliveries.open.get(id) is some(sent)
+      and (sent.echo, sent.delay) == (was.echo, was.delay)
+      and sent.ends_after(release, timeline, estimate.offset)
+      and sent.end is some(end)
+      and @outbox == before.outbox + [:off(was.echo, end)]
+  } else {
+    @outbox == before.outbox
+  }
+}
+
 pub fn Player.hear_ending(edit self, id: NoteId, stamp: Stamp, timing: Timing) {
-  proved require stamp.beat <= last_beat
+  proved require @sync.estimate == timing.estimate and stamp.beat <= last_beat
+  claim @has_ended(old self, id, stamp, timing.timeline)
 
   @deliveries.end(id, stamp, timing, edit @outbox)
   @score.end(id, stamp)

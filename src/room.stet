@@ -26,6 +26,16 @@ pub type Room {
     every source, _ in listener.voices { @players.has(source) }
   }
 
+  // A note without an ending is still held by its player, so their `off` will find it.
+  claim every _, listener in @players {
+    every note_id, sent in listener.deliveries.open {
+      note_id <= @note_count
+        and if sent.end is none {
+          @players.get(sent.from) is some(player) and player.keyboard.holds(note_id)
+        }
+    }
+  }
+
   claim @note_count >= 0 and @beat() >= 0
   claim every _, listener in @players { listener.plans_begin_by(@beat()) }
 
@@ -122,7 +132,20 @@ fn Room.remove(edit self, id: PlayerId, reason: Farewell) {
   }
 
   var player = @players.swap_remove(id) else panic("only a player who is here can leave")
-  for _, edit listener in @players { listener.part_with(id, @timeline, @now) }
+  for _, edit listener in @players {
+    invariant every key, other in @players {
+      (old @players).get(key) is some(before)
+        and identical(other.keyboard, before.keyboard)
+        and other.deliveries.is_part_of(before.deliveries)
+    }
+
+    invariant every key, other in @players {
+      every source, _ in other.voices { @players.has(source) or (source == id and _rest.has(key)) }
+    }
+
+    listener.part_with(id, @timeline, @now)
+  }
+
   for other in player.voices.keys() { player.part_with(other, @timeline, @now) }
 
   player.outbox.push(:bye(reason))
@@ -172,6 +195,23 @@ fn Room.run(edit self, id: PlayerId, command: Command) fails Refusal {
     Room.start_note(_, id, number, note) returned _
   }
 
+  claim if succeeds and command is :off(number, _, end) {
+    after Room.start_note returned _ { Room.release(_, id, number, end) returned _ }
+  }
+
+  spec player = old @players[id]
+
+  // A held note's `off` ends it, or is refused for a reason that will pass.
+  claim if command is :off(number, _, end)
+      and player.sync.estimate is not none
+      and player.keyboard.id_of(number) is some(note_id) {
+    if succeeds {
+      @has_ended(old self, note_id, end)
+    } else {
+      fails :too_fast or end > horizon(old @timeline, old @now)
+    }
+  }
+
   if not @players[id].quota.spend(command, @now) { fail :too_fast }
   match command {
     :join(name, phrasing) => {
@@ -182,7 +222,7 @@ fn Room.run(edit self, id: PlayerId, command: Command) fails Refusal {
     :off(number, note, end) => {
       if end > horizon(@timeline, @now) { fail :early }
       @start_note(id, number, note)
-      if @players[id].keyboard.release(number) is some(note_id) { @end_note(note_id, end) }
+      @release(id, number, end)
     }
     :ack_on(note_id) => @players[id].acknowledge_start(note_id)
     :ack_off(note_id, outcome) => @players[id].acknowledge_end(note_id, outcome)
@@ -221,17 +261,20 @@ spec fn Room.has_offered(self, before: Room, from: PlayerId, note_id: NoteId, no
 fn Room.start_note(edit self, id: PlayerId, number: NoteNumber, note: Note) fails Refusal {
   proved require @players.has(id)
   spec keyboard = old @players[id].keyboard
+  spec is_synced = old @players[id].sync.estimate is not none
 
-  // A new note is refused only for the reasons in PROTOCOL.md.
+  // A note is refused only for the reasons in PROTOCOL.md.
   claim if keyboard.is_new(number) {
     succeeds
-      == (old @players[id].sync.estimate is not none
-        and note.start <= horizon(old @timeline, old @now)
-        and not keyboard.is_full())
+      == (is_synced and note.start <= horizon(old @timeline, old @now) and not keyboard.is_full())
+  } else {
+    succeeds == (is_synced and not keyboard.is_stale(number))
   }
 
   claim if succeeds and keyboard.is_new(number) {
-    @note_count == old @note_count + 1 and @has_offered(old self, id, @note_count, note)
+    @note_count == old @note_count + 1
+      and @players[id].keyboard.id_of(number) == @note_count
+      and @has_offered(old self, id, @note_count, note)
   } else {
     identical(self, old self)
   }
@@ -253,7 +296,10 @@ fn Room.start_note(edit self, id: PlayerId, number: NoteNumber, note: Note) fail
 // for.
 fn Room.forward(edit self, id: PlayerId, number: NoteNumber, note_id: NoteId, note: Note) {
   proved require @players.has(id) and @everyone_hears(id)
-  proved require note_id >= 0 and note.start.beat <= last_beat
+  proved require 0 <= note_id <= @note_count and note.start.beat <= last_beat
+  proved require @players[id].keyboard.holds(note_id)
+  proved require every _, listener in @players { not listener.deliveries.open.has(note_id) }
+  claim identical(@players[id].keyboard, old @players[id].keyboard)
   claim @has_offered(old self, id, note_id, note)
   claim every message in @players[id].outbox {
     message is :dropped(_, _) or (old @players[id].outbox).has(message)
@@ -288,10 +334,47 @@ fn Room.forward(edit self, id: PlayerId, number: NoteNumber, note_id: NoteId, no
   @players[id].outbox.append(drops)
 }
 
+spec fn Room.has_ended(self, before: Room, note_id: NoteId, release: Stamp) -> Bool {
+  every id, was in before.players {
+    @players.get(id) is some(listener) and listener.has_ended(was, note_id, release, @timeline)
+  }
+}
+
+// Ends a note for everyone who was sent it, unless it's no longer held.
+fn Room.release(edit self, id: PlayerId, number: NoteNumber, stamp: Stamp) {
+  proved require @players.has(id) and stamp.beat <= last_beat
+  claim if (old @players[id].keyboard).id_of(number) is some(note_id) {
+    @has_ended(old self, note_id, stamp)
+  } else {
+    identical(self, old self)
+  }
+
+  note_id = @players[id].keyboard.id_of(number) else return
+  @end_note(note_id, stamp)
+  @players[id].keyboard.release(number)
+}
+
 fn Room.end_note(edit self, note_id: NoteId, stamp: Stamp) {
   proved require stamp.beat <= last_beat
+  claim @has_ended(old self, note_id, stamp)
+  claim every id, player in @players {
+    identical(player.keyboard, old @players[id].keyboard)
+      and if player.deliveries.open.get(note_id) is some(sent) { sent.end is not none }
+  }
 
   for _, edit listener in @players {
+    invariant every key, other in @players {
+      (old @players).get(key) is some(before)
+        and if _rest.has(key) {
+          identical(other, before)
+        } else {
+          other.has_ended(before, note_id, stamp, @timeline)
+            and identical(other.keyboard, before.keyboard)
+            and identical(other.voices, before.voices)
+            and other.deliveries.is_part_of(before.deliveries)
+        }
+    }
+
     listener.hear_ending(note_id, stamp, listener.timing(@timeline, @now) else continue)
   }
 }
@@ -299,8 +382,11 @@ fn Room.end_note(edit self, note_id: NoteId, stamp: Stamp) {
 fn Room.end_stuck_notes(edit self, id: PlayerId) {
   proved require @players.has(id)
 
-  stuck = @players[id].keyboard.release_stuck(@now)
-  for note_id in stuck { @end_note(note_id, @timeline.stamp_at(@now)) }
+  for number in @players[id].keyboard.stuck(@now) {
+    invariant @keeps_delays(old self)
+
+    @release(id, number, @timeline.stamp_at(@now))
+  }
 }
 
 // Schedules the change for the first of the player's phrase boundaries that breaks no promise.
@@ -370,6 +456,7 @@ fn Room.plan_delays_from(edit self, id: PlayerId) {
   claim every key, before in old @players {
     @players.get(key) is some(after)
       and after.outbox == before.outbox
+      and identical((after.keyboard, after.deliveries), (before.keyboard, before.deliveries))
       and after.tally_of(id) == before.tally_of(id)
   }
 

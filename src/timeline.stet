@@ -35,6 +35,8 @@ pub Stamp is Shown {
   fn text(self) -> Text { "{@beat}:{@tick}" }
 }
 
+pub spec fn Stamp.in_ticks(self) -> Int { @beat * 960 + @tick }
+
 pub fn Stamp.next_tick(self) -> Stamp {
   proved require @beat < max_beat
 
