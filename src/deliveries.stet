@@ -165,6 +165,9 @@ pub fn Deliveries.acknowledge_start(edit self, id: NoteId) {
 
 // Forgets a note and returns whose it was, unless it has no ending yet or is already forgotten.
 pub fn Deliveries.acknowledge_end(edit self, id: NoteId) -> PlayerId? {
+  // A tempo change still has to wait for it.
+  claim every limit: Beat { (old self).are_before(limit) or not @are_before(limit) }
+
   end = try (try @open.get(id)).end
   @closed_until = max(@closed_until, end.stamp.beat + 1)
   @open.swap_remove(id)?.from

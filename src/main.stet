@@ -4,8 +4,16 @@ import io
 import net
 import serving
 import tasks
+import ./plan { Plan }
+import ./player { Player }
+import ./room { Room }
 import ./server
-import ./timeline { Tempo }
+import ./timeline { Tempo, Timeline }
+
+// There's no way around the functions that have the claims.
+claim never uses Player.hear except [Room.start_note]
+claim never uses Plan.extend except [Room.plan_delays_from]
+claim never uses Timeline.change_tempo except [Room.change_tempo]
 
 data Options is cli.Cli {
   listen: net.Address,  // where players dial in, over UDP

@@ -64,6 +64,8 @@ pub spec fn Plan.adds_smallest(self, before: Plan?, lag: Int, timeline: Timeline
 
 // No beat lacks a delay, from the plan's start to `last`.
 pub spec fn Plan.reaches(self, last: Int) -> Bool {
+  opaque
+
   every beat: Beat {
     if @first_beat() <= beat <= last { @delay_at(beat) is not none }
   }

@@ -174,6 +174,11 @@ pub fn Player.hear(edit self, from: PlayerId, id: NoteId, note: Note, timing: Ti
   require @voices.has(from)
   proved require @sync.estimate == timing.estimate and id >= 0 and note.start.beat <= last_beat
   proved require not @deliveries.open.has(id)
+
+  // No note is dropped because its delay has yet to be fixed.
+  proved require note.start.beat <= timing.horizon_beat()
+  proved require @voices[from].plan.reaches(timing.horizon_beat())
+
   claim every other, sent in @deliveries.open {
     if other == id { sent.from == from } else { (old @deliveries).open.get(other) == sent }
   }

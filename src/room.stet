@@ -55,9 +55,12 @@ pub type Room {
     (old self).beat() <= @beat() and every id, _ in @players { (old @players).has(id) }
   }
 
+  claim every method except [join, receive, run, change_tempo] { @timeline == old @timeline }
   claim every method { @keeps_delays(old self) }
 
 spec fn Room.beat(self) -> Int { @timeline.beat_at(@now) }
+
+spec fn Room.horizon_beat(self) -> Int { @timeline.beat_at(@now + 1_000_000) }
 
 // While both players stay, no delay that's been fixed between them changes.
 spec fn Room.keeps_delays(self, before: Room) -> Bool {
@@ -109,6 +112,7 @@ fn Room.advance(edit self, now: Instant) {
 // The first player in an empty room starts a new piece.
 pub fn Room.join(edit self, name: Name, phrasing: Phrasing, now: Instant) -> PlayerId
     fails Refusal {
+  claim @timeline == old @timeline or (old @players).is_empty()
   claim @visit_count >= old @visit_count
   claim if succeeds { old @visit_count < result <= @visit_count }
   claim every id: PlayerId {
@@ -236,9 +240,12 @@ fn Room.run(edit self, id: PlayerId, command: Command) fails Refusal {
   }
 }
 
+// Whether the others all have delays for whatever that player may send now.
 spec fn Room.everyone_hears(self, from: PlayerId) -> Bool {
   every id, listener in @players {
-    id == from or listener.sync.estimate is none or listener.voices.has(from)
+    if id != from and listener.sync.estimate is not none {
+      listener.voices.get(from) is some(voice) and voice.plan.reaches(@horizon_beat())
+    }
   }
 }
 
@@ -296,7 +303,7 @@ fn Room.start_note(edit self, id: PlayerId, number: NoteNumber, note: Note) fail
 // for.
 fn Room.forward(edit self, id: PlayerId, number: NoteNumber, note_id: NoteId, note: Note) {
   proved require @players.has(id) and @everyone_hears(id)
-  proved require 0 <= note_id <= @note_count and note.start.beat <= last_beat
+  proved require 0 <= note_id <= @note_count and note.start.beat <= min(@horizon_beat(), last_beat)
   proved require @players[id].keyboard.holds(note_id)
   proved require every _, listener in @players { not listener.deliveries.open.has(note_id) }
   claim identical(@players[id].keyboard, old @players[id].keyboard)
@@ -396,6 +403,9 @@ fn Room.change_tempo(edit self, id: PlayerId, tempo: Tempo) fails Refusal {
   // The change comes after every slot that's planned, and every note that's on its way.
   claim @timeline == old @timeline
     or every _, player in @players { player.has_no_promise_from(@timeline.pivot) }
+  claim every beat in old @timeline.pivot..=@timeline.pivot {
+    @timeline.exact_start(beat) == (old @timeline).exact_start(beat)
+  }
 
   if @timeline.ends_in(tempo) { return }
   if @timeline.has_pending_change(@now) { fail :tempo_pending }
@@ -477,6 +487,8 @@ fn Room.plan_delays_from(edit self, id: PlayerId) {
         } else {
           other.has_planned(before, id, source.estimate, @timeline)
             and other.keeps_delays(before, @beat())
+            and other.voices.get(id) is some(voice)
+            and voice.plan.reaches(@horizon_beat())
         }
     }
 

@@ -15,7 +15,8 @@ pub type Voice {
 }
 
 pub fn Voice.new(name: Name, phrasing: Phrasing, lag: Lag, timing: Timing) -> Voice {
-  claim result.plan.phrasing == phrasing and result.plan.first_beat() <= timing.beat()
+  claim result.plan.phrasing == phrasing
+    and result.plan.first_beat() <= max(timing.beat() - longest_delay(phrasing, lag), 0)
   claim every beat: Beat { result.plan.delay_at(beat) is none }
 
   beat = timing.position().beat
