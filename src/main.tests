@@ -111,6 +111,25 @@ fn join_and_sync(client: Str) -> Text {
   panic("the relay never sent the beat")
 }
 
+test "nothing that a player is sent has another's token in it" {
+  with_relay(() => {
+    hidden = join_and_sync("ann")
+    _ = send("ann", "{hidden} off 1 60 90 3:0 3:1")
+    var seen = send("eve", "{get_token("eve")} join ann 4 beats")
+    token = join_and_sync("eve")
+    _ = send("ann", "{hidden} on 2 60 90 5:0")
+    for line in ["join ann 4 beats", "score", "tempo 60", "sing", "bye", "bye"] {
+      seen.add(send("eve", "{token} {line}") + drain("eve"))
+    }
+
+    for sign in ["refused name_taken", "on 2 ann", "voice ann", "score 1", "gone ann"] {
+      expect seen.contains(sign)
+    }
+
+    expect not seen.contains(hidden)
+  })
+}
+
 test "a note that's held at a shutdown is ended before the bye" {
   with_relay(() => {
     _ = join_and_sync("ann")

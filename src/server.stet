@@ -41,6 +41,11 @@ pub fn serve(socket: net.Socket, tempo: Tempo) -> Bool {
   // A panic would leave every held note unended, and no datagram can cause one.
   claim never panics except [count_one, clock_has_failed]
 
+  // There's no way into the room around the check of a token.
+  claim never uses Room.receive except [Server.handle_lines]
+  claim never uses Room.join except [Server.handle_lines]
+  claim never uses Server.handle_lines except [Server.handle_datagram]
+
   var server = Server { socket, signer: Signer(), started: Clock.monotonic(), room: Room(tempo) }
   var next_tick = 0
   while not tasks.is_canceled() {
@@ -83,20 +88,43 @@ fn Server.receive_batch(edit self, wait: Duration) -> Bool {
   true
 }
 
+spec fn has_checked(token: Str, sender: net.Peer) -> Bool {
+  last Signer.has_issued(_, checked, address) returned true
+    and checked == token
+    and address_of(sender) == address
+}
+
+fn address_of(peer: net.Peer) -> Text? { "{try peer.endpoint()}" }
+
 // A datagram without the right token gets no reply, since its address may be forged.
 fn Server.handle_datagram(edit self, sender: net.Peer, bytes: [u8]) {
+  claim before Server.handle_lines(_, from, token, _) {
+    from == sender and has_checked(token, sender)
+  }
+
+  claim before Server.send(_, to, messages) {
+    to == sender
+      and (Signer.has_issued returned true or (bytes.size >= 64 and messages is [:token(_)]))
+  }
+
+  claim Server.send.calls.size <= 1
+
   text = bytes.utf8() else return
-  address = sender.endpoint() else return
+  address = address_of(sender) else return
   (first_word, rest) = text.cut(' ')
   lines = rest else return
   if first_word == "hello" {
-    if bytes.size >= min_hello_size { @send(sender, [:token(@signer.issue("{address}"))]) }
-  } else if @signer.has_issued(first_word, "{address}") {
+    if bytes.size >= min_hello_size { @send(sender, [:token(@signer.issue(address))]) }
+  } else if @signer.has_issued(first_word, address) {
     @handle_lines(sender, first_word, lines)
   }
 }
 
 fn Server.handle_lines(edit self, sender: net.Peer, token: Str, lines: Str) {
+  claim before Room.receive(_, id, _, _) {
+    last Server.find_or_join(_, sender, token, _) returned found and found == id
+  }
+
   (first_line, _) = lines.cut('\n')
   player = @find_or_join(sender, token, first_line) catch reason {
     return @send(sender, [:refused(reason, first_line.trim_suffix("\r"))])
@@ -107,6 +135,12 @@ fn Server.handle_lines(edit self, sender: net.Peer, token: Str, lines: Str) {
 
 fn Server.find_or_join(edit self, sender: net.Peer, token: Str, line: Str) -> PlayerId
     fails Refusal {
+  claim if succeeds {
+    @addresses.get(result) == sender and @sessions.get(sender)?.token == token
+  }
+
+  claim every id, address in old @addresses { @addresses.get(id) == address }
+
   if @sessions.get(sender) is some(session) {
     // A client that has restarted would mix up its notes with those of its earlier visit.
     if session.token != token { fail :already_joined }
