@@ -195,6 +195,24 @@ test "an ending is repeated until it's acknowledged, and a missed note is counte
   expect band.latest("ann", "voice cat") == "voice cat 130000 1 1 0 1"
 }
 
+test "a backlog of endings is repeated 32 at a time, until every one is acknowledged" {
+  var band = trio()
+  for i in 0..96 { band.say("cat", "off {i} 60 90 4:0 5:0") }
+
+  lost = band.lines("ann", "off")
+  var repeated = List<Text>()
+  for ms in [2070, 2080, 2090] {
+    band.run_until(ms)
+    endings = band.lines("ann", "off")
+    expect endings.size == 32
+    for line in endings { band.say("ann", "ack off {line.words().list()[1]} heard") }
+
+    repeated.append(endings)
+  }
+
+  expect repeated.sorted() == lost.sorted()
+}
+
 test "a player may hold 128 notes, and can release one however old it is" {
   var band = trio()
   for i in 0..=128 { band.say("cat", "on {i * 4096} 60 90 4:0") }
@@ -375,6 +393,16 @@ test "a player who sends too fast is held back alone, and may try again" {
   band.run_until(2010)
   band.say("cat", "off 400 60 90 4:0 5:0")
   expect band.lines("cat", "ok").size == 401
+}
+
+test "a score costs 50 commands, which come back in a quarter of a second" {
+  var band = trio()
+  band.say("cat", "score\n".repeat(8))
+  band.run_until(2240)
+  band.say("cat", "score 1")
+  band.run_until(2250)
+  band.say("cat", "score 2")
+  expect band.lines("cat", "refused") == ["refused too_fast score 1"]
 }
 
 type Who = ann | ben | cat

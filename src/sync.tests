@@ -81,3 +81,11 @@ test "a pong that waited out a stall of the relay isn't taken for lag" {
   sync.exchange(4, 40_000, each(4_960_000, 3_600_000_000))
   expect sync.estimate == steady and sync.has_timed_out(9_000_000)
 }
+
+test "a pong counts until the timeout, though later pings have been sent" {
+  var sync = steady_sync()
+  number = sync.next_ping(4_000_000) else panic("a ping is due")
+  expect sync.next_ping(8_999_999) is not none
+  sync.record_pong(number, 4_040_000 + true_offset, 8_999_999)
+  expect sync.estimate == Estimate { ..steady, worst_travel: 4_959_999 }
+}
