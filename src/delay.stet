@@ -115,8 +115,14 @@ pub proof fn every_note_has_time(
 
   spec delay = smallest_delay(phrasing, lag, timeline, start)
   spec beat = stamp.beat
+
+  // The beat before the note has time.
   prove timeline.exact_start(beat) + lag <= timeline.exact_start(beat + delay)
+
+  // So has the one after it.
   prove timeline.exact_start(beat + 1) + lag <= timeline.exact_start(beat + 1 + delay)
+
+  // And the note has no less than both.
   ticks_shrink_less_than_beats(
     stamp.tick,
     timeline.exact_length(beat),

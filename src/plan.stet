@@ -92,16 +92,6 @@ pub fn Plan.extend(edit self, through: Beat, lag: Lag, timeline: Timeline) {
   claim @first_beat() == (old self).first_beat()
 
   while @first_phrase + @delays.size <= through / @phrasing.length {
-    invariant every index in old @delays.size..@delays.size {
-      is_smallest(
-        @delays[index],
-        @phrasing,
-        lag,
-        timeline,
-        (@first_phrase + index) * @phrasing.length,
-      )
-    }
-
     @delays.push(smallest_delay(@phrasing, lag, timeline, @phrase_start(@delays.size)))
   }
 }

@@ -1,6 +1,6 @@
 // Limits the work that one player can ask for, so that they can't make everyone else late.
 import rate_limit { Bucket, BucketLimit }
-import ./timeline { Instant, Micros }
+import ./timeline { Instant }
 import ./wire { Command }
 
 const limit = BucketLimit { n: 200, per: 1s, burst: 400 }

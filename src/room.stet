@@ -2,9 +2,10 @@
 // for the server to send.
 import ./assumptions { clock_has_failed, count_one }
 import ./delay { Phrasing }
+import ./deliveries { last_slot }
 import ./player { Offer, Player, PlayerId, have_same_plans }
 import ./score { page_beats }
-import ./timeline { Beat, Instant, Stamp, Tempo, Timeline, beats_never_go_back, last_beat }
+import ./timeline { Beat, Instant, Stamp, Tempo, Timeline, last_beat }
 import ./timing { horizon }
 import ./wire { Command, Farewell, Message, Name, Note, NoteId, NoteNumber, Refusal }
 
@@ -105,7 +106,6 @@ fn Room.advance(edit self, now: Instant) {
   claim @now == now
 
   if now < @now { clock_has_failed() }
-  proof beats_never_go_back(@timeline, @now, now)
   @now = now
 }
 
@@ -161,7 +161,6 @@ pub fn Room.close(edit self, now: Instant) {
   ids = @players.keys()
   for at, id in ids {
     invariant every later in at..ids.size { @players.has(ids[later]) }
-    invariant @keeps_delays(old self)
 
     @remove(id, :shutdown)
   }
@@ -389,11 +388,7 @@ fn Room.end_note(edit self, note_id: NoteId, stamp: Stamp) {
 fn Room.end_stuck_notes(edit self, id: PlayerId) {
   proved require @players.has(id)
 
-  for number in @players[id].keyboard.stuck(@now) {
-    invariant @keeps_delays(old self)
-
-    @release(id, number, @timeline.stamp_at(@now))
-  }
+  for number in @players[id].keyboard.stuck(@now) { @release(id, number, @timeline.stamp_at(@now)) }
 }
 
 // Schedules the change for the first of the player's phrase boundaries that breaks no promise.
@@ -418,7 +413,7 @@ fn Room.change_tempo(edit self, id: PlayerId, tempo: Tempo) fails Refusal {
 
   var earliest = horizon(@timeline, @now).beat + 1
   for _, player in @players {
-    invariant @beat() < earliest <= last_beat + 1000
+    invariant @beat() < earliest <= last_slot + 64
     invariant every done, other in @players {
       _rest.has(done) or every limit: Beat { limit < earliest or other.has_no_promise_from(limit) }
     }
@@ -426,9 +421,7 @@ fn Room.change_tempo(edit self, id: PlayerId, tempo: Tempo) fails Refusal {
     earliest = max(earliest, player.promised_until())
   }
 
-  spec beat = @beat()
   @timeline.change_tempo(earliest.round_up(@players[id].phrasing.length), tempo)
-  prove @beat() == beat
 }
 
 // Does whatever has fallen due.
@@ -437,7 +430,6 @@ pub fn Room.tick(edit self, now: Instant) {
   ids = @players.keys()
   for at, id in ids {
     invariant every later in at..ids.size { @players.has(ids[later]) }
-    invariant @keeps_delays(old self)
 
     @end_stuck_notes(id)
     if @players[id].reason_to_remove(now) is some(reason) { @remove(id, reason) }
@@ -452,11 +444,7 @@ fn Room.tick_players(edit self) {
 }
 
 fn Room.plan_delays(edit self) {
-  for id in @players.keys() {
-    invariant @keeps_delays(old self)
-
-    @plan_delays_from(id)
-  }
+  for id in @players.keys() { @plan_delays_from(id) }
 }
 
 // Brings up to date the delays with which the others hear a player.

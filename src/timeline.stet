@@ -105,17 +105,6 @@ pub spec fn Timeline.beat_at(self, time: Int) -> Int {
   }
 }
 
-pub proof fn beats_are_in_order(timeline: Timeline, beat: Int, time: Int) {
-  claim (timeline.exact_start(beat) <= time) == (beat <= timeline.beat_at(time))
-}
-
-pub proof fn beats_never_go_back(timeline: Timeline, earlier: Int, later: Int) {
-  require earlier <= later
-  claim timeline.beat_at(earlier) <= timeline.beat_at(later)
-
-  beats_are_in_order(timeline, timeline.beat_at(earlier), later)
-}
-
 pub fn Timeline.start_of(self, beat: Beat) -> Micros {
   claim result == @exact_start(beat)
   claim -(1 << 59) <= result <= 1 << 59
@@ -135,7 +124,6 @@ pub fn Timeline.stamp_at(self, time: Micros) -> Stamp {
   proved require 0 <= time < last_beat * shortest_beat and @beat_at(time) >= 0
   claim result.beat == @beat_at(time) and result.beat < last_beat
 
-  proof beats_are_in_order(self, last_beat, time)
   elapsed = time - @pivot_time
   length = if elapsed < 0 { @length_before } else { @length_after }
   Stamp {

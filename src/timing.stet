@@ -1,7 +1,7 @@
 // How one player stands to the piece at one instant.
 import ./delay { Lag }
 import ./sync { Estimate }
-import ./timeline { Beat, Instant, Micros, Stamp, Timeline, beats_never_go_back, last_beat }
+import ./timeline { Beat, Instant, Micros, Stamp, Timeline, last_beat }
 import ./wire { Anchor, Cue }
 
 // Delays are fixed this far ahead, so it's also how far ahead a note may be stamped.
@@ -15,7 +15,6 @@ pub fn horizon(timeline: Timeline, now: Instant) -> Stamp {
   claim result.beat == timeline.beat_at(now + 1_000_000)
   claim timeline.beat_at(now) <= result.beat < last_beat
 
-  proof beats_never_go_back(timeline, now, now + lookahead)
   timeline.stamp_at(now + lookahead)
 }
 
