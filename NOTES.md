@@ -17,11 +17,13 @@
 ## Other rules
 - A pair's lag is the two players' worst travel times over their last 32 pings, plus 20 ms. So a delay grows after one slow ping, and shrinks only after eight calm seconds.
 - A player's clock offset comes from their quickest recent ping. A route that's slower one way can't be told from an offset, and shifts that player by half the difference.
-- If a player's clock jumps, the relay follows it from their next pong.
+- If a player's clock jumps by more than their round trip plus 20 ms, the relay follows it from their next pong. A smaller jump counts as lag until the pings from before it are forgotten.
+- A pong that comes five seconds or more after its ping is ignored.
 - A phrase's delay is fixed one second before the phrase begins. If the lag then outgrows it, notes are dropped until a phrase with a longer delay begins.
 - An ending has its note's delay, so a note keeps its length in beats. It's sent however late it is, and falls at least a tick after the start.
 - When a player leaves or disappears, their held notes are released at that moment. So is a note that's been held for ten minutes.
 - A listener who is leaving is sent the endings of the notes still held, once, before the `bye`.
-- A player isn't sent their own notes, nor those that began before their clock was known.
+- A player isn't sent their own notes, nor those that reached the relay before their clock was known.
+- The relay remembers two tempos. If a newcomer's first phrase began in an older one, its delay is reckoned as if that part had the earlier of the two.
 - Counts are for a pair, and last until either player leaves.
 - A score goes back 16,384 notes, and is drawn to a quarter of a beat.

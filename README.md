@@ -30,20 +30,32 @@ The relay draws Ann's version of the piece, with Ben exactly one phrase late. A 
 
 ## What's proved
 
-These hold for every input, in the functions that make each decision:
+These hold for every input. The ones about music begin at a parsed command and the estimates of the players' clocks, and stop at the messages that are queued for each listener.
 
+**Notes**
+- A new note that's accepted is offered once to every other player whose clock is known. No note number is taken as new twice, and a repeat isn't forwarded. A player within their quota has an `on` refused only for the reasons in PROTOCOL.md.
+- A note is forwarded if its phrase has a delay and it can reach the listener by its slot, going by their best travel time. Otherwise it's dropped. Either way, it's counted. It's never dropped because its delay has yet to be fixed.
 - A forwarded note keeps its pitch, its velocity and its place within the beat.
-- A note is forwarded if its phrase has a delay and it can reach the listener by its slot, going by their best travel time. Otherwise it's dropped. Either way, it's counted.
-- The delay chosen for a phrase leaves every note in it at least the estimated lag, even across a tempo change. No smaller musical delay covers that lag from the phrase's start to its end.
-- A delay is the same throughout a listener's phrase, and once it's fixed, it stays until its slots have all passed.
-- A forwarded note isn't forgotten until it has an ending, and that comes after its start. Once a player is removed, all their notes have endings.
+
+**Delays and tempo**
+- The delay chosen for a phrase leaves every note in it at least that pair's estimated lag, even across a tempo change. No smaller musical delay covers that lag from the phrase's start to its end.
+- A delay is the same throughout a listener's phrase. Once it's fixed, nothing changes it while both players stay, and it's forgotten only when its slots have all passed.
 - A tempo change comes after every slot that's planned or on its way, and moves nothing between the previous change and itself.
-- No note number is taken as new twice.
+
+**Endings**
+- A forwarded note isn't forgotten until it has an ending or its listener has gone, and the ending comes after its start. Until it has one, its player is still here and holding it. So once a player is removed, all their notes have endings.
+- A held note's `off` ends it for each listener who was sent it, unless the `off` is over the quota or stamped too far ahead. The ending has the note's delay, or else falls one tick after its start.
+
+**The server**
+- A line is run only as the player who joined from its address with its token, and only after that token has passed its check. A datagram without one gets no reply, except for a single token if it has at least 64 bytes.
+- No datagram can make the relay panic. Once it's listening, it panics only if the machine's steady clock goes backward or runs for 142 years, or if a count reaches 2^63. Those are checked at run time. This proof trusts Stet's library, and doesn't cover running out of memory or time, or being canceled by a shutdown.
 
 ## What's only tested
 
-- The estimates of clocks and lag, noticing that a player has disappeared, repeating what was lost, tokens, quotas, the score, and reading and writing lines.
-- That the parts work together. src/concert.tests plays whole concerts with tempo changes, over a network that loses, repeats and reorders datagrams, and checks the rules from the lines that the relay sends.
+- The estimates of clocks and lag, apart from a proved limit on their size.
+- That things happen when they should: fixing a delay a second ahead, making a tempo change as soon as it may be made, repeating what was lost, ending a note after ten minutes, and noticing that a player has disappeared.
+- Where the endings fall when a player or a listener leaves, and the notes that are already on their way when someone joins.
+- Reading and writing lines, sending the queued messages, shutting down, quotas, the sizes of the limits, and the score.
+- That a token is good only at its own address, and that no other player is sent it.
+- That the parts work together. src/concert.tests plays whole concerts with tempo changes, in which datagrams are lost, repeated and reordered, routes change, clocks drift and jump, and players join late and come back. It checks the rules from the lines that the relay sends, and compares those lines with a plain model's, in src/model.tests.
 - Load. test/load.stet runs the built relay with 16 players, each sending 200 notes a second.
-
-Overflow, lookups by a player's id and a few other assumptions are checked at run time. A failed check would stop the relay.
