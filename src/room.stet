@@ -173,6 +173,8 @@ pub fn Room.close(edit self, now: Instant) {
 
 // Handles the lines of one datagram, as far as the first that's malformed.
 pub fn Room.receive(edit self, id: PlayerId, text: Str, now: Instant) {
+  claim before Room.run(_, player, _) { player == id }
+
   @advance(now)
   for line in text.lines() {
     invariant @keeps_delays(old self)
@@ -201,6 +203,10 @@ fn Room.run(edit self, id: PlayerId, command: Command) fails Refusal {
   claim @players.has(id) or (succeeds and command is :bye)
   claim if succeeds and command is :on(number, note) | :off(number, note, _) {
     Room.start_note(_, id, number, note) returned _
+  }
+
+  claim if fails and command is :on(number, note) {
+    fails :too_fast or Room.start_note(_, id, number, note) failed _
   }
 
   claim if succeeds and command is :off(number, _, end) {
