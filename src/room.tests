@@ -213,6 +213,16 @@ test "a backlog of endings is repeated 32 at a time, until every one is acknowle
   expect repeated.sorted() == lost.sorted()
 }
 
+test "a lost ending is repeated, though hundreds before it are unacknowledged" {
+  var band = trio()
+  for i in 0..300 { band.say("cat", "off {i} 60 90 4:0 5:0") }
+
+  lost = band.lines("ann", "off")
+  band.run_until(3000)
+  repeated = Set.of(band.lines("ann", "off"))
+  expect lost.count(line => repeated.has(line)) == 300
+}
+
 test "a player may hold 128 notes, and can release one however old it is" {
   var band = trio()
   for i in 0..=128 { band.say("cat", "on {i * 4096} 60 90 4:0") }
