@@ -1,3 +1,4 @@
+import random
 import ./rehearsal { Rehearsal }
 
 test "a player is told the beat by their own clock" {
@@ -221,6 +222,35 @@ test "a lost ending is repeated, though hundreds before it are unacknowledged" {
   band.run_until(3000)
   repeated = Set.of(band.lines("ann", "off"))
   expect lost.count(line => repeated.has(line)) == 300
+}
+
+type Percent = Int where 0 <= it <= 100
+
+test "no unacknowledged start or ending is left waiting, whatever becomes of the others" (
+  seed: u32,
+  acknowledged: Percent,
+) {
+  var band = Rehearsal(), rng = random.new(seed)
+  for name in ["ann", "ben"] { band.join("{name} 64 phrases", travel_ms: 10) }
+
+  // When each note was last sent, by its id. No slot passes during the test.
+  var waiting = Map<Text, Int>()
+  for number in 0..600 {
+    band.run_until(2000 + number * 5)
+    note = "{number} 60 90 4:0"
+    band.say("ben", if rng.below(10) == 0 { "on {note}" } else { "off {note} 5:0" })
+    for line in band.lines("ann", "on") + band.lines("ann", "off") {
+      [kind, id, ..] = line.words().list()[..] else panic("not a note")
+      waiting[id] = band.now
+      if rng.below(100) < acknowledged {
+        band.say("ann", if kind == "on" { "ack on {id}" } else { "ack off {id} heard" })
+        waiting.swap_remove(id)
+      }
+    }
+
+    // A reply is due in 60 ms, and it takes 190 ms to repeat 600 notes.
+    expect band.now - (waiting.values().min() else band.now) <= 250_000
+  }
 }
 
 test "a player may hold 128 notes, and can release one however old it is" {
