@@ -21,6 +21,7 @@
 - A pong that comes five seconds or more after its ping is ignored.
 - A phrase's delay is fixed one second before the phrase begins. If the lag then outgrows it, notes are dropped until a phrase with a longer delay begins.
 - An ending has its note's delay, so a note keeps its length in beats. It's sent however late it is, and falls at least a tick after the start.
+- A listener is sent at most 3,200 repeats a second. If more are due, their notes take turns.
 - When a player leaves or disappears, their held notes are released at that moment. So is a note that's been held for ten minutes.
 - A listener who is leaving is sent the endings of the notes still held, once, before the `bye`.
 - A player isn't sent their own notes, nor those that reached the relay before their clock was known.

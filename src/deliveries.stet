@@ -40,6 +40,7 @@ pub spec fn Delivery.ends_after(self, release: Stamp, timeline: Timeline, offset
 pub type Deliveries {
   pub readonly open: Map<NoteId, Delivery> = Map(),
   closed_until: Beat = 0,  // comes after the ending of every note that's no longer open
+  next_turn: Size = 0,     // the position in `open` where the repeats will go on
 }
   // A note ends after it starts, so a client that plays by either the beats or the times can't be
   // left with it sounding.
@@ -173,18 +174,23 @@ pub fn Deliveries.acknowledge_end(edit self, id: NoteId) -> PlayerId? {
   @open.swap_remove(id)?.from
 }
 
-// Sends again what hasn't been acknowledged: a start while it could still be on time, and an ending
-// for as long as it takes.
+// Sends again what hasn't been acknowledged. The notes take turns, so that a backlog can't keep any
+// of them waiting for good.
 pub fn Deliveries.repeat_overdue(edit self, timing: Timing, edit outbox: List<Message>) {
   limit = outbox.size + max_repeats_per_tick
-  for _, edit delivery in @open {
+  for _ in 0..@open.size {
     if outbox.size == limit { return }
-    if timing.now < delivery.repeat_at { continue }
-    delivery.repeat_at = timing.reply_due()
-    if delivery.end is some(end) {
-      outbox.push(:off(delivery.echo, end))
-    } else if not delivery.is_start_acknowledged and timing.can_reach(delivery.echo.start.stamp) {
-      outbox.push(:on(delivery.echo))
-    }
+    turn = @next_turn % @open.size
+    if @open.value_at(turn).next_repeat(timing) is some(message) { outbox.push(message) }
+    @next_turn = (turn + 1) % @open.size
   }
+}
+
+// Returns the repeat to send now, if one is due. A start is repeated while it could still be on
+// time, and an ending for as long as it takes.
+fn Delivery.next_repeat(edit self, timing: Timing) -> Message? {
+  if timing.now < @repeat_at { return none }
+  @repeat_at = timing.reply_due()
+  if @end is some(end) { return :off(@echo, end) }
+  if not @is_start_acknowledged and timing.can_reach(@echo.start.stamp) { :on(@echo) } else { none }
 }
