@@ -435,6 +435,15 @@ test "a player who sends too fast is held back alone, and may try again" {
   expect band.lines("cat", "ok").size == 401
 }
 
+test "a player who has used up their quota can still repeat and release a note" {
+  var band = trio()
+  for i in 0..399 { band.say("cat", "off {i} 60 90 4:0 5:0") }
+
+  band.say("cat", "on 399 62 90 4:0\non 399 62 90 4:0\noff 399 62 90 4:0 5:0")
+  expect band.lines("ann", "off 400") == ["off 400 cat 62 90 5:0 2500000 6:0 3000000"]
+  expect band.lines("cat", "refused") == []
+}
+
 test "a score costs 50 commands, which come back in a quarter of a second" {
   var band = trio()
   band.say("cat", "score\n".repeat(8))
