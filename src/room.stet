@@ -215,14 +215,19 @@ fn Room.run(edit self, id: PlayerId, command: Command) fails Refusal {
 
   spec player = old @players[id]
 
-  // A held note's `off` ends it, or is refused for a reason that will pass.
+  // Once a note has been accepted, the quota holds back none of its lines.
+  claim if command is :on(number, _) | :off(number, _, _) and not player.keyboard.is_new(number) {
+    never fails :too_fast
+  }
+
+  // A held note's `off` ends it, unless it's stamped too far ahead.
   claim if command is :off(number, _, end)
       and player.sync.estimate is not none
       and player.keyboard.id_of(number) is some(note_id) {
     if succeeds {
       @has_ended(old self, note_id, end)
     } else {
-      fails :too_fast or end > horizon(old @timeline, old @now)
+      end > horizon(old @timeline, old @now)
     }
   }
 
