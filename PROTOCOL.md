@@ -36,7 +36,7 @@ A datagram is text of at most 1,200 bytes, with one message on each line. demo/c
 | `early` | A stamp or a beat is more than a second ahead. Send it again later. |
 | `stale` | This number is 4,096 or more behind another, and might be a repeat. |
 | `too_many_held` | You're holding 128 notes. |
-| `too_fast` | You may send 200 commands a second, and 400 at once. A `score` counts as 50, and `pong`, `ack` and `bye` are free. |
+| `too_fast` | You may send 200 commands a second, and 400 at once. A `score` counts as 50, and `pong`, `ack` and `bye` are free. So is an `on` or `off` of a note that's already been accepted. |
 | `tempo_pending` | Another tempo change is still to come, or came less than the slowest player's travel time ago. |
 
 ## From the relay

@@ -44,7 +44,7 @@ These hold for every input. The ones about music begin at a parsed command and t
 
 **Endings**
 - A forwarded note isn't forgotten until it has an ending or its listener has gone, and the ending comes after its start. Until it has one, its player is still here and holding it. So once a player is removed, all their notes have endings.
-- A held note's `off` ends it for each listener who was sent it, unless the `off` is over the quota or stamped too far ahead. The ending has the note's delay, or else falls one tick after its start.
+- A held note's `off` ends it for each listener who was sent it, unless the `off` is stamped too far ahead. The quota never holds it back. The ending has the note's delay, or else falls one tick after its start.
 
 **The server**
 - A line is run only as the player who joined from its address with its token, and only after that token has passed its check. A datagram without one gets no reply, except for a single token if it has at least 64 bytes.

@@ -8,7 +8,7 @@ import ./sync { Estimate, Reading, Sync }
 import ./timeline { Beat, Instant, Micros, Stamp, Timeline, last_beat }
 import ./timing { Timing }
 import ./voice { Voice }
-import ./wire { Echo, Farewell, Message, Name, Note, NoteId, Outcome, Tally }
+import ./wire { Command, Echo, Farewell, Message, Name, Note, NoteId, Outcome, Tally }
 
 // Each visit has a new one.
 pub type PlayerId = Int
@@ -20,7 +20,7 @@ pub type Player {
   pub readonly name: Name,
   pub readonly phrasing: Phrasing,
   pub readonly sync: Sync,
-  pub quota: Quota,
+  quota: Quota,
   pub keyboard: Keyboard = Keyboard(),
   pub outbox: List<Message> = [],
   pub readonly voices: Map<PlayerId, Voice> = Map(),
@@ -48,6 +48,11 @@ pub spec fn have_same_plans(before: Voices, after: Voices) -> Bool {
 
 pub fn Player.new(name: Name, phrasing: Phrasing, now: Instant) -> Player {
   Player { name, phrasing, sync: Sync(now), quota: Quota(now) }
+}
+
+// Returns false if the command is over their quota.
+pub fn Player.pay_for(edit self, command: Command, now: Instant) -> Bool {
+  @quota.spend(command, @keyboard, now)
 }
 
 pub fn Player.record_pong(edit self, number: Int, reading: Reading, now: Instant) {

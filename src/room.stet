@@ -231,7 +231,7 @@ fn Room.run(edit self, id: PlayerId, command: Command) fails Refusal {
     }
   }
 
-  if not @players[id].quota.spend(command, @now) { fail :too_fast }
+  if not @players[id].pay_for(command, @now) { fail :too_fast }
   match command {
     :join(name, phrasing) => {
       if name != @players[id].name or phrasing != @players[id].phrasing { fail :already_joined }

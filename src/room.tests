@@ -444,6 +444,16 @@ test "a player who has used up their quota can still repeat and release a note" 
   expect band.lines("cat", "refused") == []
 }
 
+test "a note costs one command, however many lines it takes" {
+  var band = trio()
+  for i in 0..400 {
+    band.say("cat", "on {i} 60 90 4:0\noff {i} 60 90 4:0 5:0\n".repeat(2))
+  }
+
+  band.say("cat", "on 400 60 90 4:0")
+  expect band.lines("cat", "refused") == ["refused too_fast on 400 60 90 4:0"]
+}
+
 test "a score costs 50 commands, which come back in a quarter of a second" {
   var band = trio()
   band.say("cat", "score\n".repeat(8))
