@@ -420,6 +420,16 @@ test "each player is shown their own version of the piece" {
     """
 }
 
+test "a dropped note is marked at the slot that it missed, though the delay has grown since" {
+  var band = trio()
+  band.set_travel("ben", 1500)
+  band.run_until(9000)
+  band.say("ben", "on 1 60 90 11:0")
+  band.say("ann", "score 8")
+  expect band.lines("ann", "score 2")
+    == ["score 2 3 C4   |.   .   .   .   |!   .   .   .   |.   .   .   .   |.   .   .   ."]
+}
+
 test "a player who sends too fast is held back alone, and may try again" {
   var band = trio()
   for i in 0..=400 { band.say("cat", "off {i} 60 90 4:0 5:0") }
