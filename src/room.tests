@@ -430,6 +430,24 @@ test "a dropped note is marked at the slot that it missed, though the delay has 
     == ["score 2 3 C4   |.   .   .   .   |!   .   .   .   |.   .   .   .   |.   .   .   ."]
 }
 
+test "a note has the same place in the score, whether it's in time or up to 100 beats late" (
+  seed: u32,
+) {
+  var band = Rehearsal(), rng = random.new(seed)
+  band.join("ann {1 + rng.below(8)} beats")
+  band.join("ben 4 beats", travel_ms: rng.below(2000))
+  beat = 12 + rng.below(8)
+  stamp = "{beat}:{rng.below(960)}"
+  band.run_until(beat * 500)
+  band.say("ben", "on 1 60 90 {stamp}")
+  band.set_travel("ben", rng.below(2000))
+  band.run_until((beat + 1 + rng.below(101)) * 500)
+  band.say("ben", "on 2 62 90 {stamp}")
+  band.say("ann", "score {beat}")
+  rows = band.lines("ann", "score")
+  expect rows.size == 4 and rows[1].replace("!", "B").find('B') == rows[2].find('B')
+}
+
 test "a player who sends too fast is held back alone, and may try again" {
   var band = trio()
   for i in 0..=400 { band.say("cat", "off {i} 60 90 4:0 5:0") }
