@@ -28,3 +28,4 @@
 - The relay remembers two tempos. If a newcomer's first phrase began in an older one, its delay is reckoned as if that part had the earlier of the two.
 - Counts are for a pair, and last until either player leaves.
 - A score goes back 16,384 notes, and is drawn to a quarter of a beat.
+- A score marks a late note at the slot that it missed, over any other note there. If it's more than 100 beats late, or from before the listener joined, the mark may go by the current delay.

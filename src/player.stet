@@ -194,6 +194,7 @@ pub fn Player.hear(edit self, from: PlayerId, id: NoteId, note: Note, timing: Ti
 
   edit voice = @voices[from]
   slot = voice.admit(note.start, timing) else {
+    // A note from before the plan begins has no slot, so its mark is only a guess.
     delay = voice.plan.delay_at(note.start.beat) else voice.delay
     @score.add(id, Entry { player: voice.name, note, delay, is_late: true })
     return false

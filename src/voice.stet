@@ -2,9 +2,14 @@
 import ./assumptions { count_one }
 import ./delay { Delay, Lag, Phrasing, longest_delay, slot_for, smallest_delay }
 import ./plan { Plan }
-import ./timeline { Beat, Stamp, last_beat }
+import ./sync { max_travel }
+import ./timeline { Beat, Stamp, last_beat, shortest_beat }
 import ./timing { Timing, horizon }
 import ./wire { Name, Tally }
+
+// A delay is kept for this many beats after its last slot, so that the score can show which slot a
+// late note missed.
+const memory = max_travel / shortest_beat
 
 pub type Voice {
   pub readonly name: Name,
@@ -40,7 +45,7 @@ pub fn Voice.follow(edit self, lag: Lag, timing: Timing) {
 
   beat = timing.position().beat
   @plan.extend(horizon(timing.timeline, timing.now).beat, lag, timing.timeline)
-  @plan.forget_heard(beat)
+  @plan.forget_heard(max(beat - memory, 0))
   @lag = lag
   @delay = @plan.delay_at(beat) else panic("the plan reaches from now to the horizon")
 }
