@@ -174,9 +174,18 @@ pub fn Deliveries.acknowledge_end(edit self, id: NoteId) -> PlayerId? {
   @open.swap_remove(id)?.from
 }
 
+spec fn Deliveries.has_sent(self, message: Message) -> Bool {
+  any _, sent in @open {
+    message == :on(sent.echo) or (sent.end is some(end) and message == :off(sent.echo, end))
+  }
+}
+
 // Sends again what hasn't been acknowledged. The notes take turns, so that a backlog can't keep any
 // of them waiting for good.
 pub fn Deliveries.repeat_overdue(edit self, timing: Timing, edit outbox: List<Message>) {
+  // A repeat says just what was sent before, so it can't move a note.
+  claim every message in outbox { (old outbox).has(message) or @has_sent(message) }
+
   limit = outbox.size + max_repeats_per_tick
   for _ in 0..@open.size {
     if outbox.size == limit { return }

@@ -20,6 +20,11 @@ pub type Keyboard {
 } where highest.size == window
   claim every number, _ in @held { number <= @highest[number % window] }
 
+  // No number is new twice.
+  claim every method {
+    every other: NoteNumber { (old self).is_new(other) or not @is_new(other) }
+  }
+
 pub fn Keyboard.new() -> Keyboard { Keyboard {} }
 
 pub fn Keyboard.is_new(self, number: NoteNumber) -> Bool { number > @highest[number % window] }
@@ -42,10 +47,7 @@ pub fn Keyboard.id_of(self, number: NoteNumber) -> NoteId? { @held.get(number)?.
 
 pub fn Keyboard.press(edit self, number: NoteNumber, id: NoteId, now: Instant) {
   require @is_new(number)
-
-  // No number is new twice.
   claim not @is_new(number)
-  claim every other: NoteNumber { (old self).is_new(other) or not @is_new(other) }
 
   // It's held, and takes no other note's place.
   claim @id_of(number) == id and @holds(id)

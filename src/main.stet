@@ -4,6 +4,7 @@ import io
 import net
 import serving
 import tasks
+import ./keyboard { Keyboard }
 import ./plan { Plan }
 import ./player { Player }
 import ./room { Room }
@@ -14,6 +15,7 @@ import ./timeline { Tempo, Timeline }
 claim never uses Player.hear except [Room.start_note]
 claim never uses Plan.extend except [Room.plan_delays_from]
 claim never uses Timeline.change_tempo except [Room.change_tempo]
+claim never uses Keyboard.new except [Room.join]
 
 data Options is cli.Cli {
   listen: net.Address,  // where players dial in, over UDP

@@ -39,6 +39,11 @@ pub type Player {
   claim every method except [follow, part_with] { have_same_plans(old @voices, @voices) }
   claim every method except [hear] { @deliveries.is_part_of(old @deliveries) }
 
+  // A note is remembered until the listener acknowledges its ending.
+  claim every method except [acknowledge_end] {
+    every note_id, _ in old @deliveries.open { @deliveries.open.has(note_id) }
+  }
+
 pub type Voices = Map<PlayerId, Voice>
 
 pub spec fn have_same_plans(before: Voices, after: Voices) -> Bool {
@@ -252,6 +257,10 @@ pub fn Player.hear_ending(edit self, id: NoteId, stamp: Stamp, timing: Timing) {
 pub fn Player.acknowledge_start(edit self, id: NoteId) { @deliveries.acknowledge_start(id) }
 
 pub fn Player.acknowledge_end(edit self, id: NoteId, outcome: Outcome) {
+  claim every other, sent in old @deliveries.open {
+    @deliveries.open.has(other) or (other == id and sent.end is not none)
+  }
+
   from = @deliveries.acknowledge_end(id) else return
   if outcome is :heard { return }
   @score.mark_late(id)

@@ -18,6 +18,10 @@ pub type Voice {
   pub readonly plan: Plan,
   pub readonly tally: Tally = Tally {},
 }
+  // Only a note's arrival changes these counts.
+  claim every method except [admit] {
+    @tally.forwarded == old @tally.forwarded and @tally.dropped == old @tally.dropped
+  }
 
 pub fn Voice.new(name: Name, phrasing: Phrasing, lag: Lag, timing: Timing) -> Voice {
   claim result.plan.phrasing == phrasing
