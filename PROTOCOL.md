@@ -2,7 +2,7 @@
 
 A datagram is text of at most 1,200 bytes, with one message on each line. demo/client.stet is a small client.
 
-- A **time** is in microseconds, by the client's own clock. That should be a steady one, and may read anything from 0 to 2^53.
+- A **time** is in microseconds, by the client's own clock. That should be a steady one, and may read anything from 0 to 2^53. A time from the relay can lie outside that range: a beat that began before your clock did has a negative one.
 - A **stamp** is `BEAT:TICK`, with 960 ticks to the beat, so `4:320` is a third of the way through beat 4. Everyone shares one count of beats, which starts at 0 when a player joins an empty relay.
 - A listener's **phrases** begin at the multiples of their phrase length.
 - A **pitch** (0 to 127) and a **velocity** (1 to 127) are as in MIDI.
@@ -25,7 +25,7 @@ A datagram is text of at most 1,200 bytes, with one message on each line. demo/c
 | `score`, `score BEAT` | Show the latest 16 beats as you hear them, or the 16 from BEAT on. |
 | `bye` | Leave. |
 
-`join`, `on`, `off` and `tempo` are answered with `ok LINE`. Repeat them until they're answered, which does no harm. Any line may be answered with `refused REASON LINE`, and then it had no effect.
+`join`, `on`, `off` and `tempo` are answered with `ok LINE`. Repeat them until they're answered. That does no harm, except that a repeated `tempo` can undo a change that someone has made since. Any line may be answered with `refused REASON LINE`, and then it had no effect.
 
 | Reason | Meaning |
 |-|-|
@@ -62,3 +62,7 @@ These come when there's cause:
 | `bye REASON` | Your visit is over: `left`, `timeout` (no `pong` for 5 seconds), `backlog` (over 16,384 notes without an `ack off`) or `shutdown`. |
 
 An `off` may overtake its `on`, and either may come twice, so start a note only the first time that you see its id. After a `bye`, or 5 seconds without a datagram, silence every note and cancel those to come, since no ending can reach you any more.
+
+Do the same if your clock jumps back. A note's start keeps the time that it was first given, and its ending is never put before that.
+
+Before you join again, get a new token, and forget your own held notes and unanswered lines. Otherwise a line from the earlier visit counts as new, and the others may hear a note twice.

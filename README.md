@@ -33,18 +33,18 @@ The relay draws Ann's version of the piece, with Ben exactly one phrase late. A 
 These hold for every input. The ones about music begin at a parsed command and the estimates of the players' clocks, and stop at the messages that are queued for each listener.
 
 **Notes**
-- A new note that's accepted is offered once to every other player whose clock is known. No note number is taken as new twice, and a repeat isn't forwarded. A player within their quota has an `on` refused only for the reasons in PROTOCOL.md.
+- A new note that's accepted is offered once to every other player whose clock is known. No note number is taken as new twice in one visit, and a repeat isn't forwarded. A player within their quota has an `on` refused only for the reasons in PROTOCOL.md.
 - A note is forwarded if its phrase has a delay and it can reach the listener by its slot, going by their best travel time. Otherwise it's dropped. Either way, it's counted. It's never dropped because its delay has yet to be fixed.
-- A forwarded note keeps its pitch, its velocity and its place within the beat.
+- A forwarded note keeps its pitch, its velocity and its place within the beat. A repeat says just what was first sent.
 
 **Delays and tempo**
-- The delay chosen for a phrase leaves every note in it at least that pair's estimated lag, even across a tempo change. No smaller musical delay covers that lag from the phrase's start to its end.
+- The delay chosen for a phrase leaves the start of every note in it at least that pair's estimated lag, even across a tempo change. No smaller musical delay covers that lag from the phrase's start to its end.
 - A delay is the same throughout a listener's phrase. Once it's fixed, nothing changes it while both players stay, and it's forgotten only when its slots have all passed.
 - A tempo change comes after every slot that's planned or on its way, and moves nothing between the previous change and itself.
 
 **Endings**
-- A forwarded note isn't forgotten until it has an ending or its listener has gone, and the ending comes after its start. Until it has one, its player is still here and holding it. So once a player is removed, all their notes have endings.
-- A held note's `off` ends it for each listener who was sent it, unless the `off` is stamped too far ahead. The quota never holds it back. The ending has the note's delay, or else falls one tick after its start.
+- A forwarded note isn't forgotten until its listener has acknowledged its ending or has gone, and the ending comes after its start. Until it has one, its player is still here and holding it. So once a player is removed, all their notes have endings.
+- A held note's `off` ends it for each listener who was sent it, unless the `off` is stamped too far ahead. The quota never holds it back. The ending has the note's delay, or else falls one tick after its start. It may still come too late, if the tempo or the lag has risen since the note began, or the listener's clock has jumped back.
 
 **The server**
 - A line is run only as the player who joined from its address with its token, and only after that token has passed its check. A datagram without one gets no reply, except for a single token if it has at least 64 bytes.

@@ -190,7 +190,7 @@ pub fn Room.receive(edit self, id: PlayerId, text: Str, now: Instant) {
   }
 }
 
-// A client repeats these until they're answered, so running one twice must do no harm.
+// A client repeats these until they're answered, so running one twice in a row must do no harm.
 fn needs_ok(command: Command) -> Bool {
   match command {
     :join(_, _) | :on(_, _) | :off(_, _, _) | :tempo(_) => true
