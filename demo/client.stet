@@ -12,7 +12,7 @@ pub type Trouble = unreachable | refused(Text) | dismissed(Text) | garbled
 type Anchor { beat: Int, time: Int, length: Int }
 
 pub type Client {
-  socket: net.Socket,
+  pub readonly socket: net.Socket,
   token: Text,
   started: MonotonicTime,
   last_heard: MonotonicTime,
@@ -33,7 +33,7 @@ pub fn Client.join(host: Host, port: net.Port, who: Str) -> Client fails Trouble
   client
 }
 
-fn receive(socket: net.Socket, limit: Duration) -> Text? {
+pub fn receive(socket: net.Socket, limit: Duration) -> Text? {
   var bytes = List<u8>()
   :ok(_, _) = tasks.limit_waits(limit, () => Udp.receive(socket, edit bytes, 1200)) else return none
   bytes.into_text()
