@@ -9,6 +9,8 @@ import /demo/client { Client, Trouble, receive, stamp }
 // `starts` has the `on` lines that the player has been sent.
 type Player { client: Client, starts: Set<Text> = Set() }
 
+type Output = working | lost_later | lost_at_start
+
 fn port() -> net.Port { settings.port("PORT") else panic("PORT isn't set") }
 
 // `launcher` is `env` or `nohup`.
@@ -78,10 +80,19 @@ fn expect_clean_stop(relay: exec.Child, players: [Player]) {
   if status is not :exited(0) { panic("the exit status wasn't 0") }
 }
 
-fn stop_by_sighup() {
-  relay = start_relay("env", :terminal)
+fn stop_by_signal(signal: unix.SignalKind, output: Output) {
+  Log.line("{signal}, with output that's {output}")
+  :ok(reader, unread_pipe) = Exec.pipe() else panic("no pipe")
+  Net.close(reader)
+  relay = start_relay("env", match output {
+    :working => :terminal
+    :lost_later => :pipe
+    :lost_at_start => :conn(unread_pipe.id())
+  })
+
   players = hold_notes()
-  send_signal(relay, :hup)
+  if output is :lost_later { close_output(relay) }
+  send_signal(relay, signal)
   expect_clean_stop(relay, players)
 }
 
@@ -113,6 +124,9 @@ fn play_on_under_nohup() {
 
 fn main() {
   play_on_under_nohup()
-  stop_by_sighup()
+  for signal in [unix.SignalKind.term, :int, :hup] {
+    for output in Output.all { stop_by_signal(signal, output) }
+  }
+
   stop_by_closing_the_terminal()
 }
