@@ -18,6 +18,7 @@
 5. Every note that I'm sent gets an ending, even if its player disappears.
 6. A tempo change never moves a note that I've already been sent, and never leaves a delay too short.
 7. Nobody without a token for my address can play or leave in my name, or have the relay flood that address.
+8. When the relay is told to stop, or loses its terminal and stops, I'm sent an ending for every note still held before my `bye`.
 
 ## Other rules
 - A pair's lag is the two players' worst travel times over their last 32 pings, plus 20 ms. So a delay grows after one slow ping, and shrinks only after eight calm seconds.

@@ -11,6 +11,8 @@ Players dial in and send notes stamped with beats. The relay measures their cloc
 
 Listen on `0.0.0.0:9000` to let other machines in. Anyone who can reach the port may join, and nothing is encrypted.
 
+To stop the relay, press Ctrl-C, close its terminal, or send it SIGTERM or SIGHUP. It sends every player the endings of the notes still held and then `bye shutdown`, and exits with 0, even if it can no longer print. Under `nohup`, it plays on when its terminal closes.
+
 The demo plays Frère Jacques for 32 beats. Two of them play in unison, and each hears a round:
 
     stet build demo/round.stet

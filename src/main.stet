@@ -3,6 +3,7 @@ import cli
 import io
 import net
 import serving
+import sockets
 import tasks
 import ./keyboard { Keyboard }
 import ./plan { Plan }
@@ -26,8 +27,21 @@ fn main() -> u8 {
   Options { listen: address, tempo } = cli.read<Options>("relay") catch e { return cli.report(e) }
   _serving = serving.begin()
   socket = net.listen_udp(address.host, address.port) catch e { return io.report(1, "relay: {e}") }
-  Console.line("listening on {address}")
-  was_told_to_stop =
-    tasks.cancel_when(() => server.serve(socket, tempo), () => { _ = Signal.wait_for_term() })
+
+  // Under nohup, no hangup is received.
+  was_told_to_stop = sockets.receive_signals([:hup], hangups => {
+    announce(address)
+    tasks.cancel_when(() => server.serve(socket, tempo), () => wait_for_stop(hangups))
+  })
+
   if was_told_to_stop { 0 } else { io.report(1, "relay: the socket failed") }
+}
+
+// The relay doesn't need its output. If `Console` lost this line, the exit status would be 101.
+fn announce(address: net.Address) {
+  tasks.limit_waits(5s, () => io.write_stdout("listening on {address}\n")) catch _ {}
+}
+
+fn wait_for_stop(hangups: sockets.SignalQueue) {
+  _ = tasks.race(() => Signal.wait_for_term(), () => hangups.next())
 }
