@@ -124,6 +124,53 @@ test "a player neither plays nor hears until their clock is known" {
   expect band.lines("dan", "on") == []
 }
 
+// It's now beat 4, and the last pongs came at 1,790 ms.
+fn duo() -> Rehearsal {
+  var band = Rehearsal()
+  for name in ["ann", "ben"] { band.join("{name} 4 phrases") }
+
+  band.run_until(2000)
+  band
+}
+
+test "a caller who guesses at pings is sent no music, and is gone after five seconds" {
+  var band = duo()
+  band.join("cat 4 phrases")
+  band.disconnect("cat")
+  for ms in 2100..=7000 by 100 {
+    band.run_until(ms)
+    for guess in 0..=100 { band.say("cat", "pong {guess} {band.now}") }
+
+    band.say("ben", "off {ms} 60 90 {ms / 500}:0 {ms / 500}:480")
+  }
+
+  expect band.lines("ann", "on") != []
+  for word in ["beat", "on", "off", "bye"] { expect band.lines("cat", word) == [] }
+
+  band.run_until(7010)
+  expect band.lines("cat", "bye") == ["bye timeout"]
+}
+
+// Returns the numbers of the pings that `name` has been sent since the last call.
+fn take_pings(edit band: Rehearsal, name: Str) -> List<Int> {
+  band.lines(name, "ping").map(line => line.trim_prefix("ping ").to_int() else panic("no number"))
+}
+
+test "a player who stops reading can't stay by counting on from their last ping" {
+  var band = duo()
+  last = take_pings(edit band, "ann").last() else panic("no ping came")
+  band.disconnect("ann")
+  for ms in 2090..=6790 by 100 {
+    band.run_until(ms)
+    for step in 1..=100 { band.say("ann", "pong {last + step} {band.now}") }
+  }
+
+  expect band.lines("ann", "bye") == []
+  band.run_until(6800)
+  expect band.lines("ann", "bye") == ["bye timeout"]
+  expect band.lines("ben", "gone") == ["gone ann 0 0 0"]
+}
+
 test "a note has the delay of the phrase that it was played in, whenever it arrives" {
   var band = trio()
   band.set_travel("ben", 700)
