@@ -171,6 +171,24 @@ test "a player who stops reading can't stay by counting on from their last ping"
   expect band.lines("ben", "gone") == ["gone ann 0 0 0"]
 }
 
+test "no ping can be answered from those of an earlier visit, or from another player's" (step: i8) {
+  var band = duo()
+  var seen = take_pings(edit band, "ann")
+  band.say("ann", "bye")
+  band.join("ann 4 phrases")
+  band.disconnect("ann")
+  for ms in 2010..=7010 by 250 {
+    band.run_until(ms)
+    seen.append(take_pings(edit band, "ben"))
+    for ping in seen {
+      expect 0 <= ping <= 1 << 53
+      for guess in [ping, ping + step] { band.say("ann", "pong {guess} {band.now}") }
+    }
+  }
+
+  expect band.lines("ann", "bye") == ["bye timeout"]
+}
+
 test "a note has the delay of the phrase that it was played in, whenever it arrives" {
   var band = trio()
   band.set_travel("ben", 700)

@@ -1,4 +1,5 @@
 // Estimates a player's clock offset and travel time from pings, much as NTP does.
+import clock
 import ./assumptions { count_one }
 import ./timeline { Instant, Micros }
 
@@ -39,6 +40,14 @@ pub type Sync {
   samples: List<Sample> = [],
   pub readonly estimate: Estimate? = none,
 }
+  // Only a pong makes a clock known or puts off the timeout, and only a ping is there to answer.
+  claim every method except [record_pong] {
+    @estimate == old @estimate and @last_answer == old @last_answer
+  }
+
+  claim every method except [next_ping] {
+    every number, _ in @unanswered { (old @unanswered).has(number) }
+  }
 
 pub fn Sync.new(now: Instant) -> Sync { Sync { last_answer: now, next_ping_at: now } }
 
@@ -46,6 +55,13 @@ pub fn Sync.has_timed_out(self, now: Instant) -> Bool { now - @last_answer >= ti
 
 // Returns the number of the ping to send now, if one is due.
 pub fn Sync.next_ping(edit self, now: Instant) -> Int? {
+  // The number is drawn afresh, so only someone who reads the ping can know it.
+  claim if result is some(number) {
+    last clock.random_id(1 << 53) returned drawn and drawn == number
+  }
+
+  claim every number, _ in @unanswered { (old @unanswered).has(number) or result == number }
+
   if now < @next_ping_at { return none }
   @next_ping_at = now + ping_interval
   @unanswered.retain((_, sent) => now - sent < timeout)
@@ -59,6 +75,10 @@ pub fn Sync.next_ping(edit self, now: Instant) -> Int? {
 pub fn Sync.record_pong(edit self, number: Int, reading: Reading, now: Instant) {
   // A clock that's known stays known.
   claim old @estimate is none or @estimate is not none
+
+  // A pong with a wrong number changes nothing, and a right one can't be used again.
+  claim (old @unanswered).has(number) or identical(self, old self)
+  claim not @unanswered.has(number)
 
   sent = @unanswered.swap_remove(number) else return
   round_trip = RoundTrip.of(now - sent) else return
