@@ -16,7 +16,7 @@ A datagram is text of at most 1,200 bytes, with one message on each line. demo/c
 | Line | Meaning |
 |-|-|
 | `join NAME PHRASE UNIT` | The name has up to 32 of `a-z 0-9 _ -`, and the phrase 1 to 64 beats. With the unit `phrases`, you hear the others a whole number of phrases late. With `beats`, a delay may also be a number of beats that divides your phrase. |
-| `pong N TIME` | Ping N arrived at this time. |
+| `pong N TIME` | Ping N arrived at this time. With a wrong number, it's ignored. |
 | `on NUMBER PITCH VELOCITY START` | You struck a note at the stamp START. Number your notes 0, 1, 2 and so on. |
 | `off NUMBER PITCH VELOCITY START END` | You released it. If its `on` hasn't arrived, this stands for both. |
 | `ack on ID` | You got that `on`. |
@@ -44,7 +44,7 @@ These come together, four times a second:
 
 | Line | Meaning |
 |-|-|
-| `ping N` | Answer with `pong`. |
+| `ping N` | Answer with `pong`. N is a random whole number from 0 to 2^53, so that only someone who reads the ping can answer it. |
 | `clock OFFSET BEST WORST` | Your clock minus the relay's, and your best and worst recent travel times, one way. |
 | `beat BEAT TIME LENGTH` | The current beat began at TIME, and each beat lasts LENGTH. Stamp your notes by this. |
 | `tempo BEAT TIME LENGTH` | The same, for the beat on which the tempo will change. |

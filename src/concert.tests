@@ -58,6 +58,7 @@ type Concert {
   delays: Map<(Int, Int, Int), Int> = Map(),  // by player, listener and phrase
   promises: List<Promise> = [],
   notes_sent: Set<(Int, Text)> = Set(),  // each `on` and `off`, with its listener
+  pings: Set<Int> = Set(),
   late_count: Int = 0,
 }
 
@@ -291,7 +292,14 @@ fn Concert.send_mail(edit self) {
     for message in mail.messages {
       line = message.line()
       is_repeat = message is :on(_) | :off(_, _) and not @notes_sent.add((to, line))
-      if not is_repeat { sent.push((to, line)) }
+      if message is :ping(ping) {
+        expect 0 <= ping <= 1 << 53 and @pings.add(ping)
+        @model.record_ping(to, ping)
+        sent.push((to, "ping"))
+      } else if not is_repeat {
+        sent.push((to, line))
+      }
+
       if message is not :gone(_, _) { @inspect(to, line) }
       @transmit(to, false, line)
     }

@@ -13,8 +13,8 @@ type Visit {
   name: Text,
   phrasing: Phrasing,
   last_answer: Int,
-  pings: List<Int> = [],  // when each was sent
-  answered: Set<Int> = Set(),
+  last_ping_at: Int? = none,
+  pings: Map<Int, Int> = Map(),  // when each unanswered one was sent, by its number
   trips: List<Trip> = [],
   is_known: Bool = false,
   note_ids: Map<Text, Int> = Map(),  // by note number
@@ -144,10 +144,13 @@ pub fn Model.receive(edit self, from: Int, line: Str) {
   @due.push((from, "{answer} {line}"))
 }
 
+// The model says when a ping is due, but can't know its number until it has been sent.
+pub fn Model.record_ping(edit self, to: Int, ping: Int) { @visits[to].pings[ping] = @now }
+
 fn Model.record_pong(edit self, from: Int, ping: Int, reading: Int) {
   edit visit = @visits[from]
-  if not visit.answered.add(ping) { return }
-  trip = Trip { down: reading - visit.pings[ping - 1], up: @now - reading }
+  sent = visit.pings.swap_remove(ping) else return
+  trip = Trip { down: reading - sent, up: @now - reading }
   same_clock = visit.trips.filter(other => {
     (other.offset() - trip.offset()).abs() <= (other.total() + trip.total()) / 2 + 20_000
   })
@@ -239,9 +242,9 @@ pub fn Model.tick(edit self) {
 
   for who in @visits.keys() { @fix_delays(who) }
   for who in @visits.keys() {
-    if @visits[who].pings.last() is some(sent) and @now - sent < second / 4 { continue }
-    @visits[who].pings.push(@now)
-    @due.push((who, "ping {@visits[who].pings.size}"))
+    if @visits[who].last_ping_at is some(sent) and @now - sent < second / 4 { continue }
+    @visits[who].last_ping_at = @now
+    @due.push((who, "ping"))
     if @visits[who].is_known { @due.append(@report(who).map(line => (who, line))) }
   }
 }

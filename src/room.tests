@@ -580,7 +580,8 @@ test "no command, however odd, stops the relay or keeps anyone from being dismis
 test "a clock that leaps back can't put an ending before its start" {
   var band = trio()
   band.say("ann", "on 1 60 90 4:0\n")
-  band.say("ben", "pong 8 0\r\n")
+  pings = take_pings(edit band, "ben")
+  band.say("ben", "pong {pings[7]} 0\r\n")
   band.say("ann", "off 1 60 90 4:0 5:0")
   expect band.lines("ben", "off") == ["off 1 ann 60 90 5:0 102500000 6:0 102500001"]
   expect band.lines("ann", "refused") == []

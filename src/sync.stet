@@ -1,11 +1,13 @@
 // Estimates a player's clock offset and travel time from pings, much as NTP does.
 import clock
-import ./assumptions { count_one }
 import ./timeline { Instant, Micros }
 
 const ping_interval: Micros = 250_000
 const min_samples = 4
 const max_samples = 32
+
+// A client may read a ping's number as a double, which holds these exactly.
+const ping_number_limit = 1 << 53
 
 // This allows for a clock that drifts, or has coarse steps.
 const clock_tolerance: Micros = 20_000
@@ -35,7 +37,6 @@ type Sample { round_trip: RoundTrip, offset: Offset }
 pub type Sync {
   last_answer: Instant,
   next_ping_at: Micros,
-  ping_count: Int = 0,
   unanswered: Map<Int, Instant> = Map(),  // when each ping was sent, by its number
   samples: List<Sample> = [],
   pub readonly estimate: Estimate? = none,
@@ -65,9 +66,9 @@ pub fn Sync.next_ping(edit self, now: Instant) -> Int? {
   if now < @next_ping_at { return none }
   @next_ping_at = now + ping_interval
   @unanswered.retain((_, sent) => now - sent < timeout)
-  count_one(edit @ping_count)
-  @unanswered[@ping_count] = now
-  @ping_count
+  number = clock.random_id(ping_number_limit)
+  @unanswered[number] = now
+  number
 }
 
 // `reading` is what the player's clock said when the ping arrived. Only a ping's first answer

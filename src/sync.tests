@@ -33,8 +33,13 @@ test "a slow trip raises the worst travel time for 32 pings, and leaves the offs
 }
 
 test "a repeated or made-up pong counts for nothing" {
-  var sync = steady_sync()
-  sync.record_pong(each(4, 5, -1), 0, 8_000_000)
+  var sync = Sync(0)
+  for second in 0..3 { sync.exchange(second, 40_000, 40_000) }
+
+  last = sync.next_ping(3_000_000) else panic("a ping is due")
+  sync.record_pong(last, 3_040_000 + true_offset, 3_080_000)
+  pending = sync.next_ping(7_000_000) else panic("a ping is due")
+  sync.record_pong(each(last, last + 1, pending + 1, -1), 0, 8_000_000)
   expect sync.estimate == steady
   expect not sync.has_timed_out(8_079_999) and sync.has_timed_out(8_080_000)
 }
