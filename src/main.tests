@@ -154,3 +154,92 @@ test "a shutdown is prompt, and the players are told" {
     expect drain("ann").ends_with("bye shutdown\n")
   })
 }
+
+// Several clients at once. Each answers the relay, and keeps the lines that it's sent.
+type Band { callers: Map<Text, Caller> = Map() }
+type Caller { token: Text, heard: List<Text> = [] }
+
+fn Band.hello(edit self, name: Str) { @callers[name] = Caller { token: get_token(name) } }
+
+// Sends the text, unless it's empty, and reads what has arrived.
+fn Band.say(edit self, name: Str, text: Str) {
+  edit caller = @callers[name]
+  var unsent: Text = text
+  loop {
+    datagram = if unsent.is_empty() { "" } else { "{caller.token} {replace(edit unsent, "")}" }
+    reply = write_bytes(name, datagram, 1ms).bytes().utf8_lossy()
+    if reply.is_empty() { return }
+    for line in reply.lines() {
+      caller.heard.push(line)
+      match line.words().list() {
+        ["ping", ping] => unsent.add("pong {ping} {checkpoint().at * 1000}\n")
+        ["off", id, ..] => unsent.add("ack off {id} heard\n")
+        else => {}
+      }
+    }
+  }
+}
+
+fn Band.run_for(edit self, duration: Duration) {
+  end = checkpoint().at + duration.ms()
+  while checkpoint().at < end {
+    wait(50ms)
+    for name in @callers.keys() { @say(name, "") }
+  }
+}
+
+// Returns the lines that `name` has been sent that begin with `word`.
+fn Band.lines(self, name: Str, word: Str) -> List<Text> {
+  @callers[name].heard.filter(line => line.starts_with("{word} "))
+}
+
+// Ann and Ben have joined, and their clocks are known. It's about beat 4.
+fn duo() -> Band {
+  var band = Band {}
+  for name in ["ann", "ben"] {
+    band.hello(name)
+    band.say(name, "join {name} 4 phrases")
+  }
+
+  band.run_for(1500ms)
+  band
+}
+
+test "a token begins a visit at 59 seconds, but at 61 its caller needs a new one" {
+  with_relay(() => {
+    var band = duo()
+    for name in ["cat", "dan"] { band.hello(name) }
+
+    band.run_for(59s)
+    band.say("cat", "join cat 4 phrases")
+    expect band.lines("cat", "ok") == ["ok join cat 4 phrases"]
+
+    band.run_for(2s)
+    band.say("dan", "join ann 4 phrases")
+    expect band.lines("dan", "refused") == ["refused expired join ann 4 phrases"]
+
+    band.hello("dan")
+    for name in ["ann", "dan"] { band.say("dan", "join {name} 4 phrases") }
+
+    expect band.lines("dan", "refused") == ["refused name_taken join ann 4 phrases"]
+    expect band.lines("dan", "ok") == ["ok join dan 4 phrases"]
+  })
+}
+
+test "a visit keeps its old token, which can't begin another" {
+  with_relay(() => {
+    var band = duo()
+    band.run_for(2m)
+    band.say("ann", "join ann 4 phrases\noff 1 60 90 244:0 244:480")
+    band.run_for(100ms)
+    expect band.lines("ann", "ok join") == List<Text>.filled(2, "ok join ann 4 phrases")
+    expect band.lines("ben", "on 1 ann 60 90 248:0") != []
+
+    band.say("ann", "bye")
+    band.callers["ann"].heard.clear()
+    for line in ["join ann 4 phrases", "score"] { band.say("ann", line) }
+
+    expect band.callers["ann"].heard
+      == ["refused expired join ann 4 phrases", "refused not_joined score"]
+  })
+}
