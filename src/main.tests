@@ -243,3 +243,61 @@ test "a visit keeps its old token, which can't begin another" {
       == ["refused expired join ann 4 phrases", "refused not_joined score"]
   })
 }
+
+// What may happen at an address as its token grows old.
+type Interlude = nothing | another_hello | a_visit | a_visit_with_another_token
+
+test "a token begins a visit only in its first minute, whatever has happened since" (
+  uptime_ms: u32,
+  seconds: u8,
+  interlude: Interlude,
+) {
+  with_relay(() => {
+    wait(Duration.from_ms(uptime_ms))
+    token = get_token("ann")
+    issued = checkpoint().at
+    wait(500ms * Int(seconds))
+    other = if interlude is :nothing | :a_visit { token } else { get_token("ann") }
+    if interlude is :a_visit | :a_visit_with_another_token {
+      _ = send("ann", "{other} join ann 4 beats\nbye")
+    }
+
+    wait(Duration.from_ms(issued + Int(seconds) * 1000 + 500 - checkpoint().at))
+    reply = send("ann", "{token} join ann 4 beats\nbye")
+    if seconds < 60 {
+      expect reply == "ok join ann 4 beats\nbye left\n"
+    } else {
+      expect reply == "refused expired join ann 4 beats\n"
+    }
+  })
+}
+
+test "an old token draws one refusal, in fewer bytes than it came with" {
+  with_relay(() => {
+    token = get_token("ann")
+    wait(60s)
+    if each(false, true) {
+      for i in 0..16 { _ = join("player-{i}") }
+    }
+
+    (line, reason) = each(
+      ("join ann 4 beats", "expired"),
+      ("join ann 4 bars", "malformed"),
+      ("score", "not_joined"),
+    )
+    datagram = "{token} {line}{each("", "\nscore".repeat(100))}"
+    replies = send("ann", datagram) + drain("ann")
+    expect replies == "refused {reason} {line}\n" and replies.size < datagram.size
+  })
+}
+
+test "an old token doesn't disturb a later visit from its address" {
+  with_relay(() => {
+    token = get_token("ann")
+    wait(60s)
+    _ = join("ann")
+    line = each("join ann 4 beats", "bye")
+    replies = send("ann", "{token} {line}") + drain("ann")
+    expect replies.contains("refused already_joined {line}\n") and not replies.contains("bye left")
+  })
+}
