@@ -8,7 +8,6 @@
 - **Should an ending follow a listener's clock when that jumps back?** It's never put before the time that its start was given, so that a note that has yet to start can't be left unended. But a note that's already sounding then lasts longer, by up to the size of the jump. The `off` could give both times by the new clock, if clients would reschedule the note.
 - **Should a repeated `tempo` be told from a new one?** It isn't. If its `ok`s are lost for a few seconds, a repeat can undo another player's later change. Numbering the line would prevent that, and every client would have to change.
 - **Should a newcomer's first delay cover the whole phrase?** It does, as if they'd been there from its start. If the tempo fell earlier in that phrase, that's more than they need: 4 beats where 1 would do, until the phrase ends. It could cover only what they can still hear.
-- **Should a token expire?** It's good until the relay restarts, and pings are numbered in order. So someone who once saw a token, and can forge its address, can keep the relay sending there. Random ping numbers would end that within five seconds of each `join`, and an expiry would end it for good.
 
 ## Rules that always hold
 1. I hear a note at exactly the place within the beat where it was played.
@@ -17,8 +16,9 @@
 4. A note that can't reach me in time is dropped and counted. It's never moved, and never forwarded as two notes.
 5. Every note that I'm sent gets an ending, even if its player disappears.
 6. A tempo change never moves a note that I've already been sent, and never leaves a delay too short.
-7. Nobody without a token for my address can play or leave in my name, or have the relay flood that address.
+7. Nobody without my visit's token can play or leave in my name. Nobody can have the relay flood my address: whatever tokens they've seen, someone who can't read what's sent there can't start notes flowing there, or keep a visit there alive.
 8. When the relay is told to stop, or loses its terminal and stops, I'm sent an ending for every note still held before my `bye`.
+9. I never lose my place because my token has grown old.
 
 ## Other rules
 - A pair's lag is the two players' worst travel times over their last 32 pings, plus 20 ms. So a delay grows after one slow ping, and shrinks only after eight calm seconds.

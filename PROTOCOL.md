@@ -10,7 +10,8 @@ A datagram is text of at most 1,200 bytes, with one message on each line. demo/c
 ## Dialing in
 1. Send `hello`, padded with spaces to 64 bytes. The reply is `token TOKEN`.
 2. Begin every later datagram with the token and a space. It's good only from the same address and port, and until the relay restarts. Anything without it gets no reply.
-3. Send `join`, and answer each `ping` at once. After four answers the relay knows your clock, and sends `beat`. If your clock jumps before that, it needs four from after the jump. From then on you can play, and you hear what the others play.
+3. Send `join` less than 60 seconds after the token was issued. Your visit then keeps that token, however long it lasts.
+4. Answer each `ping` at once. After four answers the relay knows your clock, and sends `beat`. If your clock jumps before that, it needs four from after the jump. From then on you can play, and you hear what the others play.
 
 ## To the relay
 | Line | Meaning |
@@ -32,6 +33,7 @@ A datagram is text of at most 1,200 bytes, with one message on each line. demo/c
 | `malformed` | It isn't a command, or a number is out of range. The rest of its datagram is skipped. |
 | `not_joined`, `not_synced` | You haven't joined, or your clock isn't known yet. |
 | `already_joined` | Your address has joined with another token, name or phrase. |
+| `expired` | Your token is too old to begin a visit. Say `hello` again. This comes after `already_joined` and `malformed`, and before the next two. |
 | `name_taken`, `full` | Someone has that name, or there are 16 players. |
 | `early` | A stamp or a beat is more than a second ahead. Send it again later. |
 | `stale` | This number is 4,096 or more behind another, and might be a repeat. |

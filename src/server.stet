@@ -14,6 +14,9 @@ const max_datagram_size = 1200
 // This is more than the reply's size, so a forged hello can't amplify a flood.
 const min_hello_size = 64
 
+// A token can begin a visit for this long. The visit then keeps it.
+const token_lifetime: Micros = 60_000_000
+
 // After this many datagrams, replies and ticks get their turn.
 const max_batch_size = 64
 const tick_interval: Micros = 10_000
@@ -88,8 +91,9 @@ fn Server.receive_batch(edit self, wait: Duration) -> Bool {
   true
 }
 
-spec fn has_checked(token: Str, sender: net.Peer) -> Bool {
-  last Signer.has_issued(_, checked, address) returned true
+spec fn has_checked(token: Str, sender: net.Peer, issued: Instant) -> Bool {
+  last Signer.issued_at(_, checked, address) returned time
+    and time == issued
     and checked == token
     and address_of(sender) == address
 }
@@ -98,13 +102,13 @@ fn address_of(peer: net.Peer) -> Text? { "{try peer.endpoint()}" }
 
 // A datagram without the right token gets no reply, since its address may be forged.
 fn Server.handle_datagram(edit self, sender: net.Peer, bytes: [u8]) {
-  claim before Server.handle_lines(_, from, token, _) {
-    from == sender and has_checked(token, sender)
+  claim before Server.handle_lines(_, from, token, issued, _) {
+    from == sender and has_checked(token, sender, issued)
   }
 
   claim before Server.send(_, to, messages) {
     to == sender
-      and (Signer.has_issued returned true or (bytes.size >= 64 and messages is [:token(_)]))
+      and (Signer.issued_at returned some(_) or (bytes.size >= 64 and messages is [:token(_)]))
   }
 
   claim Server.send.calls.size <= 1
@@ -114,32 +118,48 @@ fn Server.handle_datagram(edit self, sender: net.Peer, bytes: [u8]) {
   (first_word, rest) = text.cut(' ')
   lines = rest else return
   if first_word == "hello" {
-    if bytes.size >= min_hello_size { @send(sender, [:token(@signer.issue(address))]) }
-  } else if @signer.has_issued(first_word, address) {
-    @handle_lines(sender, first_word, lines)
+    if bytes.size >= min_hello_size { @send(sender, [:token(@signer.issue(address, @now()))]) }
+  } else if @signer.issued_at(first_word, address) is some(issued) {
+    @handle_lines(sender, first_word, issued, lines)
   }
 }
 
-fn Server.handle_lines(edit self, sender: net.Peer, token: Str, lines: Str) {
+fn Server.handle_lines(edit self, sender: net.Peer, token: Str, issued: Instant, lines: Str) {
+  claim before Room.join(_, _, _, now) {
+    last Server.now returned time and time == now and now - issued < 60_000_000
+  }
+
   claim before Room.receive(_, id, _, _) {
-    last Server.find_or_join(_, sender, token, _) returned found and found == id
+    last Server.find_or_join(_, sender, token, issued, _) returned found and found == id
   }
 
   (first_line, _) = lines.cut('\n')
-  player = @find_or_join(sender, token, first_line) catch reason {
+  player = @find_or_join(sender, token, issued, first_line) catch reason {
     return @send(sender, [:refused(reason, first_line.trim_suffix("\r"))])
   }
 
   @room.receive(player, lines, @now())
 }
 
-fn Server.find_or_join(edit self, sender: net.Peer, token: Str, line: Str) -> PlayerId
-    fails Refusal {
+fn Server.find_or_join(
+  edit self,
+  sender: net.Peer,
+  token: Str,
+  issued: Instant,
+  line: Str,
+) -> PlayerId fails Refusal {
   claim if succeeds {
     @addresses.get(result) == sender and @sessions.get(sender)?.token == token
   }
 
   claim every id, address in old @addresses { @addresses.get(id) == address }
+
+  // A visit's token is good however old it is.
+  claim if (old @sessions).get(sender) is some(session) and session.token == token {
+    succeeds and result == session.player
+  }
+
+  claim if fails :expired { last Server.now returned now and now - issued >= 60_000_000 }
 
   if @sessions.get(sender) is some(session) {
     // A client that has restarted would mix up its notes with those of its earlier visit.
@@ -149,7 +169,9 @@ fn Server.find_or_join(edit self, sender: net.Peer, token: Str, line: Str) -> Pl
 
   command = wire.parse(line) else fail :malformed
   :join(name, phrasing) = command else fail :not_joined
-  player = @room.join(name, phrasing, @now())
+  now = @now()
+  if now - issued >= token_lifetime { fail :expired }
+  player = @room.join(name, phrasing, now)
   @sessions[sender] = Session { player, name, token }
   @addresses[player] = sender
   Log.line("{name} joined")

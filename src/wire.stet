@@ -52,6 +52,7 @@ pub type Refusal =
   | malformed
   | not_joined
   | already_joined
+  | expired
   | name_taken
   | full
   | not_synced
