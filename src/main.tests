@@ -301,3 +301,18 @@ test "an old token doesn't disturb a later visit from its address" {
     expect replies.contains("refused already_joined {line}\n") and not replies.contains("bye left")
   })
 }
+
+test "a stranger can't join, change the tempo and leave" {
+  with_relay(() => {
+    var band = duo()
+    band.hello("x")
+    band.say("x", "join x 64 phrases\ntempo 20\nbye")
+    band.run_for(1s)
+    expect band.callers["x"].heard
+      == ["ok join x 64 phrases", "refused not_synced tempo 20", "bye left"]
+    for name in ["ann", "ben"] { expect band.lines(name, "tempo") == [] }
+
+    band.say("ann", "tempo 100")
+    expect band.lines("ann", "ok tempo") == ["ok tempo 100"]
+  })
+}
