@@ -215,6 +215,11 @@ fn Room.run(edit self, id: PlayerId, command: Command) fails Refusal {
 
   spec player = old @players[id]
 
+  // Until their clock is known, a player can change neither the tempo nor what's played.
+  claim if player.sync.estimate is none {
+    @timeline == old @timeline and @note_count == old @note_count
+  }
+
   // Once a note has been accepted, the quota holds back none of its lines.
   claim if command is :on(number, _) | :off(number, _, _) and not player.keyboard.is_new(number) {
     never fails :too_fast
@@ -258,6 +263,11 @@ fn Room.run(edit self, id: PlayerId, command: Command) fails Refusal {
 // Schedules the change for the first of the player's phrase boundaries that breaks no promise.
 fn Room.change_tempo(edit self, id: PlayerId, tempo: Tempo) fails Refusal {
   proved require @players.has(id)
+  claim if old @players[id].sync.estimate is none {
+    fails :not_synced and identical(self, old self)
+  } else {
+    never fails :not_synced
+  }
 
   // The change comes after every slot that's planned, and every note that's on its way.
   claim @timeline == old @timeline

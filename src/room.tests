@@ -557,6 +557,40 @@ test "a score costs 50 commands, which come back in a quarter of a second" {
   expect band.lines("cat", "refused") == ["refused too_fast score 1"]
 }
 
+test "nothing that a caller says before their clock is known reaches the others" (
+  steps: List<(Command, u8)>,
+) {
+  var band = duo(), undisturbed = duo()
+  stranger = band.room.join("x", Phrasing { length: 64, unit: :phrases }, band.now)
+  for (command, pause_ms) in steps {
+    if band.room.players.has(stranger) {
+      band.room.run(stranger, command) catch _ {}
+    }
+
+    band.run_until(band.now / 1000 + pause_ms)
+  }
+
+  end = band.now / 1000 + 250
+  band.run_until(end)
+  undisturbed.run_until(end)
+  for word in ["beat", "tempo", "voice", "on", "off", "gone"] {
+    expect band.lines("ann", word) == undisturbed.lines("ann", word)
+  }
+}
+
+test "any tempo is refused until the player's clock is known, even one that changes nothing" {
+  var band = duo()
+  if each(false, true) { band.say("ann", "tempo 100") }
+  band.join("cat 4 beats")
+  line = "tempo {each(20, 100, 120)}"
+  band.run_until(2790)  // Her fourth pong is about to arrive.
+  band.say("cat", line)
+  expect band.lines("cat", "refused") == ["refused not_synced {line}"]
+  band.run_until(2800)
+  band.say("cat", "tempo 100")
+  expect band.lines("cat", "ok") == ["ok tempo 100"]
+}
+
 type Who = ann | ben | cat
 
 test "no command, however odd, stops the relay or keeps anyone from being dismissed" (
