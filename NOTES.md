@@ -3,7 +3,6 @@
 ## Open questions
 - **Which delays are musical?** Each listener chooses. With `phrases`, a delay is a whole number of their phrases. With `beats`, it may also be a number of beats that divides their phrase, so a phrase of 8 allows 1, 2, 4, 8, 16, 24 and so on, but not 3. A delay is never 0.
 - **At whose phrase boundary does a delay change?** At the listener's, by the beat on which a note was played. All that's played during one of their phrases reaches them with one delay, so a phrase is never torn. A longer delay leaves a rest in the echo, and a shorter one overlaps two phrases.
-- **Who may join, and who sets the tempo?** Anyone who can reach the port may join, and any player may change the tempo. A relay has one piece, and one tempo at a time. So one machine can take all 16 places, or join, change the tempo and leave unseen, all in one datagram. That change can't be called off, and may hold up any other for minutes. A password would keep strangers out.
 - **Should a release that's stamped too far ahead end its note?** It's refused as `early`, so that a sequencer's note isn't cut short. But if a player's clock leaps ahead, the note sounds until the stamp is due or corrected, for up to ten minutes. It could end at once instead.
 - **Should an ending follow a listener's clock when that jumps back?** It's never put before the time that its start was given, so that a note that has yet to start can't be left unended. But a note that's already sounding then lasts longer, by up to the size of the jump. The `off` could give both times by the new clock, if clients would reschedule the note.
 - **Should a repeated `tempo` be told from a new one?** It isn't. If its `ok`s are lost for a few seconds, a repeat can undo another player's later change. Numbering the line would prevent that, and every client would have to change.
@@ -21,6 +20,7 @@
 9. I never lose my place because my token has grown old.
 
 ## Other rules
+- Anyone who can reach the port may join, and any player whose clock is known may change the tempo. A relay has one piece, and one tempo at a time. So one machine can take all 16 places, or answer four pings, change the tempo and leave. That change can't be called off, and may hold up any other for minutes.
 - A pair's lag is the two players' worst travel times over their last 32 pings, plus 20 ms. So a delay grows after one slow ping, and shrinks only after eight calm seconds.
 - A player's clock offset comes from their quickest recent ping. A route that's slower one way can't be told from an offset, and shifts that player by half the difference.
 - If a player's clock jumps by more than their round trip plus 20 ms, the relay follows it from their next pong, and forgets their earlier travel times. A smaller jump counts as lag until the pings from before it are forgotten.

@@ -11,7 +11,7 @@ A datagram is text of at most 1,200 bytes, with one message on each line. demo/c
 1. Send `hello`, padded with spaces to 64 bytes. The reply is `token TOKEN`.
 2. Begin every later datagram with the token and a space. It's good only from the same address and port, and until the relay restarts. Anything without it gets no reply.
 3. Send `join` less than 60 seconds after the token was issued. Your visit then keeps that token, however long it lasts.
-4. Answer each `ping` at once. After four answers the relay knows your clock, and sends `beat`. If your clock jumps before that, it needs four from after the jump. From then on you can play, and you hear what the others play.
+4. Answer each `ping` at once. After four answers the relay knows your clock, and sends `beat`. If your clock jumps before that, it needs four from after the jump. From then on you can play and change the tempo, and you hear what the others play.
 
 ## To the relay
 | Line | Meaning |

@@ -111,6 +111,16 @@ fn Concert.dial_in(edit self, name: Str, phrasing: Phrasing) {
     drift_ppm,
     has_joined_mid_change,
   })
+
+  // Each newcomer guesses at a ping, and asks for a tempo too soon.
+  for line in ["pong 1 0", "tempo 20"] {
+    @in_flight.push(Datagram {
+      arrival: @now + step,
+      client: @clients.size - 1,
+      is_to_relay: true,
+      line,
+    })
+  }
 }
 
 // Returns the latest visit under that name.

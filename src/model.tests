@@ -205,6 +205,7 @@ fn Model.close_echo(edit self, id: Int, to: Int, outcome: Str) {
 }
 
 fn Model.change_tempo(edit self, from: Int, beat_length: Int) -> Text {
+  if not @visits[from].is_known { return "refused not_synced" }
   if beat_length == @latest.beat_length { return "ok" }
   slowest = @visits.values().filter(visit => visit.is_known).map(visit => visit.worst()).max()
   if @now < @latest.time + (slowest else 0) { return "refused tempo_pending" }

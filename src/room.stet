@@ -276,6 +276,7 @@ fn Room.change_tempo(edit self, id: PlayerId, tempo: Tempo) fails Refusal {
     @timeline.exact_start(beat) == (old @timeline).exact_start(beat)
   }
 
+  if @players[id].sync.estimate is none { fail :not_synced }
   if @timeline.ends_in(tempo) { return }
   if @timeline.has_pending_change(@now) { fail :tempo_pending }
 

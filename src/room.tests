@@ -422,30 +422,31 @@ test "a tempo change waits for a note that's been sent, even if its player has g
   expect band.lines("cat", "tempo") == ["tempo 24 12000000 1000000"]
 }
 
-// Ben is alone. It's 3.7 s, and the tempo will fall on beat 20, at 4.4 s.
+// Ben is alone. It's 5.7 s, and the tempo will fall on beat 24, at 6.4 s.
 fn about_to_slow() -> Rehearsal {
   var band = Rehearsal()
   band.join("ben 4 beats", travel_ms: 400)
+  band.run_until(2000)
   band.say("ben", "tempo 400")
-  band.run_until(3000)
+  band.run_until(5000)
   band.say("ben", "tempo 60")
-  band.run_until(3700)
+  band.run_until(5700)
   band
 }
 
 test "a tempo isn't forgotten while a newcomer may still be sent notes that were played in it" {
   var band = about_to_slow()
   band.join("ann 4 beats", travel_ms: 10)
-  band.run_until(4420)
+  band.run_until(6420)
   band.say("ben", "tempo 90")
-  band.run_until(4500)
-  band.say("ben", "on 1 60 90 18:0")
-  expect band.lines("ann", "on") == ["on 1 ben 60 90 22:0 6400000"]
+  band.run_until(6500)
+  band.say("ben", "on 1 60 90 22:0")
+  expect band.lines("ann", "on") == ["on 1 ben 60 90 26:0 8400000"]
 
-  band.run_until(4790)
+  band.run_until(6790)
   band.say("ben", "tempo 90")
   expect band.lines("ben", "refused") == List<Text>.filled(2, "refused tempo_pending tempo 90")
-  band.run_until(4800)
+  band.run_until(6800)
   band.say("ben", "tempo 90")
   expect band.latest("ben", "ok") == "ok tempo 90"
 }
@@ -453,9 +454,9 @@ test "a tempo isn't forgotten while a newcomer may still be sent notes that were
 test "a newcomer is sent a note from before the tempo fell, whose slot is still to come" {
   var band = about_to_slow()
   band.join("ann 1 beats", travel_ms: 10)
-  band.run_until(4500)
-  band.say("ben", "on 1 60 90 18:0")
-  expect band.lines("ann", "on") == ["on 1 ben 60 90 21:0 5400000"]
+  band.run_until(6500)
+  band.say("ben", "on 1 60 90 22:0")
+  expect band.lines("ann", "on") == ["on 1 ben 60 90 25:0 7400000"]
 }
 
 test "each player is shown their own version of the piece" {
