@@ -126,9 +126,12 @@ pub fn Deliveries.end_all_from(
   }
 
   // Each new ending is sent.
+  claim every message in old outbox { outbox.has(message) }
   claim every id, delivery in old @open {
     if delivery.from == player and delivery.end is none {
       @open[id].end is some(end) and outbox.has(:off(delivery.echo, end))
+    } else {
+      @open.get(id) == delivery
     }
   }
 

@@ -273,11 +273,34 @@ pub fn Player.send_score(edit self, first: Beat) {
   for index, row in rows { @outbox.push(:score(index + 1, rows.size, row)) }
 }
 
+// Nothing has left the outbox since `before`, and each note that was sounding then either still is,
+// or has its ending there.
+pub spec fn Player.has_queued_endings(self, before: Player) -> Bool {
+  opaque
+
+  (every message in before.outbox { @outbox.has(message) })
+    and every id, was in before.deliveries.open {
+      was.end is not none or @deliveries.open.get(id) == was or has_ending(@outbox, was.echo)
+    }
+}
+
+pub spec fn has_ending(messages: [Message], echo: Echo) -> Bool {
+  any message in messages { message is :off(ended, _) and ended == echo }
+}
+
+proof fn queues_endings_twice(first: Player, second: Player, third: Player) {
+  require second.has_queued_endings(first), third.has_queued_endings(second)
+
+  about second.has_queued_endings(first), third.has_queued_endings(second)
+  claim third.has_queued_endings(first)
+}
+
 // Stops hearing another player, and ends their notes.
 pub fn Player.part_with(edit self, other: PlayerId, timeline: Timeline, now: Instant) {
   proved require timeline.beat_at(now) >= 0
   claim every id, _ in @voices { id != other and (old @voices).has(id) }
   claim every id, voice in old @voices { id == other or @voices.get(id) == voice }
+  claim @has_queued_endings(old self)
 
   if not @voices.has(other) { return }
   timing = @timing(timeline, now) else panic("a player hears nobody until their clock is known")

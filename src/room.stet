@@ -5,7 +5,7 @@ part room_notes
 import ./assumptions { clock_has_failed, count_one }
 import ./delay { Phrasing }
 import ./deliveries { last_slot }
-import ./player { Offer, Player, PlayerId, have_same_plans }
+import ./player { Offer, Player, PlayerId, has_ending, have_same_plans }
 import ./score { page_beats }
 import ./timeline { Beat, Instant, Stamp, Tempo, Timeline, last_beat }
 import ./timing { horizon }
@@ -133,11 +133,36 @@ pub fn Room.join(edit self, name: Name, phrasing: Phrasing, now: Instant) -> Pla
   @visit_count
 }
 
+// Whether the mail has all that was queued for the listener, and an ending for each note that was
+// sounding, and then the bye.
+spec fn Mail.sees_off(self, listener: Player, reason: Farewell) -> Bool {
+  opaque
+
+  @messages.last() == :bye(reason)
+    and (every message in listener.outbox { @messages.has(message) })
+    and every _, sent in listener.deliveries.open {
+      sent.end is not none or has_ending(@messages, sent.echo)
+    }
+}
+
+proof fn sees_off_earlier(earlier: Player, later: Player, mail: Mail, reason: Farewell) {
+  require later.has_queued_endings(earlier), mail.sees_off(later, reason)
+  claim mail.sees_off(earlier, reason)
+}
+
 // This ends both the notes that the player was holding and those that they were hearing.
 fn Room.remove(edit self, id: PlayerId, reason: Farewell) {
   proved require @players.has(id)
   claim every other: PlayerId {
     @players.has(other) == (other != id and (old @players).has(other))
+  }
+
+  claim @last_mail.last() is some(mail)
+    and @last_mail == old @last_mail + [mail]
+    and mail.to == id
+    and mail.sees_off(old @players[id], reason)
+  claim every key, other in @players {
+    (old @players).get(key) is some(before) and other.has_queued_endings(before)
   }
 
   var player = @players.swap_remove(id) else panic("only a player who is here can leave")
@@ -146,6 +171,7 @@ fn Room.remove(edit self, id: PlayerId, reason: Farewell) {
       (old @players).get(key) is some(before)
         and identical(other.keyboard, before.keyboard)
         and other.deliveries.is_part_of(before.deliveries)
+        and other.has_queued_endings(before)
     }
 
     invariant every key, other in @players {
@@ -155,19 +181,39 @@ fn Room.remove(edit self, id: PlayerId, reason: Farewell) {
     listener.part_with(id, @timeline, @now)
   }
 
-  for other in player.voices.keys() { player.part_with(other, @timeline, @now) }
+  sources = player.voices.keys()
+  for at, other in sources {
+    invariant player.has_queued_endings(old @players[id])
+    invariant every source, _ in player.voices { sources[at..].has(source) }
+
+    player.part_with(other, @timeline, @now)
+  }
 
   player.outbox.push(:bye(reason))
   @last_mail.push(Mail { to: id, messages: player.outbox, is_last: true })
 }
 
 pub fn Room.close(edit self, now: Instant) {
+  claim every id, player in old @players {
+    any mail in @last_mail { mail.to == id and mail.sees_off(player, :shutdown) }
+  }
+
   @advance(now)
   ids = @players.keys()
   for at, id in ids {
     invariant every later in at..ids.size { @players.has(ids[later]) }
+    invariant every key, other in @players {
+      (old @players).get(key) is some(before) and other.has_queued_endings(before)
+    }
 
+    invariant every key, player in old @players {
+      ids[at..].has(key)
+        or any mail in @last_mail { mail.to == key and mail.sees_off(player, :shutdown) }
+    }
+
+    spec leaving = @players[id]
     @remove(id, :shutdown)
+    proof sees_off_earlier(old @players[id], leaving, @last_mail[@last_mail.size - 1], :shutdown)
   }
 }
 

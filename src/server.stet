@@ -44,6 +44,10 @@ pub fn serve(socket: net.Socket, tempo: Tempo) -> Bool {
   // A panic would leave every held note unended, and no datagram can cause one.
   claim never panics except [count_one, clock_has_failed]
 
+  // It doesn't stop without closing the room, and then sending what that queued.
+  claim if result { Room.close returned _ }
+  claim after Room.close returned _ { Server.send_mail returned _ }
+
   // There's no way into the room around the check of a token.
   claim never uses Room.receive except [Server.handle_lines]
   claim never uses Room.join except [Server.handle_lines]
