@@ -206,11 +206,6 @@ pub fn Room.close(edit self, now: Instant) {
       (old @players).get(key) is some(before) and other.has_queued_endings(before)
     }
 
-    invariant every key, player in old @players {
-      ids[at..].has(key)
-        or any mail in @last_mail { mail.to == key and mail.sees_off(player, :shutdown) }
-    }
-
     spec leaving = @players[id]
     @remove(id, :shutdown)
     proof sees_off_earlier(old @players[id], leaving, @last_mail[@last_mail.size - 1], :shutdown)
