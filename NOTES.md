@@ -1,12 +1,7 @@
 # Notes
 
 ## Open questions
-- **Which delays are musical?** Each listener chooses. With `phrases`, a delay is a whole number of their phrases. With `beats`, it may also be a number of beats that divides their phrase, so a phrase of 8 allows 1, 2, 4, 8, 16, 24 and so on, but not 3. A delay is never 0.
-- **At whose phrase boundary does a delay change?** At the listener's, by the beat on which a note was played. All that's played during one of their phrases reaches them with one delay, so a phrase is never torn. A longer delay leaves a rest in the echo, and a shorter one overlaps two phrases.
-- **Should a release that's stamped too far ahead end its note?** It's refused as `early`, so that a sequencer's note isn't cut short. But if a player's clock leaps ahead, the note sounds until the stamp is due or corrected, for up to ten minutes. It could end at once instead.
-- **Should an ending follow a listener's clock when that jumps back?** It's never put before the time that its start was given, so that a note that has yet to start can't be left unended. But a note that's already sounding then lasts longer, by up to the size of the jump. The `off` could give both times by the new clock, if clients would reschedule the note.
-- **Should a repeated `tempo` be told from a new one?** It isn't. If its `ok`s are lost for a few seconds, a repeat can undo another player's later change. Numbering the line would prevent that, and every client would have to change.
-- **Should a newcomer's first delay cover the whole phrase?** It does, as if they'd been there from its start. If the tempo fell earlier in that phrase, that's more than they need: 4 beats where 1 would do, until the phrase ends. It could cover only what they can still hear.
+- **Should replies be limited until a player's clock is known?** They aren't, and that's the limit of rule 7. In a token's first minute, someone who has seen it and can forge its address can join from there again and again. No notes flow, and each visit ends within five seconds. But the pings, empty scores and refusals can come to about ten times the bytes that they send. Sending such a caller no more than they've sent would end that, and clients would have to pad their `join`.
 
 ## Rules that always hold
 1. I hear a note at exactly the place within the beat where it was played.
@@ -21,12 +16,18 @@
 
 ## Other rules
 - Anyone who can reach the port may join, and any player whose clock is known may change the tempo. A relay has one piece, and one tempo at a time. So one machine can take all 16 places, or answer four pings, change the tempo and leave. That change can't be called off, and may hold up any other for minutes.
+- A repeated `tempo` isn't told from a new one. So if its `ok`s are lost for a few seconds, a repeat can undo another player's later change.
+- Each listener chooses which delays are musical. With `phrases`, a delay is a whole number of their phrases. With `beats`, it may also be a number of beats that divides their phrase, so a phrase of 8 allows 1, 2, 4, 8, 16, 24 and so on, but not 3. A delay is never 0.
+- A delay changes at the listener's phrase boundary, by the beat on which a note was played. All that's played during one of their phrases reaches them with one delay, so a phrase is never torn. A longer delay leaves a rest in the echo, and a shorter one overlaps two phrases.
+- A newcomer's first delay covers the whole phrase, as if they'd been there from its start. If the tempo fell earlier in that phrase, that's more than they need: 4 beats where 1 would do, until the phrase ends.
 - A pair's lag is the two players' worst travel times over their last 32 pings, plus 20 ms. So a delay grows after one slow ping, and shrinks only after eight calm seconds.
 - A player's clock offset comes from their quickest recent ping. A route that's slower one way can't be told from an offset, and shifts that player by half the difference.
 - If a player's clock jumps by more than their round trip plus 20 ms, the relay follows it from their next pong, and forgets their earlier travel times. A smaller jump counts as lag until the pings from before it are forgotten.
 - A pong that comes five seconds or more after its ping is ignored.
 - A phrase's delay is fixed one second before the phrase begins. If the lag then outgrows it, notes are dropped until a phrase with a longer delay begins.
 - An ending has its note's delay, so a note keeps its length in beats. It's sent however late it is, and falls at least a tick after the start.
+- A release that's stamped too far ahead is refused as `early`, so that a sequencer's note isn't cut short. If a player's clock leaps ahead, the note sounds until the stamp is due or corrected, for up to ten minutes.
+- An ending is never put before the time that its start was given, so that a note that has yet to start can't be left unended. If a listener's clock jumps back, a note that's already sounding lasts longer, by up to the size of the jump.
 - A listener is sent at most 3,200 repeats a second. If more are due, their notes take turns.
 - When a player leaves or disappears, their held notes are released at that moment. So is a note that's been held for ten minutes.
 - A listener who is leaving is sent the endings of the notes still held, once, before the `bye`.

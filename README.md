@@ -43,21 +43,26 @@ These hold for every input. The ones about music begin at a parsed command and t
 - The delay chosen for a phrase leaves the start of every note in it at least that pair's estimated lag, even across a tempo change. No smaller musical delay covers that lag from the phrase's start to its end.
 - A delay is the same throughout a listener's phrase. Once it's fixed, nothing changes it while both players stay, and it's forgotten only when its slots have all passed.
 - A tempo change comes after every slot that's planned or on its way, and moves nothing between the previous change and itself.
+- Until their clock is known, a player can neither change the tempo nor play a note.
 
 **Endings**
 - A forwarded note isn't forgotten until its listener has acknowledged its ending or has gone, and the ending comes after its start. Until it has one, its player is still here and holding it. So once a player is removed, all their notes have endings.
 - A held note's `off` ends it for each listener who was sent it, unless the `off` is stamped too far ahead. The quota never holds it back. The ending has the note's delay, or else falls one tick after its start. It may still come too late, if the tempo or the lag has risen since the note began, or the listener's clock has jumped back.
+- When the relay shuts down, the last messages that it queues for each player have an ending for every note that's sounding for them, and then the `bye`.
 
 **The server**
 - A line is run only as the player who joined from its address with its token, and only after that token has passed its check. A datagram without one gets no reply, except for a single token if it has at least 64 bytes.
-- No datagram can make the relay panic. Once it's listening, it panics only if the machine's steady clock goes backward or runs for 142 years, or if a count reaches 2^63. Those are checked at run time. This proof trusts Stet's library, and doesn't cover running out of memory or time, or being canceled by a shutdown.
+- A token begins a visit only if the time that it carries is less than 60 seconds ago, and is never refused as `expired` before that. A visit's own token is never refused for its age.
+- Each ping's number is a fresh random one. Only a pong with the number of one of that player's unanswered pings can make their clock known, or put off their timeout.
+ make the relay panic. Once it's listening, it panics only if the machine's steady clock goes backward or runs for 142 years, or if a count reaches 2^63. Those are checked at run time. This proof trusts Stet's library, and doesn't cover running out of memory or time, or being canceled by a shutdown.
 
 ## What's only tested
 
 - The estimates of clocks and lag, apart from a proved limit on their size.
 - That things happen when they should: fixing a delay a second ahead, making a tempo change as soon as it may be made, repeating what was lost, ending a note after ten minutes, and noticing that a player has disappeared.
 - Where the endings fall when a player or a listener leaves, and the notes that are already on their way when someone joins.
-- Reading and writing lines, sending the queued messages, shutting down, quotas, the sizes of the limits, and the score.
-- That a token is good only at its own address, and that no other player is sent it.
+- Reading and writing lines, sending the queued messages, quotas, the sizes of the limits, and the score.
+- That a signal or a closed terminal starts the shutdown, and the exit status. test/stop.stet tries those on the built relay.
+- That a token is good only at its own address, that it carries the time when it was issued, which can't be altered, and that no other player is sent it.
 - That the parts work together. src/concert.tests plays whole concerts with tempo changes, in which datagrams are lost, repeated and reordered, routes change, clocks drift and jump, and players join late and come back. It checks the rules from the lines that the relay sends, and compares those lines with a plain model's, in src/model.tests.
 - Load. test/load.stet runs the built relay with 16 players, each sending 200 notes a second.
