@@ -10,6 +10,7 @@ import ./plan { Plan }
 import ./player { Player }
 import ./room { Room }
 import ./server
+import ./sync { Sync }
 import ./timeline { Tempo, Timeline }
 
 // There's no way around the functions that have the claims.
@@ -17,6 +18,8 @@ claim never uses Player.hear except [Room.start_note]
 claim never uses Plan.extend except [Room.plan_delays_from]
 claim never uses Timeline.change_tempo except [Room.change_tempo]
 claim never uses Keyboard.new except [Room.join]
+claim never uses Sync.new except [Room.join]
+claim never uses Sync.record_pong except [Room.run]
 
 data Options is cli.Cli {
   listen: net.Address,  // where players dial in, over UDP

@@ -10,6 +10,7 @@ import ./score { page_beats }
 import ./timeline { Beat, Instant, Stamp, Tempo, Timeline, last_beat }
 import ./timing { horizon }
 import ./wire { Command, Farewell, Message, Name, Note, NoteId, NoteNumber, Refusal }
+import ./sync
 
 const max_players = 16
 
@@ -252,6 +253,10 @@ fn Room.run(edit self, id: PlayerId, command: Command) fails Refusal {
 
   claim if succeeds and command is :off(number, _, end) {
     after Room.start_note returned _ { Room.release(_, id, number, end) returned _ }
+  }
+
+  claim before sync.Sync.record_pong(_, ping, _, _) {
+    command is :pong(number, _) and number == ping
   }
 
   spec player = old @players[id]
