@@ -18,19 +18,21 @@ pub type Signer { key: secret [u8; 32] }
 
 pub fn Signer.new() -> Signer { Signer { key: clock.random_key() } }
 
-fn Signer.sign(self, header: [u8], address: Str) -> List<u8> {
-  mac = reveal sha256.hmac(@key, concat([header, address])).to_send()
-  concat([header, mac[..signature_size]])
+fn Signer.sign(self, header: [u8], address: Str) -> secret [u8; 32] {
+  sha256.hmac(@key, concat([header, address])).to_send()
 }
 
 pub fn Signer.issue(self, address: Str, now: Instant) -> Text {
-  codec.base64(@sign(concat([u64(now).be_bytes(), Random.bytes(salt_size)]), address))
+  header = concat([u64(now).be_bytes(), Random.bytes(salt_size)])
+  signature = reveal @sign(header, address)
+  codec.base64(concat([header, signature[..signature_size]]))
 }
 
 // Returns none unless this signer issued the token to that address.
 pub fn Signer.issued_at(self, token: Str, address: Str) -> Instant? {
   bytes = try codec.from_base64(token)
   header = try bytes.slice(0, header_size)
-  if not sha256.constant_time_eq(bytes, @sign(header, address)) { return none }
-  Instant.of(try Int.of(try header.be64(0)))
+  signature = @sign(header, address)
+  is_signed = reveal sha256.constant_time_eq(signature[..signature_size], bytes[header_size..])
+  if is_signed { Instant.of(try Int.of(try header.be64(0))) } else { none }
 }
