@@ -5,7 +5,7 @@
 
 ## Rules that always hold
 1. I hear a note at exactly the place within the beat where it was played.
-2. I hear each player with the smallest musical delay that covers the lag between us.
+2. I hear each player who isn't in my canon with the smallest musical delay that covers the lag between us.
 3. That delay never changes partway through one of my phrases.
 4. A note that can't reach me in time is dropped and counted. It's never moved, and never forwarded as two notes.
 5. Every note that I'm sent gets an ending, even if its player disappears.
@@ -13,6 +13,9 @@
 7. Nobody without my visit's token can play or leave in my name. Nobody can have the relay flood my address: whatever tokens they've seen, someone who can't read what's sent there can't start notes flowing there, or keep a visit there alive.
 8. When the relay is told to stop, or loses its terminal and stops, I'm sent an ending for every note still held before my `bye`.
 9. I never lose my place because my token has grown old.
+10. In every phrase, each part of my canon comes at least its gap after the one before, and no later than it has to, whatever the lags do and whoever comes or goes.
+11. Asking for a canon, changing it or clearing it never changes a delay that's fixed, or moves a note that's been sent.
+12. However late its part, a note that I'm sent keeps its place within the beat and gets an ending.
 
 ## Other rules
 - Anyone who can reach the port may join, and any player whose clock is known may change the tempo. A relay has one piece, and one tempo at a time. So one machine can take all 16 places, or answer four pings, change the tempo and leave. That change can't be called off, and may hold up any other for minutes.
@@ -20,6 +23,8 @@
 - Each listener chooses which delays are musical. With `phrases`, a delay is a whole number of their phrases. With `beats`, it may also be a number of beats that divides their phrase, so a phrase of 8 allows 1, 2, 4, 8, 16, 24 and so on, but not 3. A delay is never 0.
 - A delay changes at the listener's phrase boundary, by the beat on which a note was played. All that's played during one of their phrases reaches them with one delay, so a phrase is never torn. A longer delay leaves a rest in the echo, and a shorter one overlaps two phrases.
 - A newcomer's first delay covers the whole phrase, as if they'd been there from its start. If the tempo fell earlier in that phrase, that's more than they need: 4 beats where 1 would do, until the phrase ends.
+- A part's delays stay fixed for its name when its player leaves, and when the canon is changed or cleared. A tempo change waits for them until the listener leaves. For a phrase in which their name had no part, a newcomer gets a delay as anyone else does.
+- A `canon` is a repeat if it has the same number, parts and gaps in the same order, however it's spaced. A repeat counts as a command too.
 - A pair's lag is the two players' worst travel times over their last 32 pings, plus 20 ms. So a delay grows after one slow ping, and shrinks only after eight calm seconds.
 - A player's clock offset comes from their quickest recent ping. A route that's slower one way can't be told from an offset, and shifts that player by half the difference.
 - If a player's clock jumps by more than their round trip plus 20 ms, the relay follows it from their next pong, and forgets their earlier travel times. A smaller jump counts as lag until the pings from before it are forgotten.
@@ -34,5 +39,5 @@
 - A player isn't sent their own notes, nor those that reached the relay before their clock was known.
 - The relay remembers two tempos. If a newcomer's first phrase began in an older one, its delay is reckoned as if that part had the earlier of the two.
 - Counts are for a pair, and last until either player leaves.
-- A score goes back 16,384 notes, and is drawn to a quarter of a beat.
+- A score goes back 16,384 notes, and is drawn to a quarter of a beat. They're counted as they're played, so in a busy room a very late part may leave the score before it's heard.
 - A score marks a late note at the slot that it missed, over any other note there. If it's more than 100 beats late, or from before the listener joined, the mark may go by the current delay.
