@@ -1,7 +1,7 @@
 # Notes
 
 ## Open questions
-- **Should replies be limited until a player's clock is known?** They aren't, and that's the limit of rule 7. In a token's first minute, someone who has seen it and can forge its address can join from there again and again. No notes flow, and each visit ends within five seconds. But the pings, empty scores and refusals can come to about ten times the bytes that they send. Sending such a caller no more than they've sent would end that, and clients would have to pad their `join`.
+None.
 
 ## Rules that always hold
 1. I hear a note at exactly the place within the beat where it was played.
@@ -19,6 +19,7 @@
 
 ## Other rules
 - Anyone who can reach the port may join, and any player whose clock is known may change the tempo. A relay has one piece, and one tempo at a time. So one machine can take all 16 places, or answer four pings, change the tempo and leave. That change can't be called off, and may hold up any other for minutes.
+- Replies aren't limited until a player's clock is known, and that's the limit of rule 7. In a token's first minute, someone who has seen it and can forge its address can join from there again and again. No notes flow, and each visit ends within five seconds. But the pings, empty scores and refusals can come to about ten times the bytes that they send.
 - A repeated `tempo` isn't told from a new one. So if its `ok`s are lost for a few seconds, a repeat can undo another player's later change.
 - Each listener chooses which delays are musical. With `phrases`, a delay is a whole number of their phrases. With `beats`, it may also be a number of beats that divides their phrase, so a phrase of 8 allows 1, 2, 4, 8, 16, 24 and so on, but not 3. A delay is never 0.
 - A delay changes at the listener's phrase boundary, by the beat on which a note was played. All that's played during one of their phrases reaches them with one delay, so a phrase is never torn. A longer delay leaves a rest in the echo, and a shorter one overlaps two phrases.

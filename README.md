@@ -54,7 +54,7 @@ These hold for every input. The ones about music begin at a parsed command and t
 - A line is run only as the player who joined from its address with its token, and only after that token has passed its check. A datagram without one gets no reply, except for a single token if it has at least 64 bytes.
 - A token begins a visit only if the time that it carries is less than 60 seconds ago, and is never refused as `expired` before that. A visit's own token is never refused for its age.
 - Each ping's number is a fresh random one. Only a pong with the number of one of that player's unanswered pings can make their clock known, or put off their timeout.
- make the relay panic. Once it's listening, it panics only if the machine's steady clock goes backward or runs for 142 years, or if a count reaches 2^63. Those are checked at run time. This proof trusts Stet's library, and doesn't cover running out of memory or time, or being canceled by a shutdown.
+- No datagram can make the relay panic. Once it's listening, it panics only if the machine's steady clock goes backward or runs for 142 years, or if a count reaches 2^63. Those are checked at run time. This proof trusts Stet's library, and doesn't cover running out of memory or time, or being canceled by a shutdown.
 
 ## What's only tested
 
