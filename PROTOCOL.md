@@ -51,6 +51,7 @@ These come together, four times a second:
 | `beat BEAT TIME LENGTH` | The current beat began at TIME, and each beat lasts LENGTH. Stamp your notes by this. |
 | `tempo BEAT TIME LENGTH` | The same, for the beat on which the tempo will change. |
 | `voice NAME LAG DELAY FORWARDED DROPPED MISSED` | The lag from that player to you, the delay in beats for what they're playing now, and counts of their notes. The missed ones are among the forwarded. |
+| `heard NAME DELAY` | That player hears you, and this is the delay that their `voice` line gives for you. |
 
 These come when there's cause:
 

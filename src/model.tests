@@ -258,6 +258,10 @@ fn Model.report(self, to: Int) -> List<Text> {
     "voice {@visits[from].name} {@lag(from, to)} {delay} {@pairs[(from, to)].counts()}"
   })
 
+  for listener in @listeners(to) {
+    lines.push("heard {@visits[listener].name} {@delay_at(to, listener, here)}")
+  }
+
   lines.push("clock {visit.offset()} {visit.best()} {visit.worst()}")
   lines.push("beat {@anchor(here / 960, visit)}")
   if @now < @latest.time { lines.push("tempo {@anchor(@latest.beat, visit)}") }

@@ -336,25 +336,27 @@ pub fn Player.reason_to_remove(self, now: Instant) -> Farewell? {
   if @deliveries.is_overflowing() { :backlog } else { none }
 }
 
-// Sends whatever has fallen due.
-pub fn Player.tick(edit self, timeline: Timeline, now: Instant) {
+pub fn Player.repeat_overdue(edit self, timeline: Timeline, now: Instant) {
   proved require timeline.beat_at(now) >= 0
   claim identical(@voices, old @voices)
 
-  @pulse(timeline, now)
   if @timing(timeline, now) is some(timing) { @deliveries.repeat_overdue(timing, edit @outbox) }
 }
 
 // All that a player needs to know is repeated with each ping, so a lost datagram is soon made good.
-fn Player.pulse(edit self, timeline: Timeline, now: Instant) {
+// Returns false if no ping is due, or there's nothing to tell them yet.
+pub fn Player.pulse(edit self, timeline: Timeline, now: Instant) -> Bool {
   proved require timeline.beat_at(now) >= 0
+  claim identical(@voices, old @voices)
 
-  @outbox.push(:ping(@sync.next_ping(now) else return))
-  timing = @timing(timeline, now) else return
+  @outbox.push(:ping(@sync.next_ping(now) else return false))
+  timing = @timing(timeline, now) else return false
   @outbox.push(:clock(timing.estimate))
   @outbox.push(:beat(timing.anchor(timing.position().beat)))
   if timeline.has_pending_change(now) { @outbox.push(:tempo(timing.anchor(timeline.pivot))) }
   for _, voice in @voices {
     @outbox.push(:voice(voice.name, voice.lag, voice.delay, voice.tally))
   }
+
+  true
 }

@@ -361,7 +361,20 @@ pub fn Room.tick(edit self, now: Instant) {
 }
 
 fn Room.tick_players(edit self) {
-  for _, edit player in @players { player.tick(@timeline, @now) }
+  for id in @players.keys() {
+    if @players[id].pulse(@timeline, @now) { @tell_how_heard(id) }
+    @players[id].repeat_overdue(@timeline, @now)
+  }
+}
+
+fn Room.tell_how_heard(edit self, id: PlayerId) {
+  proved require @players.has(id)
+
+  lines = @players.filter_map((_, listener) => {
+    listener.voices.get(id).map(voice => Message.heard(listener.name, voice.delay))
+  })
+
+  @players[id].outbox.append(lines)
 }
 
 fn Room.plan_delays(edit self) {

@@ -68,6 +68,19 @@ test "each pair has its own delay" {
   expect band.lines("ann", "gone") == ["gone ben 0 0 0"]
 }
 
+test "with each ping, a player is told how late each listener hears them" {
+  var band = trio()
+  band.join("dan 4 beats")
+  band.discard_lines()
+  band.run_until(2250)
+  expect band.lines("cat", "heard") == ["heard ann 1", "heard ben 3"]
+  expect band.lines("dan", "heard") == []
+
+  band.say("ann", "bye")
+  band.run_until(2500)
+  expect band.lines("cat", "heard") == ["heard ben 3"]
+}
+
 test "a slower route lengthens the delay from the next phrase that isn't yet fixed" {
   var band = trio()
   band.set_travel("ben", 700)
@@ -574,7 +587,7 @@ test "nothing that a caller says before their clock is known reaches the others"
   end = band.now / 1000 + 250
   band.run_until(end)
   undisturbed.run_until(end)
-  for word in ["beat", "tempo", "voice", "on", "off", "gone"] {
+  for word in ["beat", "tempo", "voice", "heard", "on", "off", "gone"] {
     expect band.lines("ann", word) == undisturbed.lines("ann", word)
   }
 }

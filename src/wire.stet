@@ -74,6 +74,7 @@ pub type Message =
   | beat(Anchor)
   | tempo(Anchor)
   | voice(name: Name, lag: Micros, delay: Delay, tally: Tally)
+  | heard(listener: Name, delay: Delay)
   | gone(name: Name, tally: Tally)
   | on(Echo)
   | off(echo: Echo, end: Cue)
@@ -143,6 +144,7 @@ pub fn Message.line(self) -> Text {
     :beat(anchor) => "beat {anchor.words()}"
     :tempo(anchor) => "tempo {anchor.words()}"
     :voice(name, lag, delay, tally) => "voice {name} {lag} {delay} {tally.words()}"
+    :heard(listener, delay) => "heard {listener} {delay}"
     :gone(name, tally) => "gone {name} {tally.words()}"
     :on(echo) => "on {echo.words()}"
     :off(echo, end) => "off {echo.words()} {end.words()}"
