@@ -5,10 +5,17 @@ import ./timeline { Beat, Micros, Stamp, Timeline, last_beat, shortest_beat }
 // This has room for two travel times and a margin.
 pub type Lag = Micros where 0 <= it <= 3 * max_travel
 
-pub const max_delay = 3 * max_travel / shortest_beat + 64
+pub const max_parts = 15
+const max_gap = 128
 
-// These are both in beats.
+// Lag alone calls for at most `max_lag_delay`, and each part of a canon adds at most `max_step`.
+pub const max_lag_delay = 3 * max_travel / shortest_beat + 64
+pub const max_step = max_gap + 64
+pub const max_delay = max_lag_delay + max_parts * max_step
+
+// These are all in beats.
 pub type Delay = Int where 1 <= it <= max_delay
+pub type Gap = Int where 1 <= it <= max_gap
 pub type PhraseLength = Int where 1 <= it <= 64
 
 pub type DelayUnit = beats | phrases
@@ -55,42 +62,53 @@ spec fn leaves_time(delay: Int, lag: Int, timeline: Timeline, first: Int, last: 
   }
 }
 
-// Whether `delay` is the smallest musical one that covers `lag` for the phrase at `start`.
+// Whether `delay` is the smallest musical one, from `least` up, that covers `lag` for the phrase at
+// `start`.
 pub spec fn is_smallest(
   delay: Int,
   phrasing: Phrasing,
   lag: Int,
   timeline: Timeline,
   start: Int,
+  least: Int,
 ) -> Bool {
   opaque
 
   end = start + phrasing.length
-  phrasing.is_musical(delay)
+  delay >= least
+    and phrasing.is_musical(delay)
     and leaves_time(delay, lag, timeline, start, end)
-    and every shorter in 1..delay {
+    and every shorter in least..delay {
       not (phrasing.is_musical(shorter) and leaves_time(shorter, lag, timeline, start, end))
     }
 }
 
 // Returns a delay that covers the lag at any tempo.
-pub fn longest_delay(phrasing: Phrasing, lag: Lag) -> Delay {
+pub fn longest_delay(phrasing: Phrasing, lag: Lag, least: Delay = 1) -> Delay {
+  proved require least <= max_delay - 64
   claim result % phrasing.length == 0 and result * shortest_beat >= lag
+  claim least <= result <= max(max_lag_delay, least + 64)
 
-  max(lag.ceil_div(shortest_beat), 1).round_up(phrasing.length)
+  max(lag.ceil_div(shortest_beat), least).round_up(phrasing.length)
 }
 
 // Returns the delay for the listener's phrase that begins at `start`.
-pub fn smallest_delay(phrasing: Phrasing, lag: Lag, timeline: Timeline, start: Beat) -> Delay {
-  proved require start <= last_beat
+pub fn smallest_delay(
+  phrasing: Phrasing,
+  lag: Lag,
+  timeline: Timeline,
+  start: Beat,
+  least: Delay = 1,
+) -> Delay {
+  proved require start <= last_beat and least <= max_delay - 64
   claim terminates
-  claim is_smallest(result, phrasing, lag, timeline, start)
-  claim result <= longest_delay(phrasing, lag)
+  claim is_smallest(result, phrasing, lag, timeline, start, least)
+  claim result <= longest_delay(phrasing, lag, least)
 
   // The next phrase's first beat is included for the sake of the notes just before it.
   end = start + phrasing.length
-  var delay: Delay = 1
-  spec longest = longest_delay(phrasing, lag)
+  var delay: Delay = least
+  spec longest = longest_delay(phrasing, lag, least)
   prove leaves_time(longest, lag, timeline, start, end)
   while not (phrasing.allows(delay) and covers(delay, lag, timeline, start, end)) {
     invariant delay <= longest

@@ -57,7 +57,7 @@ pub proof fn keeps_twice(first: Plan, second: Plan, third: Plan, earlier: Int, n
 pub spec fn Plan.adds_smallest(self, before: Plan?, lag: Int, timeline: Timeline) -> Bool {
   every beat: Beat {
     if before?.delay_at(beat) is none and @delay_at(beat) is some(delay) {
-      is_smallest(delay, @phrasing, lag, timeline, beat / @phrasing.length * @phrasing.length)
+      is_smallest(delay, @phrasing, lag, timeline, beat / @phrasing.length * @phrasing.length, 1)
     }
   }
 }

@@ -1,5 +1,5 @@
 // The lines that players and the relay send each other.
-import ./delay { Delay, DelayUnit, PhraseLength, Phrasing }
+import ./delay { Delay, DelayUnit, Gap, PhraseLength, Phrasing, max_parts }
 import ./sync { Estimate, Reading }
 import ./timeline { Beat, Micros, Stamp, Tempo, Tick, max_beat }
 
@@ -32,6 +32,12 @@ pub data Tally {
   dropped: Int = 0,  // too late when they reached the relay
   missed: Int = 0,   // forwarded, but too late when they reached the listener
 }
+
+// A player's place in a canon, at least `gap` beats after the part before.
+pub data Part { name: Name, gap: Gap }
+
+// These are in their order of entry.
+pub type Parts = List<Part> where it.size <= max_parts
 
 // What a listener did with a note.
 pub type Outcome = heard | missed
