@@ -39,6 +39,9 @@ pub data Part { name: Name, gap: Gap }
 // These are in their order of entry.
 pub type Parts = List<Part> where it.size <= max_parts
 
+// A listener numbers their canons in rising order, so that a late one can't undo a newer one.
+pub type CanonNumber = Int where 0 <= it <= 1 << 53
+
 // What a listener did with a note.
 pub type Outcome = heard | missed
 
@@ -67,6 +70,8 @@ pub type Refusal =
   | too_many_held
   | tempo_pending
   | too_fast
+  | bad_part
+  | too_long
 
 // Why a visit ended.
 pub type Farewell = left | timeout | backlog | shutdown
