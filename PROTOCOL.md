@@ -23,10 +23,11 @@ A datagram is text of at most 1,200 bytes, with one message on each line. demo/c
 | `ack on ID` | You got that `on`. |
 | `ack off ID heard`, `ack off ID missed` | You got that `off`. A note is missed if you first learned of it after its start. |
 | `tempo BPM` | Change everyone's tempo, to a whole number from 20 to 400. It takes effect on your first phrase boundary after everyone has heard the phrases that are already fixed. |
+| `canon NUMBER NAME GAP NAME GAP ...` | Hear up to 15 players in this order, each at least GAP beats (1 to 128) after the one before. It replaces your whole canon, and `canon NUMBER` alone clears it. See Canons, below. |
 | `score`, `score BEAT` | Show the latest 16 beats as you hear them, or the 16 from BEAT on. |
 | `bye` | Leave. |
 
-`join`, `on`, `off` and `tempo` are answered with `ok LINE`. Repeat them until they're answered. That does no harm, except that a repeated `tempo` can undo a change that someone has made since. Any line may be answered with `refused REASON LINE`, and then it had no effect.
+`join`, `on`, `off`, `tempo` and `canon` are answered with `ok LINE`. Repeat them until they're answered. That does no harm, except that a repeated `tempo` can undo a change that someone has made since. Any line may be answered with `refused REASON LINE`, and then it had no effect.
 
 | Reason | Meaning |
 |-|-|
@@ -36,10 +37,12 @@ A datagram is text of at most 1,200 bytes, with one message on each line. demo/c
 | `expired` | Your token is too old to begin a visit. Say `hello` again. This comes after `already_joined` and `malformed`, and before the next two. |
 | `name_taken`, `full` | Someone has that name, or there are 16 players. |
 | `early` | A stamp or a beat is more than a second ahead. Send it again later. |
-| `stale` | This number is 4,096 or more behind another, and might be a repeat. |
+| `stale` | This note's number is 4,096 or more behind another, and might be a repeat. Or this canon's number isn't high enough. |
 | `too_many_held` | You're holding 128 notes. |
 | `too_fast` | You may send 200 commands a second, and 400 at once. A `score` counts as 50, and `pong`, `ack` and `bye` are free. So is an `on` or `off` of a note that's already been accepted. |
 | `tempo_pending` | Another tempo change is still to come, or came less than the slowest player's travel time ago. |
+| `bad_part` | The canon has your own name, or a name twice. |
+| `too_long` | Even with every lag 0, the last part's delay would be over 128 beats. |
 
 ## From the relay
 These come together, four times a second:
@@ -50,6 +53,7 @@ These come together, four times a second:
 | `clock OFFSET BEST WORST` | Your clock minus the relay's, and your best and worst recent travel times, one way. |
 | `beat BEAT TIME LENGTH` | The current beat began at TIME, and each beat lasts LENGTH. Stamp your notes by this. |
 | `tempo BEAT TIME LENGTH` | The same, for the beat on which the tempo will change. |
+| `canon NUMBER BEAT` | Your latest canon applies to what's played from BEAT on. This comes once you've had one accepted. |
 | `voice NAME LAG DELAY FORWARDED DROPPED MISSED` | The lag from that player to you, the delay in beats for what they're playing now, and counts of their notes. The missed ones are among the forwarded. |
 | `heard NAME DELAY` | That player hears you, and this is the delay that their `voice` line gives for you. |
 
@@ -69,3 +73,11 @@ An `off` may overtake its `on`, and either may come twice, so start a note only 
 Do the same if your clock jumps back. A note's start keeps the time that it was first given, and its ending is never put before that.
 
 Before you join again, get a new token, and forget your own held notes and unanswered lines. Otherwise a line from the earlier visit counts as new, and the others may hear a note twice.
+
+## Canons
+A canon changes only what you hear, and lasts for your visit. It begins with your first phrase that isn't yet fixed. Phrases are fixed a second ahead, even when you're alone.
+
+- **Delays.** For each of your phrases, each part in turn gets the smallest delay that your `join` allows, that covers its lag, and that's at least its gap more than the previous part's. The first counts from 0. So lag that pushes one part back can push those after it, even past 128 beats. You hear anyone else as you would without a canon.
+- **Coming and going.** You may name someone who isn't here. If they're absent when a phrase is fixed, or their clock isn't known, their part is fixed with a lag of 0, and a tempo change waits for it too. Whoever arrives or returns under that name takes the delays already fixed for the part, and notes that are too late for those are dropped.
+- **Numbers.** NUMBER is from 0 to 2^53, and keeps a late datagram from undoing a newer choice. A repeat of your last accepted canon gets `ok`, and changes nothing. Any other needs a higher number than that one. A refused line doesn't use up its number.
+- **Refusals** come in this order: `malformed`, `too_fast`, `not_synced`, `stale`, `bad_part`, `too_long`.

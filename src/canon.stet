@@ -29,6 +29,18 @@ pub fn Canon.delay_at(self, name: Name, beat: Beat) -> Delay? {
   (try @lineups.get(beat / @phrasing.length)).delay_of(name)
 }
 
+// Returns the earliest beat that has a delay for `name`, or `limit` if none comes before that.
+pub fn Canon.first_beat_of(self, name: Name, limit: Beat) -> Beat {
+  claim result <= limit and every beat: Beat { beat >= result or @delay_at(name, beat) is none }
+
+  var first = limit
+  for phrase, lineup in @lineups {
+    if lineup.delay_of(name) is not none { first = min(first, phrase * @phrasing.length) }
+  }
+
+  first
+}
+
 // Replaces the parts, from the first phrase that isn't fixed. `owner` is the listener.
 pub fn Canon.arrange(edit self, owner: Name, number: CanonNumber, parts: Parts) fails Refusal {
   if number == @number and parts == @parts { return }
@@ -76,12 +88,18 @@ fn echo_end(phrase: Size, lineup: Lineup, phrasing: Phrasing) -> Beat {
   (phrase + 1) * phrasing.length + lineup.longest()
 }
 
+pub spec fn Canon.is_before(self, limit: Int) -> Bool {
+  opaque
+
+  every name: Name, beat: Beat {
+    if @delay_at(name, beat) is some(delay) { beat + delay < limit }
+  }
+}
+
 // Returns a beat that comes after every slot of every part that's fixed.
 pub fn Canon.fixed_until(self) -> Beat {
   claim result <= last_beat + 64 + max_delay
-  claim every name: Name, beat: Beat {
-    if @delay_at(name, beat) is some(delay) { beat + delay < result }
-  }
+  claim every limit: Beat { limit < result or @is_before(limit) }
 
   var until: Beat = 0
   for phrase, lineup in @lineups { until = max(until, echo_end(phrase, lineup, @phrasing)) }

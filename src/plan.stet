@@ -1,7 +1,9 @@
 // The delays with which one listener hears one player, phrase by phrase. A phrase's delay is fixed
 // shortly before the phrase begins, and stays whatever the lag does afterward.
+import ./canon { Canon }
 import ./delay { Delay, Lag, Phrasing, is_smallest, max_delay, smallest_delay }
 import ./timeline { Beat, Timeline, last_beat }
+import ./wire { Name }
 
 pub type Plan {
   pub readonly phrasing: Phrasing,
@@ -53,10 +55,20 @@ pub proof fn keeps_twice(first: Plan, second: Plan, third: Plan, earlier: Int, n
   claim third.keeps(first, now)
 }
 
-// Each delay that `before` didn't have is the smallest for its phrase.
-pub spec fn Plan.adds_smallest(self, before: Plan?, lag: Int, timeline: Timeline) -> Bool {
+// Each delay that `before` didn't have is the smallest for its phrase, unless `name` has a part
+// there.
+pub spec fn Plan.adds_smallest(
+  self,
+  before: Plan?,
+  lag: Int,
+  timeline: Timeline,
+  canon: Canon,
+  name: Name,
+) -> Bool {
   every beat: Beat {
-    if before?.delay_at(beat) is none and @delay_at(beat) is some(delay) {
+    if before?.delay_at(beat) is none
+        and canon.delay_at(name, beat) is none
+        and @delay_at(beat) is some(delay) {
       is_smallest(delay, @phrasing, lag, timeline, beat / @phrasing.length * @phrasing.length, 1)
     }
   }
@@ -79,8 +91,16 @@ fn Plan.phrase_start(self, index: Size) -> Beat {
   (@first_phrase + index) * @phrasing.length
 }
 
-// Fixes the delays up to the phrase that `through` is in.
-pub fn Plan.extend(edit self, through: Beat, lag: Lag, timeline: Timeline) {
+// Fixes the delays up to the phrase that `through` is in. Where the player `name` has a part in the
+// listener's canon, they take its delay.
+pub fn Plan.extend(
+  edit self,
+  through: Beat,
+  lag: Lag,
+  timeline: Timeline,
+  canon: Canon,
+  name: Name,
+) {
   proved require through <= last_beat
 
   // A delay that was already fixed stays, and a new one is the smallest for its phrase.
@@ -88,11 +108,12 @@ pub fn Plan.extend(edit self, through: Beat, lag: Lag, timeline: Timeline) {
     if (old self).delay_at(beat) is some(fixed) { @delay_at(beat) == fixed }
   }
 
-  claim @adds_smallest(old self, lag, timeline) and @reaches(through)
+  claim @adds_smallest(old self, lag, timeline, canon, name) and @reaches(through)
   claim @first_beat() == (old self).first_beat()
 
   while @first_phrase + @delays.size <= through / @phrasing.length {
-    @delays.push(smallest_delay(@phrasing, lag, timeline, @phrase_start(@delays.size)))
+    start = @phrase_start(@delays.size)
+    @delays.push(canon.delay_at(name, start) else smallest_delay(@phrasing, lag, timeline, start))
   }
 }
 

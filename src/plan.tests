@@ -8,17 +8,17 @@ fn Plan.picture(self) -> Text {
 
 test "a new lag counts from the next phrase" {
   var plan = Plan(fours, 1)
-  plan.extend(1, 100_000, steady)
-  plan.extend(3, 900_000, steady)
+  plan.extend(1, 100_000, steady, Canon(fours), "ben")
+  plan.extend(3, 900_000, steady, Canon(fours), "ben")
   expect plan.picture() == "1111............"
-  plan.extend(4, 900_000, steady)
-  plan.extend(8, 100_000, steady)
+  plan.extend(4, 900_000, steady, Canon(fours), "ben")
+  plan.extend(8, 100_000, steady, Canon(fours), "ben")
   expect plan.picture() == "111122221111...."
 }
 
 test "a phrase is forgotten once its echo has ended" {
   var plan = Plan(fours, 5)
-  plan.extend(8, 900_000, steady)
+  plan.extend(8, 900_000, steady, Canon(fours), "ben")
   plan.forget_heard(9)
   expect plan.picture() == "....22222222...."
   plan.forget_heard(10)

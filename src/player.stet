@@ -1,4 +1,5 @@
 // A player in the room, and what they hear of the others.
+import ./canon { Canon }
 import ./delay { Phrasing }
 import ./deliveries { Deliveries, last_slot }
 import ./keyboard { Keyboard }
@@ -6,9 +7,11 @@ import ./quota { Quota }
 import ./score { Entry, Score }
 import ./sync { Estimate, Reading, Sync }
 import ./timeline { Beat, Instant, Micros, Stamp, Timeline, last_beat }
-import ./timing { Timing }
-import ./voice { Voice }
-import ./wire { Command, Echo, Farewell, Message, Name, Note, NoteId, Outcome, Tally }
+import ./timing { Timing, horizon }
+import ./voice { Voice, memory }
+import ./wire {
+  CanonNumber, Command, Echo, Farewell, Message, Name, Note, NoteId, Outcome, Parts, Tally,
+}
 
 // Each visit has a new one.
 pub type PlayerId = Int
@@ -19,6 +22,7 @@ pub data Source { id: PlayerId, name: Name, estimate: Estimate }
 pub type Player {
   pub readonly name: Name,
   pub readonly phrasing: Phrasing,
+  pub readonly canon: Canon,
   pub readonly sync: Sync,
   quota: Quota,
   pub keyboard: Keyboard = Keyboard(),
@@ -52,7 +56,7 @@ pub spec fn have_same_plans(before: Voices, after: Voices) -> Bool {
 }
 
 pub fn Player.new(name: Name, phrasing: Phrasing, now: Instant) -> Player {
-  Player { name, phrasing, sync: Sync(now), quota: Quota(now) }
+  Player { name, phrasing, canon: Canon(phrasing), sync: Sync(now), quota: Quota(now) }
 }
 
 // Returns false if the command is over their quota.
@@ -93,7 +97,8 @@ pub spec fn Player.keeps_delays(self, before: Player, now: Int) -> Bool {
   }
 }
 
-// Each delay from that player that `before` didn't have is the smallest for the pair's lag.
+// Each delay from that player that `before` didn't have is the smallest for the pair's lag,
+// unless it's a part's.
 pub spec fn Player.has_planned(
   self,
   before: Player,
@@ -109,7 +114,20 @@ pub spec fn Player.has_planned(
       before.voices.get(from)?.plan,
       theirs.worst_travel + ours.worst_travel + 20_000,
       timeline,
+      @canon,
+      voice.name,
     )
+}
+
+pub fn Player.arrange(edit self, number: CanonNumber, parts: Parts) {
+  @canon.arrange(@name, number, parts)
+}
+
+// Keeps the canon ahead of the music. `sources` are all the players whose clocks are known.
+pub fn Player.fix_canon(edit self, sources: [Source], timing: Timing) {
+  lags = Map.of(sources, source => (source.name, timing.lag_from(source.estimate)))
+  @canon.extend(horizon(timing.timeline, timing.now).beat, lags, timing.timeline)
+  @canon.forget_heard(max(timing.position().beat - memory, 0))
 }
 
 // Brings the lag and the delays from `source` up to date.
@@ -127,10 +145,10 @@ pub fn Player.follow(edit self, source: Source, timing: Timing) {
 
   lag = timing.lag_from(source.estimate)
   if not @voices.has(source.id) {
-    @voices[source.id] = Voice(source.name, @phrasing, lag, timing)
+    @voices[source.id] = Voice(source.name, @phrasing, lag, @canon, timing)
   }
 
-  @voices[source.id].follow(lag, timing)
+  @voices[source.id].follow(lag, @canon, timing)
 }
 
 pub spec fn Player.tally_of(self, from: PlayerId) -> Tally {
@@ -312,7 +330,7 @@ pub fn Player.part_with(edit self, other: PlayerId, timeline: Timeline, now: Ins
 }
 
 pub spec fn Player.has_no_promise_from(self, limit: Int) -> Bool {
-  @deliveries.are_before(limit) and every _, voice in @voices {
+  @deliveries.are_before(limit) and @canon.is_before(limit) and every _, voice in @voices {
     every beat: Beat {
       if voice.plan.delay_at(beat) is some(delay) { beat + delay < limit }
     }
@@ -325,7 +343,7 @@ pub fn Player.promised_until(self) -> Beat {
   claim result <= last_slot + 64
   claim every limit: Beat { limit < result or @has_no_promise_from(limit) }
 
-  var until = @deliveries.sent_until()
+  var until = max(@deliveries.sent_until(), @canon.fixed_until())
   for _, voice in @voices { until = max(until, voice.plan.fixed_until()) }
 
   until
@@ -354,6 +372,7 @@ pub fn Player.pulse(edit self, timeline: Timeline, now: Instant) -> Bool {
   @outbox.push(:clock(timing.estimate))
   @outbox.push(:beat(timing.anchor(timing.position().beat)))
   if timeline.has_pending_change(now) { @outbox.push(:tempo(timing.anchor(timeline.pivot))) }
+  if @canon.number is some(number) { @outbox.push(:canon(number, @canon.begins)) }
   for _, voice in @voices {
     @outbox.push(:voice(voice.name, voice.lag, voice.delay, voice.tally))
   }

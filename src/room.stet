@@ -9,7 +9,9 @@ import ./player { Offer, Player, PlayerId, has_ending, have_same_plans }
 import ./score { page_beats }
 import ./timeline { Beat, Instant, Stamp, Tempo, Timeline, last_beat }
 import ./timing { horizon }
-import ./wire { Command, Farewell, Message, Name, Note, NoteId, NoteNumber, Refusal }
+import ./wire {
+  CanonNumber, Command, Farewell, Message, Name, Note, NoteId, NoteNumber, Parts, Refusal,
+}
 import ./sync
 
 const max_players = 16
@@ -235,7 +237,7 @@ pub fn Room.receive(edit self, id: PlayerId, text: Str, now: Instant) {
 // A client repeats these until they're answered, so running one twice in a row must do no harm.
 fn needs_ok(command: Command) -> Bool {
   match command {
-    :join(_, _) | :on(_, _) | :off(_, _, _) | :tempo(_) => true
+    :join(_, _) | :on(_, _) | :off(_, _, _) | :tempo(_) | :canon(_, _) => true
     :pong(_, _) | :ack_on(_) | :ack_off(_, _) | :score(_) | :bye => false
   }
 }
@@ -297,6 +299,7 @@ fn Room.run(edit self, id: PlayerId, command: Command) fails Refusal {
     :ack_on(note_id) => @players[id].acknowledge_start(note_id)
     :ack_off(note_id, outcome) => @players[id].acknowledge_end(note_id, outcome)
     :tempo(tempo) => @change_tempo(id, tempo)
+    :canon(number, parts) => @arrange(id, number, parts)
     :score(requested) => {
       first = requested else max(@timeline.stamp_at(@now).beat + 1 - page_beats, 0)
       if first > horizon(@timeline, @now).beat { fail :early }
@@ -345,6 +348,16 @@ fn Room.change_tempo(edit self, id: PlayerId, tempo: Tempo) fails Refusal {
   @timeline.change_tempo(earliest.round_up(@players[id].phrasing.length), tempo)
 }
 
+fn Room.arrange(edit self, id: PlayerId, number: CanonNumber, parts: Parts) fails Refusal {
+  proved require @players.has(id)
+
+  if @players[id].sync.estimate is none { fail :not_synced }
+
+  // A phrase that has come within a second since the last tick still gets the old parts.
+  @fix_canon(id)
+  @players[id].arrange(number, parts)
+}
+
 // Does whatever has fallen due.
 pub fn Room.tick(edit self, now: Instant) {
   @advance(now)
@@ -377,7 +390,22 @@ fn Room.tell_how_heard(edit self, id: PlayerId) {
   @players[id].outbox.append(lines)
 }
 
+fn Room.fix_canons(edit self) {
+  for id in @players.keys() { @fix_canon(id) }
+}
+
+// A part's delay depends on those before it, so a listener's parts are all fixed at once.
+fn Room.fix_canon(edit self, id: PlayerId) {
+  proved require @players.has(id)
+
+  timing = @players[id].timing(@timeline, @now) else return
+  if @players[id].canon.is_fixed(horizon(@timeline, @now).beat) { return }
+  sources = @players.filter_map((key, player) => player.as_source(key))
+  @players[id].fix_canon(sources, timing)
+}
+
 fn Room.plan_delays(edit self) {
+  @fix_canons()
   for id in @players.keys() { @plan_delays_from(id) }
 }
 

@@ -56,6 +56,7 @@ fn Room.start_note(edit self, id: PlayerId, number: NoteNumber, note: Note) fail
   count_one(edit @note_count)
   player.keyboard.press(number, @note_count, @now)
   player.hear_own(@note_count, note)
+  @fix_canons()
   @plan_delays_from(id)
   @forward(id, number, @note_count, note)
 }

@@ -1,5 +1,6 @@
 // One player, as one listener hears them.
 import ./assumptions { count_one }
+import ./canon { Canon }
 import ./delay { Delay, Lag, Phrasing, longest_delay, slot_for, smallest_delay }
 import ./plan { Plan }
 import ./sync { max_travel }
@@ -9,7 +10,7 @@ import ./wire { Name, Tally }
 
 // A delay is kept for this many beats after its last slot, so that the score can show which slot a
 // late note missed.
-const memory = max_travel / shortest_beat
+pub const memory = max_travel / shortest_beat
 
 pub type Voice {
   pub readonly name: Name,
@@ -23,7 +24,7 @@ pub type Voice {
     @tally.forwarded == old @tally.forwarded and @tally.dropped == old @tally.dropped
   }
 
-pub fn Voice.new(name: Name, phrasing: Phrasing, lag: Lag, timing: Timing) -> Voice {
+pub fn Voice.new(name: Name, phrasing: Phrasing, lag: Lag, canon: Canon, timing: Timing) -> Voice {
   claim result.plan.phrasing == phrasing
     and result.plan.first_beat() <= max(timing.beat() - longest_delay(phrasing, lag), 0)
   claim every beat: Beat { result.plan.delay_at(beat) is none }
@@ -32,23 +33,24 @@ pub fn Voice.new(name: Name, phrasing: Phrasing, lag: Lag, timing: Timing) -> Vo
   delay = smallest_delay(phrasing, lag, timing.timeline, beat)
 
   // The plan reaches back, for the notes that are already on their way. Their delay may be longer
-  // than this one, if the tempo has fallen.
-  Voice { name, lag, delay, plan: Plan(phrasing, max(beat - longest_delay(phrasing, lag), 0)) }
+  // than this one, if the tempo has fallen or a part was kept for them.
+  first = canon.first_beat_of(name, max(beat - longest_delay(phrasing, lag), 0))
+  Voice { name, lag, delay, plan: Plan(phrasing, first) }
 }
 
 // Keeps the plan ahead of the music.
-pub fn Voice.follow(edit self, lag: Lag, timing: Timing) {
+pub fn Voice.follow(edit self, lag: Lag, canon: Canon, timing: Timing) {
   proved require @plan.first_beat() <= timing.beat()
   claim @plan.phrasing == old @plan.phrasing and @plan.first_beat() <= timing.beat()
   claim @plan.keeps(old @plan, timing.beat())
-  claim @plan.adds_smallest(old @plan, lag, timing.timeline)
+  claim @plan.adds_smallest(old @plan, lag, timing.timeline, canon, @name)
   claim @plan.reaches(timing.horizon_beat())
 
   // These are what the listener is told.
   claim @lag == lag and @plan.delay_at(timing.position().beat) == @delay
 
   beat = timing.position().beat
-  @plan.extend(horizon(timing.timeline, timing.now).beat, lag, timing.timeline)
+  @plan.extend(horizon(timing.timeline, timing.now).beat, lag, timing.timeline, canon, @name)
   @plan.forget_heard(max(beat - memory, 0))
   @lag = lag
   @delay = @plan.delay_at(beat) else panic("the plan reaches from now to the horizon")

@@ -54,6 +54,7 @@ pub type Command =
   | ack_on(NoteId)
   | ack_off(NoteId, Outcome)
   | tempo(Tempo)
+  | canon(CanonNumber, Parts)
   | score(first: Beat?)
   | bye
 
@@ -84,6 +85,7 @@ pub type Message =
   | clock(Estimate)
   | beat(Anchor)
   | tempo(Anchor)
+  | canon(number: CanonNumber, begins: Beat)
   | voice(name: Name, lag: Micros, delay: Delay, tally: Tally)
   | heard(listener: Name, delay: Delay)
   | gone(name: Name, tally: Tally)
@@ -94,7 +96,8 @@ pub type Message =
   | bye(Farewell)
 
 pub fn parse(line: Str) -> Command? {
-  match line.words().list() {
+  words = line.words().list()
+  match words {
     ["join", name, length, unit] => :join(try Name.of(name), Phrasing {
       length: try PhraseLength.of(try whole_number(length)),
       unit: try DelayUnit.from_name(unit),
@@ -111,6 +114,8 @@ pub fn parse(line: Str) -> Command? {
     ["ack", "on", id] => :ack_on(try whole_number(id))
     ["ack", "off", id, outcome] => :ack_off(try whole_number(id), try Outcome.from_name(outcome))
     ["tempo", tempo] => :tempo(try Tempo.of(try whole_number(tempo)))
+    ["canon", number, ..] =>
+      :canon(try CanonNumber.of(try whole_number(number)), try parse_parts(words[2..]))
     ["score"] => :score(none)
     ["score", first] => :score(try parse_beat(first))
     ["bye"] => :bye
@@ -136,6 +141,16 @@ fn parse_note(pitch: Str, velocity: Str, start: Str) -> Note? {
   }
 }
 
+fn parse_parts(words: [Str]) -> Parts? {
+  var parts = List<Part>()
+  for pair in words.chunks(2) {
+    [name, gap] = pair else return none
+    parts.push(Part { name: try Name.of(name), gap: try Gap.of(try whole_number(gap)) })
+  }
+
+  Parts.of(parts)
+}
+
 fn Cue.words(self) -> Text { "{@stamp} {@time}" }
 
 fn Anchor.words(self) -> Text { "{@beat} {@time} {@length}" }
@@ -154,6 +169,7 @@ pub fn Message.line(self) -> Text {
       "clock {offset} {best_travel} {worst_travel}"
     :beat(anchor) => "beat {anchor.words()}"
     :tempo(anchor) => "tempo {anchor.words()}"
+    :canon(number, begins) => "canon {number} {begins}"
     :voice(name, lag, delay, tally) => "voice {name} {lag} {delay} {tally.words()}"
     :heard(listener, delay) => "heard {listener} {delay}"
     :gone(name, tally) => "gone {name} {tally.words()}"

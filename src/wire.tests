@@ -18,3 +18,15 @@ test "a note's numbers have to be in range" {
 
 expect parse("tempo 20") == :tempo(20) and parse("tempo 400") == :tempo(400)
 expect parse("tempo 19") is none and parse("tempo 401") is none
+
+expect parse("canon 0") == :canon(0, [])
+
+expect parse("canon 9007199254740992 ben 1  cat 128")
+  == :canon(1 << 53, [Part { name: "ben", gap: 1 }, Part { name: "cat", gap: 128 }])
+
+test "a canon has a number, and up to 15 parts that each have a name and a gap" {
+  expect parse("canon{each("", " -1", " 9007199254740993", " ben 4")}") is none
+  expect parse("canon 1 {each("Ben 4", "ben 4 cat", "ben cat", "ben -4")}") is none
+  expect parse("canon 1{" ben 1".repeat(15)}") is not none
+  expect parse("canon 1{" ben 1".repeat(16)}") is none
+}
