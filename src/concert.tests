@@ -5,6 +5,7 @@ import random
 import ./delay { DelayUnit, Phrasing }
 import ./model { Model, number, place, stamp_of }
 import ./room { Room }
+import ./wire { Message }
 
 const step = 10_000
 const memory = 20_000_000  // 32 pongs take less than this, even in bad weather
@@ -38,7 +39,8 @@ type Client {
   unanswered: Set<Text> = Set(),
   started: Set<Text> = Set(),
   ended: Set<Text> = Set(),
-  outcomes: Map<Text, Text> = Map(),  // by note id
+  outcomes: Map<Text, Text> = Map(),     // by note id
+  canons: List<List<(Text, Int)>> = [],  // the names and gaps that it has asked for, by number
 }
 
 // When a listener was told that a place would come, by the relay's clock.
@@ -47,6 +49,7 @@ type Promise { to: Int, promised: Int, time: Int }
 type Concert {
   rng: random.Rng,
   weather: Weather,
+  has_canons: Bool = false,
   room: Room = Room(120),
   model: Model = Model(),
   now: Int = 0,
@@ -60,6 +63,7 @@ type Concert {
   notes_sent: Set<(Int, Text)> = Set(),  // each `on` and `off`, with its listener
   pings: Set<Int> = Set(),
   late_count: Int = 0,
+  canon_refusals: Set<Text> = Set(),
 }
 
 // Jitter can make an offset wrong by half of itself, and drift by as much as the clock has gained
@@ -80,7 +84,7 @@ fn Client.place(self, now: Int) -> Int? {
 }
 
 fn Client.has_unanswered_note(self) -> Bool {
-  @unanswered.any(line => not line.starts_with("tempo"))
+  @unanswered.any(line => line.starts_with("on ") or line.starts_with("off "))
 }
 
 // The first news of a note decides whether it was missed.
@@ -178,8 +182,29 @@ fn Concert.improvise(edit self, index: Int) {
     21..=40 => {
       if @clients[index].held.pop() is some(note) { @request(index, "off {note} {stamp}") }
     }
+    41 | 42 if @has_canons => @ask_for_canon(index)
     else => {}
   }
+}
+
+// Eve never comes. Some of these are refused, and one that's repeated may come after a newer one.
+fn Concert.ask_for_canon(edit self, index: Int) {
+  var names: List<Text> = ["ann", "ben", "cat", "dan", "eve"], parts = List<(Text, Int)>()
+  if @rng.below(10) == 0 {
+    names.push("eve")
+  } else {
+    names.retain(name => name != @clients[index].name)
+  }
+
+  @rng.shuffle(edit names)
+  for name in names[..@rng.below(5)] {
+    longest = if @rng.below(20) == 0 { 128 } else { 4 }
+    parts.push((name, 1 + @rng.below(longest)))
+  }
+
+  words = parts.map(((name, gap)) => " {name} {gap}").join("")
+  @request(index, "canon {@clients[index].canons.size}{words}")
+  @clients[index].canons.push(parts)
 }
 
 // A small jump can't be told from a slow trip, and a large one can.
@@ -204,6 +229,10 @@ fn Concert.client_receives(edit self, index: Int, line: Str) {
       anchor = Section { beat: number(beat), time: number(time), beat_length: number(length) }
     }
     ["ok", ..] => @clients[index].unanswered.swap_remove(line.trim_prefix("ok "))
+    ["refused", reason, "canon", ..] => {
+      @canon_refusals.add(reason)
+      @clients[index].unanswered.swap_remove(line.trim_prefix("refused {reason} "))
+    }
     ["on", id, _, _, _, _, time] => {
       if @clients[index].started.add(id) and clock > number(time) { @late_count += 1 }
       _ = @clients[index].outcome(id, clock <= number(time))
@@ -269,6 +298,24 @@ fn Concert.inspect(edit self, to: Int, line: Str) {
   }
 }
 
+// Once a listener's canon has begun, the delays that they're told keep its gaps.
+fn Concert.inspect_gaps(self, to: Int, messages: [Message]) {
+  some(:beat(anchor)) = messages.first_where(message => message is :beat(_)) else return
+  some(:canon(serial, begins)) =
+    messages.first_where(message => message is :canon(_, _)) else return
+  if anchor.beat < begins { return }
+  var least = 0
+  for (part, gap) in @clients[to].canons[serial] {
+    least += gap
+    for message in messages {
+      if message is :voice(name, _, delay, _) and name == part {
+        expect delay >= least
+        least = delay
+      }
+    }
+  }
+}
+
 fn Concert.advance(edit self) {
   arrived = @in_flight.filter(datagram => datagram.arrival <= @now)
   @in_flight.retain(datagram => datagram.arrival > @now)
@@ -299,6 +346,7 @@ fn Concert.send_mail(edit self) {
   var sent = List<(Int, Text)>()
   for mail in @room.take_mail() {
     to = @clients.find_where(client => client.id == mail.to) else panic("not a player")
+    @inspect_gaps(to, mail.messages)
     for message in mail.messages {
       line = message.line()
       is_repeat = message is :on(_) | :off(_, _) and not @notes_sent.add((to, line))
@@ -421,4 +469,25 @@ test "a storm drops notes, and players come back while a tempo change is pending
   expect concert.sections.size > 4
   expect concert.clients.count(client => client.name == "cat") == 2
   expect concert.clients.count(client => client.name == "dan" and client.has_joined_mid_change) > 1
+}
+
+const storm = Weather { ..lossy, drift_ppm: 500, has_storm: true }
+
+test "the rules hold while every listener keeps changing their canon" (
+  seed: u32,
+  phrasings: [Phrasing; 3],
+  is_stormy: Bool,
+) {
+  var concert = Concert(seed, phrasings, if is_stormy { storm } else { Weather {} })
+  concert.has_canons = true
+  concert.perform()
+}
+
+test "canons make long delays, are refused for each reason, and are carried across tempo changes" {
+  var concert = Concert(2, [Phrasing { length: 2, unit: :beats }; 3], storm)
+  concert.has_canons = true
+  concert.perform()
+  expect concert.delays.any((_, delay) => delay > 64)
+  expect concert.canon_refusals.keys().sorted() == ["bad_part", "stale", "too_long"]
+  expect concert.sections.size > 2
 }

@@ -9,6 +9,8 @@ type Section { beat: Int, time: Int, beat_length: Int }
 // A ping's two legs, each timed from one clock to the other.
 type Trip { down: Int, up: Int }
 
+type Request { number: Int, parts: List<(Text, Int)>, first_phrase: Int }
+
 type Visit {
   name: Text,
   phrasing: Phrasing,
@@ -19,6 +21,8 @@ type Visit {
   is_known: Bool = false,
   note_ids: Map<Text, Int> = Map(),  // by note number
   latest_place_sent: Int = 0,
+  canon: Request? = none,
+  kept: List<Map<Text, Int>> = [],  // the parts' delays by name, for each phrase that's fixed
 }
 
 // `delays` has one for each of the listener's phrases, from the start of the piece.
@@ -88,10 +92,10 @@ fn Model.lag(self, from: Int, to: Int) -> Int {
   @visits[from].worst() + @visits[to].worst() + 20_000
 }
 
-fn Model.smallest_delay(self, phrasing: Phrasing, phrase: Int, lag: Int) -> Int {
+fn Model.smallest_delay(self, phrasing: Phrasing, phrase: Int, lag: Int, least: Int = 1) -> Int {
   Phrasing { length, unit } = phrasing
   beats = List.filled_by(length + 1, index => phrase * length + index)
-  for delay in 1..1000 {
+  for delay in least..least + 1000 {
     if delay % length != 0 and (unit is :phrases or length % delay != 0) { continue }
     if beats.all(beat => @time_of(beat * 960) + lag <= @time_of((beat + delay) * 960)) {
       return delay
@@ -101,12 +105,30 @@ fn Model.smallest_delay(self, phrasing: Phrasing, phrase: Int, lag: Int) -> Int 
   panic("no lag is that long")
 }
 
+fn Model.fix_parts(edit self, to: Int) {
+  if not @visits[to].is_known { return }
+  phrasing = @visits[to].phrasing
+  for phrase in @visits[to].kept.size..@horizon() / 960 / phrasing.length + 1 {
+    var delays = Map<Text, Int>(), previous = 0
+    for (name, gap) in @visits[to].canon?.parts else [] {
+      player = @listeners(to).filter(from => @visits[from].name == name)
+      lag = if player is [from] { @lag(from, to) } else { 0 }
+      previous = @smallest_delay(phrasing, phrase, lag, previous + gap)
+      delays[name] = previous
+    }
+
+    @visits[to].kept.push(delays)
+  }
+}
+
 fn Model.fix_delays(edit self, from: Int) {
   for to in @listeners(from) {
+    @fix_parts(to)
     phrasing = @visits[to].phrasing
     fixed = @pairs.get_or_insert((from, to), Pair {}).delays.size
     for phrase in fixed..@horizon() / 960 / phrasing.length + 1 {
-      delay = @smallest_delay(phrasing, phrase, @lag(from, to))
+      delay = @visits[to].kept[phrase].get(@visits[from].name)
+        else @smallest_delay(phrasing, phrase, @lag(from, to))
       @pairs[(from, to)].delays.push(delay)
     }
   }
@@ -135,6 +157,7 @@ pub fn Model.receive(edit self, from: Int, line: Str) {
       struck
     }
     ["tempo", tempo] => @change_tempo(from, 60 * second / number(tempo))
+    ["canon", ..] => @ask_for_canon(from, line.words().list())
     ["ack", "on", _] => return
     ["ack", "off", id, outcome] => return @close_echo(number(id), from, outcome)
     ["bye"] => return @remove(from, "left")
@@ -166,6 +189,7 @@ fn Model.strike(edit self, from: Int, note: Str, sound: Str, played: Int) -> Tex
   if played > @horizon() { return "refused early" }
   @note_count += 1
   @visits[from].note_ids[note] = @note_count
+  @fix_parts(from)
   @fix_delays(from)
   for to in @listeners(from) {
     delay = @delay_at(from, to, played)
@@ -204,6 +228,27 @@ fn Model.close_echo(edit self, id: Int, to: Int, outcome: Str) {
   if outcome == "missed" and edit @pairs.get((echo.from, to)) is some(pair) { pair.missed += 1 }
 }
 
+fn Model.ask_for_canon(edit self, who: Int, words: [Str]) -> Text {
+  if not @visits[who].is_known { return "refused not_synced" }
+  @fix_parts(who)
+  serial = number(words[1])
+  var parts = List<(Text, Int)>(), names = Set.of([@visits[who].name]), last = 0
+  for at in 2..words.size by 2 {
+    parts.push((words[at], number(words[at + 1])))
+    names.add(words[at])
+    last = @smallest_delay(@visits[who].phrasing, 0, 0, last + number(words[at + 1]))
+  }
+
+  if @visits[who].canon is some(accepted) and serial <= accepted.number {
+    return if (serial, parts) == (accepted.number, accepted.parts) { "ok" } else { "refused stale" }
+  }
+
+  if names.size != parts.size + 1 { return "refused bad_part" }
+  if last > 128 { return "refused too_long" }
+  @visits[who].canon = Request { number: serial, parts, first_phrase: @visits[who].kept.size }
+  "ok"
+}
+
 fn Model.change_tempo(edit self, from: Int, beat_length: Int) -> Text {
   if not @visits[from].is_known { return "refused not_synced" }
   if beat_length == @latest.beat_length { return "ok" }
@@ -213,6 +258,14 @@ fn Model.change_tempo(edit self, from: Int, beat_length: Int) -> Text {
   for (_, to), pair in @pairs {
     length = @visits[to].phrasing.length
     for phrase, delay in pair.delays { taken.push(((phrase + 1) * length + delay) * 960 - 1) }
+  }
+
+  for _, visit in @visits {
+    for phrase, delays in visit.kept {
+      for _, delay in delays {
+        taken.push(((phrase + 1) * visit.phrasing.length + delay) * 960 - 1)
+      }
+    }
   }
 
   var beat = 0
@@ -241,6 +294,7 @@ pub fn Model.tick(edit self) {
     if @now - @visits[who].last_answer >= 5 * second { @remove(who, "timeout") }
   }
 
+  for who in @visits.keys() { @fix_parts(who) }
   for who in @visits.keys() { @fix_delays(who) }
   for who in @visits.keys() {
     if @visits[who].last_ping_at is some(sent) and @now - sent < second / 4 { continue }
@@ -260,6 +314,10 @@ fn Model.report(self, to: Int) -> List<Text> {
 
   for listener in @listeners(to) {
     lines.push("heard {@visits[listener].name} {@delay_at(to, listener, here)}")
+  }
+
+  if visit.canon is some(canon) {
+    lines.push("canon {canon.number} {canon.first_phrase * visit.phrasing.length}")
   }
 
   lines.push("clock {visit.offset()} {visit.best()} {visit.worst()}")
