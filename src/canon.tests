@@ -227,3 +227,74 @@ test "a phrase is fixed a second ahead, even between ticks and for a listener wh
   band.run_to_beat(11)
   expect band.latest("ann", "canon") == "canon 1 {begins}"
 }
+
+test "a tempo change waits for an absent player's part, even once the canon is cleared" {
+  var band = Rehearsal()
+  band.join("ann 4 phrases")
+  band.run_to_beat(9)
+  band.say("ann", "canon 1 eve 40")
+  band.run_to_beat(13)
+  if each(false, true) { band.say("ann", "canon 2") }
+  band.say("ann", "tempo 60")
+  band.run_to_beat(14)
+  expect band.latest("ann", "tempo") == "tempo 56 28000000 1000000"
+}
+
+test "a player who returns takes the delays that their old lag had fixed" {
+  var band = quartet("16 beats")
+  band.say("ann", "canon 1 ben 1 cat 1")
+  band.set_travel("ben", 600)
+  expect band.delays_at(16) == "ben 2, cat 4, dan 1"
+  band.say("ben", "bye")
+  if each(false, true) { band.say("ann", "canon 2 cat 2") }
+  band.join("ben 4 phrases", travel_ms: 50)
+  expect band.delays_at(31) == "ben 2, cat 4, dan 1"
+  expect band.delays_at(32) == "ben 1, cat 2, dan 1"
+}
+
+test "a newcomer's note from long ago is sent if its part's slot is still to come" {
+  var band = quartet()
+  band.say("ann", "canon 1 eve 40")
+  band.run_to_beat(58)
+  band.join("eve 4 phrases")
+  band.run_to_beat(60)
+  band.say("eve", "on 0 60 90 20:0\non 1 62 90 21:0")
+  expect band.lines("eve", "dropped").filter(line => line.ends_with(" ann")) == ["dropped 0 ann"]
+  expect band.lines("ann", "on") == ["on 2 eve 62 90 61:0 30500000"]
+}
+
+test "a canon ends with its listener's visit" {
+  var band = round_of_three()
+  band.run_to_beat(13)
+  band.say("ann", "bye")
+  band.join("ann 4 phrases")
+  expect band.delays_at(15) == "ben 4, cat 4, dan 4"
+  expect band.lines("ann", "canon") == []
+  expect band.answer_to("ann", "canon 0") == "ok"
+}
+
+test "lag may push the last of 15 parts past 128 beats, and its notes still end" {
+  var band = quartet("8 phrases")
+  absent = List.filled_by(13, at => "absent-{at} 8").join(" ")
+  expect band.answer_to("ann", "canon 1 ben 8 {absent} cat 16") == "ok"
+  band.set_travel("ben", 2400)
+  band.run_to_beat(10)
+  band.set_travel("ben", 50)
+  band.set_travel("ann", 2400)
+  band.run_to_beat(11)
+  band.set_travel("ann", 50)
+  expect band.delays_at(24) == "ben 16, cat 136, dan 8"
+  band.say("cat", "on 0 60 90 24:7\nbye")
+  expect band.lines("ann", "off") == ["off 1 cat 60 90 160:7 80003645 160:480 80250000"]
+}
+
+test "the score shows each part where it's heard" {
+  var band = round_of_three()
+  band.run_to_beat(13)
+  for name in ["ben", "cat", "dan"] { band.say(name, "off 0 60 90 12:0 13:0") }
+
+  band.run_to_beat(16)
+  band.say("ann", "score 16")
+  expect band.lines("ann", "score 2")
+    == ["score 2 3 C4   |Dddd.   .   .   |Bbbb.   .   .   |.   .   .   .   |Cccc.   .   ."]
+}
