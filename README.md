@@ -30,6 +30,24 @@ The relay draws Ann's version of the piece, with Ben exactly one phrase late. A 
     C4   AaaaAaaa.   .   Aaaa|.   .   .   BbbbBbbb.   .   Bbbb|.   .   .
     A ann, B ben, * together, ! too late
 
+With more players, Ann would hear the others in unison. A canon lets her choose who follows whom. Here she asks for Ben 8 beats after herself, and Cat 8 beats after Ben:
+
+    tmp/round --relay 127.0.0.1:9000 --name ben > /dev/null &
+    tmp/round --relay 127.0.0.1:9000 --name cat > /dev/null &
+    tmp/round --relay 127.0.0.1:9000 --name ann --canon "ben 8 cat 8"
+
+It applies to what they play from beat 8, so from beat 24 her second page has a round of three parts. Ben and Cat still hear everyone one phrase late.
+
+    beat 19                  24                               32
+    A4   .   . Aa.   .   .   |. Bb.   .   .   . Bb.   .   .   |. Cc.   .
+    G4   bbbbAa  Aa  Bbbbbbbb|Bb  Bb  CcccccccBb  Bb  Cccccccc|Cc  Cc  .
+    F4   .   .   BbAa.   .   |.   CcBb.   .   .   CcBb.   .   |.   . Cc.
+    E4   .   Bbbb.   Aaaa.   |Cccc.   Bbbb.   Cccc.   Bbbb.   |.   .   *aaa
+    D4   .   .   .   .   .   |.   .   .   .   .   .   .   .   |.   Aaaa.
+    C4   Aaaa.   .   .   Aaaa|Aaaa.   AaaaBbbbAaaa.   AaaaBbbb|*aaa.   Bbbb
+    G3   .   .   .   .   .   |.   Aaaa.   .   .   Aaaa.   .   |.   Bbbb.
+    A ann, B ben, C cat, * together, ! too late
+
 ## What's proved
 
 These hold for every input. The ones about music begin at a parsed command and the estimates of the players' clocks, and stop at the messages that are queued for each listener.

@@ -1,5 +1,6 @@
 // Plays Frère Jacques once through, and prints what it hears. The tune is tied to the relay's beat,
 // so any two of these play in unison, and each hears the other as the second part of a round.
+// With a canon, a round has more parts.
 import cli
 import settings
 import ./client { Client, stamp, ticks_per_beat }
@@ -19,6 +20,7 @@ data Options is cli.Cli {
   relay: settings.Peer,  // the relay's address
   name: Text,            // what the others call you
   phrase: Int = 8,       // how many beats late to hear them
+  canon: Text? = none,   // who follows whom and by how many beats, as in "ben 8 cat 8"
 }
 
 fn wait_for_step(edit player: Client, step: Int) {
@@ -31,8 +33,9 @@ fn wait_for_step(edit player: Client, step: Int) {
 }
 
 fn main() {
-  Options { relay, name, phrase } = cli.read<Options>("round")
+  Options { relay, name, phrase, canon } = cli.read<Options>("round")
   var player = Client.join(relay.host, relay.port, "{name} {phrase} phrases")
+  if canon is some(entries) { player.request("canon 1 {entries}") }
   first = player.position() / ticks_per_step + 1
   last = first + tune_steps
   var held: Text? = none
