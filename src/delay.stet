@@ -125,13 +125,15 @@ pub proof fn every_note_has_time(
   lag: Lag,
   timeline: Timeline,
   start: Beat,
+  least: Delay,
   stamp: Stamp,
 ) {
   require start <= stamp.beat < start + phrasing.length, stamp.beat <= last_beat
+  require least <= max_delay - 64
   claim timeline.time_of(stamp) + lag
-    <= timeline.time_of(slot_for(stamp, smallest_delay(phrasing, lag, timeline, start)))
+    <= timeline.time_of(slot_for(stamp, smallest_delay(phrasing, lag, timeline, start, least)))
 
-  spec delay = smallest_delay(phrasing, lag, timeline, start)
+  spec delay = smallest_delay(phrasing, lag, timeline, start, least)
   spec beat = stamp.beat
 
   // The beat before the note has time.

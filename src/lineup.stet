@@ -1,12 +1,14 @@
 // The parts of a canon, with their delays for one phrase.
-import ./delay { Delay, Lag, Phrasing, is_smallest, max_lag_delay, max_step, smallest_delay }
+import ./delay {
+  Delay, Lag, Phrasing, is_smallest, max_delay, max_lag_delay, max_step, smallest_delay,
+}
 import ./timeline { Beat, Timeline, last_beat }
 import ./wire { Name, Part, Parts }
 
 // The lags to one listener, from the players whose clocks are known.
 pub type Lags = Map<Name, Lag>
 
-pub type Lineup { parts: Parts, delays: List<Delay> }
+pub type Lineup { pub readonly parts: Parts, delays: List<Delay> }
   claim have_different_names(@parts)
 
   // Each part comes at least its gap after the one before.
@@ -43,7 +45,7 @@ pub fn Lineup.new(
   start: Beat,
 ) -> Lineup {
   proved require start <= last_beat and have_different_names(parts)
-  claim result.is_tightest(parts, phrasing, lags, timeline, start)
+  claim result.parts == parts and result.is_tightest(parts, phrasing, lags, timeline, start)
 
   var delays = List<Delay>()
   for at, part in parts {
@@ -64,4 +66,9 @@ pub fn Lineup.delay_of(self, name: Name) -> Delay? {
 }
 
 // Returns the last part's delay, or 0 if there are no parts.
-pub fn Lineup.longest(self) -> Int { @delays.max() else 0 }
+pub fn Lineup.longest(self) -> Int {
+  claim 0 <= result <= max_delay
+  claim every name: Name { (@delay_of(name) else 0) <= result }
+
+  @delays.max() else 0
+}

@@ -5,6 +5,7 @@ import net
 import serving
 import sockets
 import tasks
+import ./canon { Canon }
 import ./keyboard { Keyboard }
 import ./plan { Plan }
 import ./player { Player }
@@ -16,6 +17,8 @@ import ./timeline { Tempo, Timeline }
 // There's no way around the functions that have the claims.
 claim never uses Player.hear except [Room.start_note]
 claim never uses Plan.extend except [Room.plan_delays_from]
+claim never uses Canon.arrange except [Room.arrange]
+claim never uses Canon.extend except [Room.fix_canon]
 claim never uses Timeline.change_tempo except [Room.change_tempo]
 claim never uses Keyboard.new except [Room.join]
 claim never uses Sync.new except [Room.join]

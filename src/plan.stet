@@ -74,6 +74,24 @@ pub spec fn Plan.adds_smallest(
   }
 }
 
+// The plan is no further on than the canon, and has its delay wherever `name` has a part.
+pub spec fn Plan.follows(self, canon: Canon, name: Name) -> Bool {
+  opaque
+
+  every beat: Beat {
+    if @delay_at(beat) is some(delay) {
+      canon.is_fixed(beat) and (canon.delay_at(name, beat) else delay) == delay
+    }
+  }
+}
+
+pub proof fn still_follows(plan: Plan, name: Name, before: Canon, after: Canon, now: Int) {
+  require plan.follows(before, name), after.keeps(before, now)
+
+  about plan.follows(before, name), after.keeps(before, now)
+  claim plan.follows(after, name)
+}
+
 // No beat lacks a delay, from the plan's start to `last`.
 pub spec fn Plan.reaches(self, last: Int) -> Bool {
   opaque
@@ -102,8 +120,11 @@ pub fn Plan.extend(
   name: Name,
 ) {
   proved require through <= last_beat
+  proved require canon.phrasing == @phrasing and canon.reaches(through) and @follows(canon, name)
+  claim @follows(canon, name)
 
-  // A delay that was already fixed stays, and a new one is the smallest for its phrase.
+  // A delay that was already fixed stays, and a new one is a part's, or the smallest for its
+  // phrase.
   claim every beat: Beat {
     if (old self).delay_at(beat) is some(fixed) { @delay_at(beat) == fixed }
   }

@@ -2,23 +2,29 @@
 const steady = Timeline(0, 120)
 const fours = Phrasing { length: 4, unit: :beats }
 
+fn no_canon() -> Canon {
+  var canon = Canon(fours)
+  canon.extend(15, Map(), steady)
+  canon
+}
+
 fn Plan.picture(self) -> Text {
   List.filled_by(16, beat => if @delay_at(beat) is some(delay) { "{delay}" } else { "." }).join("")
 }
 
 test "a new lag counts from the next phrase" {
   var plan = Plan(fours, 1)
-  plan.extend(1, 100_000, steady, Canon(fours), "ben")
-  plan.extend(3, 900_000, steady, Canon(fours), "ben")
+  plan.extend(1, 100_000, steady, no_canon(), "ben")
+  plan.extend(3, 900_000, steady, no_canon(), "ben")
   expect plan.picture() == "1111............"
-  plan.extend(4, 900_000, steady, Canon(fours), "ben")
-  plan.extend(8, 100_000, steady, Canon(fours), "ben")
+  plan.extend(4, 900_000, steady, no_canon(), "ben")
+  plan.extend(8, 100_000, steady, no_canon(), "ben")
   expect plan.picture() == "111122221111...."
 }
 
 test "a phrase is forgotten once its echo has ended" {
   var plan = Plan(fours, 5)
-  plan.extend(8, 900_000, steady, Canon(fours), "ben")
+  plan.extend(8, 900_000, steady, no_canon(), "ben")
   plan.forget_heard(9)
   expect plan.picture() == "....22222222...."
   plan.forget_heard(10)

@@ -3,6 +3,7 @@ import ./canon { Canon }
 import ./delay { Phrasing }
 import ./deliveries { Deliveries, last_slot }
 import ./keyboard { Keyboard }
+import ./lineup { Lags }
 import ./quota { Quota }
 import ./score { Entry, Score }
 import ./sync { Estimate, Reading, Sync }
@@ -40,6 +41,11 @@ pub type Player {
     @sync.estimate is not none and voice.plan.phrasing == @phrasing
   }
 
+  // Whoever has a part's name is heard with that part's delays, whenever they came.
+  claim @canon.phrasing == @phrasing
+  claim every _, voice in @voices { voice.plan.follows(@canon, voice.name) }
+
+  claim every method except [arrange, fix_canon] { identical(@canon, old @canon) }
   claim every method except [follow, part_with] { have_same_plans(old @voices, @voices) }
   claim every method except [hear] { @deliveries.is_part_of(old @deliveries) }
 
@@ -119,23 +125,36 @@ pub spec fn Player.has_planned(
     )
 }
 
+pub spec fn Player.is_same_but_for_canon(self, before: Player) -> Bool {
+  identical(
+    (@name, @sync, @keyboard, @outbox, @voices, @deliveries),
+    (before.name, before.sync, before.keyboard, before.outbox, before.voices, before.deliveries),
+  )
+}
+
 pub fn Player.arrange(edit self, number: CanonNumber, parts: Parts) {
+  claim @canon.keeps(old @canon, 0)
+
   @canon.arrange(@name, number, parts)
 }
 
-// Keeps the canon ahead of the music. `sources` are all the players whose clocks are known.
-pub fn Player.fix_canon(edit self, sources: [Source], timing: Timing) {
-  lags = Map.of(sources, source => (source.name, timing.lag_from(source.estimate)))
-  @canon.extend(horizon(timing.timeline, timing.now).beat, lags, timing.timeline)
+// Keeps the canon ahead of the music.
+pub fn Player.fix_canon(edit self, lags: Lags, timing: Timing) {
+  claim @canon.keeps(old @canon, timing.beat()) and @canon.reaches(timing.horizon_beat())
+  claim @canon.adds_tightest(old @canon, lags, timing.timeline)
+
   @canon.forget_heard(max(timing.position().beat - memory, 0))
+  @canon.extend(horizon(timing.timeline, timing.now).beat, lags, timing.timeline)
 }
 
 // Brings the lag and the delays from `source` up to date.
 pub fn Player.follow(edit self, source: Source, timing: Timing) {
   proved require @sync.estimate == timing.estimate and @plans_begin_by(timing.beat())
+  proved require @canon.reaches(timing.horizon_beat())
   claim @voices.has(source.id) and @plans_begin_by(timing.beat())
   claim every id, _ in @voices { id == source.id or (old @voices).has(id) }
   claim every id, voice in old @voices { id == source.id or @voices.get(id) == voice }
+  claim @voices[source.id].name == ((old @voices).get(source.id)?.name else source.name)
   claim @tally_of(source.id) == (old self).tally_of(source.id)
 
   // A fixed delay stays, and a new one is the smallest for this pair's lag.

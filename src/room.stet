@@ -5,10 +5,11 @@ part room_notes
 import ./assumptions { clock_has_failed, count_one }
 import ./delay { Phrasing }
 import ./deliveries { last_slot }
+import ./lineup { Lags }
 import ./player { Offer, Player, PlayerId, has_ending, have_same_plans }
 import ./score { page_beats }
 import ./timeline { Beat, Instant, Stamp, Tempo, Timeline, last_beat }
-import ./timing { horizon }
+import ./timing { Timing, horizon }
 import ./wire {
   CanonNumber, Command, Farewell, Message, Name, Note, NoteId, NoteNumber, Parts, Refusal,
 }
@@ -90,6 +91,14 @@ proof fn keeps_delays_twice(first: Room, second: Room, third: Room) {
 
   about second.keeps_delays(first), third.keeps_delays(second)
   claim third.keeps_delays(first)
+}
+
+proof fn same_plans_keep_delays(before: Room, after: Room) {
+  require every id, was in before.players {
+    after.players.get(id) is some(listener) and have_same_plans(was.voices, listener.voices)
+  }
+
+  claim after.keeps_delays(before)
 }
 
 pub spec fn Room.may_write_to(self, id: PlayerId) -> Bool {
@@ -348,8 +357,23 @@ fn Room.change_tempo(edit self, id: PlayerId, tempo: Tempo) fails Refusal {
   @timeline.change_tempo(earliest.round_up(@players[id].phrasing.length), tempo)
 }
 
+// No note, plan or message has changed since `before`, and each canon keeps all that it had fixed.
+spec fn Room.only_adds_to_canons(self, before: Room) -> Bool {
+  every id, was in before.players {
+    @players.get(id) is some(player)
+      and player.is_same_but_for_canon(was)
+      and player.canon.keeps(was.canon, @beat())
+  }
+}
+
 fn Room.arrange(edit self, id: PlayerId, number: CanonNumber, parts: Parts) fails Refusal {
   proved require @players.has(id)
+  claim (fails :not_synced) == (old @players[id].sync.estimate is none)
+  claim @only_adds_to_canons(old self)
+  claim every key, was in old @players { key == id or identical(@players[key], was) }
+  claim if succeeds {
+    @players[id].canon.number == number and @players[id].canon.parts == parts
+  }
 
   if @players[id].sync.estimate is none { fail :not_synced }
 
@@ -390,18 +414,71 @@ fn Room.tell_how_heard(edit self, id: PlayerId) {
   @players[id].outbox.append(lines)
 }
 
+spec fn Room.has_fixed_canons(self) -> Bool {
+  every _, player in @players {
+    player.sync.estimate is none or player.canon.reaches(@horizon_beat())
+  }
+}
+
 fn Room.fix_canons(edit self) {
-  for id in @players.keys() { @fix_canon(id) }
+  claim @has_fixed_canons() and @only_adds_to_canons(old self)
+
+  ids = @players.keys()
+  for at, id in ids {
+    invariant @only_adds_to_canons(old self)
+    invariant every done in ids[..at] {
+      @players.get(done) is some(player)
+        and (player.sync.estimate is none or player.canon.reaches(@horizon_beat()))
+    }
+
+    @fix_canon(id)
+  }
 }
 
 // A part's delay depends on those before it, so a listener's parts are all fixed at once.
 fn Room.fix_canon(edit self, id: PlayerId) {
   proved require @players.has(id)
+  claim @only_adds_to_canons(old self)
+  claim every key, was in old @players { key == id or identical(@players[key], was) }
+  claim if old @players[id].sync.estimate is not none {
+    @players[id].canon.reaches(@horizon_beat())
+  }
+
+  claim before Player.fix_canon(listener, lags, timing) {
+    listener.sync.estimate == timing.estimate
+      and timing.timeline == old @timeline
+      and (old self).has_lags(lags, timing)
+  }
 
   timing = @players[id].timing(@timeline, @now) else return
   if @players[id].canon.is_fixed(horizon(@timeline, @now).beat) { return }
-  sources = @players.filter_map((key, player) => player.as_source(key))
-  @players[id].fix_canon(sources, timing)
+  lags = @lags_to(timing)
+  @players[id].fix_canon(lags, timing)
+}
+
+// Whether these are the lags to one listener from just the players whose clocks are known.
+spec fn Room.has_lags(self, lags: Lags, listener: Timing) -> Bool {
+  opaque
+
+  (every _, player in @players { player.sync.estimate is none or lags.has(player.name) })
+    and every name, lag in lags {
+      any _, player in @players {
+        player.name == name
+          and player.sync.estimate is some(theirs)
+          and lag == theirs.worst_travel + listener.estimate.worst_travel + 20_000
+      }
+    }
+}
+
+fn Room.lags_to(self, listener: Timing) -> Lags {
+  claim @has_lags(result, listener)
+
+  var lags = Lags()
+  for _, player in @players {
+    if player.sync.estimate is some(estimate) { lags[player.name] = listener.lag_from(estimate) }
+  }
+
+  lags
 }
 
 fn Room.plan_delays(edit self) {
@@ -411,7 +488,7 @@ fn Room.plan_delays(edit self) {
 
 // Brings up to date the delays with which the others hear a player.
 fn Room.plan_delays_from(edit self, id: PlayerId) {
-  proved require @players.has(id)
+  proved require @players.has(id) and @has_fixed_canons()
   claim old @players[id].sync.estimate is none or @everyone_hears(id)
   claim every key, before in old @players {
     @players.get(key) is some(after)

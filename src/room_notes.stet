@@ -57,7 +57,22 @@ fn Room.start_note(edit self, id: PlayerId, number: NoteNumber, note: Note) fail
   player.keyboard.press(number, @note_count, @now)
   player.hear_own(@note_count, note)
   @fix_canons()
+  prove @players[id].keyboard.id_of(number) == @note_count
+  prove every key, was in old @players {
+    @players.get(key) is some(other)
+      and identical((other.outbox, other.voices), (was.outbox, was.voices))
+  }
+
+  prove @keeps_delays(old self)
   @plan_delays_from(id)
+  prove @keeps_delays(old self)
+  prove @players[id].keyboard.id_of(number) == @note_count
+  prove every key, was in old @players {
+    @players.get(key) is some(other)
+      and other.outbox == was.outbox
+      and other.tally_of(id) == was.tally_of(id)
+  }
+
   @forward(id, number, @note_count, note)
 }
 
@@ -101,6 +116,7 @@ fn Room.forward(edit self, id: PlayerId, number: NoteNumber, note_id: NoteId, no
   }
 
   @players[id].outbox.append(drops)
+  proof same_plans_keep_delays(old self, self)
 }
 
 spec fn Room.has_ended(self, before: Room, note_id: NoteId, release: Stamp) -> Bool {

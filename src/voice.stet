@@ -28,6 +28,10 @@ pub fn Voice.new(name: Name, phrasing: Phrasing, lag: Lag, canon: Canon, timing:
   claim result.plan.phrasing == phrasing
     and result.plan.first_beat() <= max(timing.beat() - longest_delay(phrasing, lag), 0)
   claim every beat: Beat { result.plan.delay_at(beat) is none }
+  claim result.name == name and result.plan.follows(canon, name)
+  claim every beat: Beat {
+    beat >= result.plan.first_beat() or canon.delay_at(name, beat) is none
+  }
 
   beat = timing.position().beat
   delay = smallest_delay(phrasing, lag, timing.timeline, beat)
@@ -40,9 +44,10 @@ pub fn Voice.new(name: Name, phrasing: Phrasing, lag: Lag, canon: Canon, timing:
 
 // Keeps the plan ahead of the music.
 pub fn Voice.follow(edit self, lag: Lag, canon: Canon, timing: Timing) {
-  proved require @plan.first_beat() <= timing.beat()
+  proved require @plan.first_beat() <= timing.beat() and @plan.follows(canon, @name)
+  proved require canon.phrasing == @plan.phrasing and canon.reaches(timing.horizon_beat())
   claim @plan.phrasing == old @plan.phrasing and @plan.first_beat() <= timing.beat()
-  claim @plan.keeps(old @plan, timing.beat())
+  claim @plan.keeps(old @plan, timing.beat()) and @plan.follows(canon, @name)
   claim @plan.adds_smallest(old @plan, lag, timing.timeline, canon, @name)
   claim @plan.reaches(timing.horizon_beat())
 
