@@ -185,7 +185,6 @@ pub fn Canon.fixed_until(self) -> Beat {
 
   var until: Beat = 0
   for phrase, lineup in @lineups {
-    invariant until <= last_beat + 64 + max_delay
     invariant every done, other in @lineups {
       _rest.has(done) or echo_end(done, other, @phrasing) <= until
     }

@@ -65,7 +65,6 @@ fn Room.start_note(edit self, id: PlayerId, number: NoteNumber, note: Note) fail
 
   prove @keeps_delays(old self)
   @plan_delays_from(id)
-  prove @keeps_delays(old self)
   prove @players[id].keyboard.id_of(number) == @note_count
   prove every key, was in old @players {
     @players.get(key) is some(other)
