@@ -24,7 +24,7 @@ None.
 - Each listener chooses which delays are musical. With `phrases`, a delay is a whole number of their phrases. With `beats`, it may also be a number of beats that divides their phrase, so a phrase of 8 allows 1, 2, 4, 8, 16, 24 and so on, but not 3. A delay is never 0.
 - A delay changes at the listener's phrase boundary, by the beat on which a note was played. All that's played during one of their phrases reaches them with one delay, so a phrase is never torn. A longer delay leaves a rest in the echo, and a shorter one overlaps two phrases.
 - A newcomer's first delay covers the whole phrase, as if they'd been there from its start. If the tempo fell earlier in that phrase, that's more than they need: 4 beats where 1 would do, until the phrase ends.
-- A part's delays stay fixed for its name when its player leaves, and when the canon is changed or cleared. A tempo change waits for them until the listener leaves. For a phrase in which their name had no part, a newcomer gets a delay as anyone else does.
+- A part's delays stay fixed for its name when its player leaves, and when the canon is changed or cleared. A tempo change still waits for them, so one long canon can put it off by 128 beats or more. For a phrase in which their name had no part, a newcomer gets a delay as anyone else does.
 - A `canon` is a repeat if it has the same number, parts and gaps in the same order, however it's spaced. A repeat counts as a command too.
 - A pair's lag is the two players' worst travel times over their last 32 pings, plus 20 ms. So a delay grows after one slow ping, and shrinks only after eight calm seconds.
 - A player's clock offset comes from their quickest recent ping. A route that's slower one way can't be told from an offset, and shifts that player by half the difference.

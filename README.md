@@ -58,10 +58,17 @@ These hold for every input. The ones about music begin at a parsed command and t
 - A forwarded note keeps its pitch, its velocity and its place within the beat. A repeat says just what was first sent.
 
 **Delays and tempo**
-- The delay chosen for a phrase leaves the start of every note in it at least that pair's estimated lag, even across a tempo change. No smaller musical delay covers that lag from the phrase's start to its end.
+- The delay chosen for a phrase leaves the start of every note in it at least that pair's estimated lag, even across a tempo change. Unless it's for a part of a canon, no smaller musical delay covers that lag from the phrase's start to its end.
 - A delay is the same throughout a listener's phrase. Once it's fixed, nothing changes it while both players stay, and it's forgotten only when its slots have all passed.
 - A tempo change comes after every slot that's planned or on its way, and moves nothing between the previous change and itself.
 - Until their clock is known, a player can neither change the tempo nor play a note.
+
+**Canons**
+- When a phrase is fixed, each part gets the smallest musical delay that covers its lag and is at least its gap after the part before. The lag is that of the player with its name, or 0 if they're absent or their clock isn't known.
+- Whoever has a part's name is heard with the delays fixed for that part, whenever they came. Those may be too short for a newcomer's lag. What's proved here of notes and endings holds however late the part.
+- Asking for a canon, changing it or clearing it changes no delay that's fixed, no note that's been sent and nothing of any other player's. It applies from the first phrase that isn't fixed.
+- A part's delay is forgotten only when its slots have all passed, or its listener has gone. A tempo change comes after those slots, whether or not its player is here.
+- A repeat of the last canon, or a refused one, leaves the canon as it was. A canon is refused as `not_synced`, `stale` or `bad_part` just when PROTOCOL.md says, if it's within the quota.
 
 **Endings**
 - A forwarded note isn't forgotten until its listener has acknowledged its ending or has gone, and the ending comes after its start. Until it has one, its player is still here and holding it. So once a player is removed, all their notes have endings.
@@ -79,8 +86,9 @@ These hold for every input. The ones about music begin at a parsed command and t
 - The estimates of clocks and lag, apart from a proved limit on their size.
 - That things happen when they should: fixing a delay a second ahead, making a tempo change as soon as it may be made, repeating what was lost, ending a note after ten minutes, and noticing that a player has disappeared.
 - Where the endings fall when a player or a listener leaves, and the notes that are already on their way when someone joins.
+- Which canons are `too_long`, and what the `canon` and `heard` lines say.
 - Reading and writing lines, sending the queued messages, quotas, the sizes of the limits, and the score.
 - That a signal or a closed terminal starts the shutdown, and the exit status. test/stop.stet tries those on the built relay.
 - That a token is good only at its own address, that it carries the time when it was issued, which can't be altered, and that no other player is sent it.
-- That the parts work together. src/concert.tests plays whole concerts with tempo changes, in which datagrams are lost, repeated and reordered, routes change, clocks drift and jump, and players join late and come back. It checks the rules from the lines that the relay sends, and compares those lines with a plain model's, in src/model.tests.
-- Load. test/load.stet runs the built relay with 16 players, each sending 200 notes a second.
+- That the parts work together. src/concert.tests plays whole concerts with tempo changes and canons, in which datagrams are lost, repeated and reordered, routes change, clocks drift and jump, and players join late and come back. It checks the rules from the lines that the relay sends, and compares those lines with a plain model's, in src/model.tests.
+- Load. test/load.stet runs the built relay with 16 players, each sending 200 notes a second. In test/canons.stet, each sends 200 canons of 15 parts a second.
