@@ -68,7 +68,7 @@ These hold for every input. The ones about music begin at a parsed command and t
 - Whoever has a part's name is heard with the delays fixed for that part, whenever they came. Those may be too short for a newcomer's lag. What's proved here of notes and endings holds however late the part.
 - Asking for a canon, changing it or clearing it changes no delay that's fixed, no note that's been sent and nothing of any other player's. It applies from the first phrase that isn't fixed.
 - A part's delay is forgotten only when its slots have all passed, or its listener has gone. A tempo change comes after those slots, whether or not its player is here.
-- A repeat of the last canon, or a refused one, leaves the canon as it was. A canon is refused as `not_synced`, `stale` or `bad_part` just when PROTOCOL.md says, if it's within the quota.
+- A repeat of the last canon, or a refused one, leaves the canon as it was. Only a higher number can replace it.
 
 **Endings**
 - A forwarded note isn't forgotten until its listener has acknowledged its ending or has gone, and the ending comes after its start. Until it has one, its player is still here and holding it. So once a player is removed, all their notes have endings.
@@ -86,7 +86,7 @@ These hold for every input. The ones about music begin at a parsed command and t
 - The estimates of clocks and lag, apart from a proved limit on their size.
 - That things happen when they should: fixing a delay a second ahead, making a tempo change as soon as it may be made, repeating what was lost, ending a note after ten minutes, and noticing that a player has disappeared.
 - Where the endings fall when a player or a listener leaves, and the notes that are already on their way when someone joins.
-- Which canons are `too_long`, and what the `canon` and `heard` lines say.
+- Which refusal a canon gets, and what the `canon` and `heard` lines say.
 - Reading and writing lines, sending the queued messages, quotas, the sizes of the limits, and the score.
 - That a signal or a closed terminal starts the shutdown, and the exit status. test/stop.stet tries those on the built relay.
 - That a token is good only at its own address, that it carries the time when it was issued, which can't be altered, and that no other player is sent it.

@@ -266,6 +266,10 @@ fn Room.run(edit self, id: PlayerId, command: Command) fails Refusal {
     after Room.start_note returned _ { Room.release(_, id, number, end) returned _ }
   }
 
+  claim if succeeds and command is :canon(number, parts) {
+    Room.arrange(_, id, number, parts) returned _
+  }
+
   claim before sync.Sync.record_pong(_, ping, _, _) {
     command is :pong(number, _) and number == ping
   }
