@@ -55,10 +55,15 @@ pub type Timeline {
   pub readonly pivot_time: Micros,
   pub readonly length_before: BeatLength,
   pub readonly length_after: BeatLength,
+  pub readonly previous_pivot: Beat = 0,  // where `length_before` began
 }
   // The beats outlast the clock, and their times fit in an Int.
   claim @pivot * shortest_beat <= @pivot_time <= last_instant + @pivot * longest_beat
   claim @exact_start(last_beat) >= last_beat * shortest_beat
+
+  // That would still be so without the latest change.
+  claim @previous_pivot <= @pivot
+  claim @previous_pivot * shortest_beat <= @exact_start(@previous_pivot) <= last_instant
 
 fn beat_length(tempo: Tempo) -> BeatLength { micros_per_minute / tempo }
 
@@ -160,5 +165,17 @@ pub fn Timeline.change_tempo(edit self, from: Beat, tempo: Tempo) {
     pivot_time: @start_of(from),
     length_before: @length_after,
     length_after: beat_length(tempo),
+    previous_pivot: @pivot,
+  }
+}
+
+// Returns the timeline in which the tempo before the latest change goes on.
+pub fn Timeline.without_change(self) -> Timeline {
+  Timeline {
+    pivot: @previous_pivot,
+    pivot_time: @start_of(@previous_pivot),
+    length_before: @length_before,
+    length_after: @length_before,
+    previous_pivot: @previous_pivot,
   }
 }

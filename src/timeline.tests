@@ -24,3 +24,14 @@ test "a piece can last a century" {
   timeline = Timeline(0, each(20, 400))
   expect timeline.time_of(timeline.stamp_at(century)) == century
 }
+
+test "without its latest change, a timeline goes on as it did, and can change sooner" {
+  var timeline = slowing()
+  timeline.change_tempo(140, each(20, 400))
+  timeline = timeline.without_change()
+  for beat in 8..200 { expect timeline.start_of(beat) == slowing().start_of(beat) }
+
+  expect not timeline.has_pending_change(5_000_000)
+  timeline.change_tempo(12, 240)
+  expect timeline.start_of(16) == 10_000_000
+}
