@@ -16,6 +16,7 @@ pub type Canon {
   pub readonly number: CanonNumber? = none,
   pub readonly parts: Parts = [],
   pub readonly begins: Beat = 0,         // `parts` apply to what's played from here on
+  pub readonly needed_pivot: Beat = 0,   // the latest tempo change that a delay depends on
   next_phrase: Phrase = 0,               // the first that isn't fixed
   lineups: Map<Phrase, Lineup> = Map(),  // for the fixed phrases that have parts
 }
@@ -158,7 +159,14 @@ pub fn Canon.extend(edit self, through: Beat, lags: Lags, timeline: Timeline) {
   end = max(@next_phrase, through / @phrasing.length + 1)
   if not @parts.is_empty() {
     for phrase in @next_phrase..end {
-      @lineups[phrase] = Lineup(@parts, @phrasing, lags, timeline, phrase * @phrasing.length)
+      start = phrase * @phrasing.length
+      lineup = Lineup(@parts, @phrasing, lags, timeline, start)
+      if start < timeline.pivot
+          and lineup != Lineup(@parts, @phrasing, lags, timeline.without_change(), start) {
+        @needed_pivot = timeline.pivot
+      }
+
+      @lineups[phrase] = lineup
     }
   }
 

@@ -35,6 +35,16 @@ test "a phrase is forgotten once its last part has been heard" {
   expect canon.picture("ben") == "....1111........"
 }
 
+test "a canon needs a tempo change only if a part would have come elsewhere without it" {
+  (name, needed_pivot) = each(("ben", 4), ("cat", 0))
+  var canon = Canon(fours), timeline = steady, lags = Lags()
+  timeline.change_tempo(4, 400)
+  lags[name] = 300_000  // Two of the faster beats, which Cat has anyway.
+  canon.arrange("ann", 0, in_turn(["ben", "cat"]))
+  canon.extend(0, lags, timeline)
+  expect canon.needed_pivot == needed_pivot
+}
+
 fn Rehearsal.run_to_beat(edit self, beat: Int) { @run_until(beat * 500) }
 
 // Returns the delays in the `voice` lines that Ann is sent in the first half of that beat.

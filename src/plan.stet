@@ -8,7 +8,8 @@ import ./wire { Name }
 pub type Plan {
   pub readonly phrasing: Phrasing,
   first_phrase: Int,
-  delays: List<Delay> = [],  // for `first_phrase` and those that follow it
+  delays: List<Delay> = [],             // for `first_phrase` and those that follow it
+  pub readonly needed_pivot: Beat = 0,  // the latest tempo change that a delay depends on
 } where first_phrase >= 0
   claim (@first_phrase + @delays.size) * @phrasing.length <= last_beat + 64
 
@@ -134,8 +135,23 @@ pub fn Plan.extend(
 
   while @first_phrase + @delays.size <= through / @phrasing.length {
     start = @phrase_start(@delays.size)
-    @delays.push(canon.delay_at(name, start) else smallest_delay(@phrasing, lag, timeline, start))
+    delay = canon.delay_at(name, start) else @choose_delay(lag, timeline, start)
+    @delays.push(delay)
   }
+}
+
+// Returns the smallest delay for the phrase at `start`, and records whether a tempo change that
+// comes after `start` made a difference to it.
+fn Plan.choose_delay(edit self, lag: Lag, timeline: Timeline, start: Beat) -> Delay {
+  proved require start <= last_beat
+
+  delay = smallest_delay(@phrasing, lag, timeline, start)
+  if start < timeline.pivot
+      and delay != smallest_delay(@phrasing, lag, timeline.without_change(), start) {
+    @needed_pivot = timeline.pivot
+  }
+
+  delay
 }
 
 // Returns the beat by which the listener has heard all of a phrase.

@@ -30,3 +30,16 @@ test "a phrase is forgotten once its echo has ended" {
   plan.forget_heard(10)
   expect plan.picture() == "........2222...."
 }
+
+test "a plan needs a tempo change only if a delay would have been different without it" {
+  (tempo, lag, picture, needed_pivot) = each(
+    (400, 150_000, "1111............", 0),
+    (400, 150_001, "2222............", 2),
+    (20, 2_000_000, "4444............", 0),
+    (20, 2_000_001, "4444............", 2),
+  )
+  var plan = Plan(fours, 0), timeline = steady
+  timeline.change_tempo(2, tempo)
+  plan.extend(0, lag, timeline, no_canon(), "ben")
+  expect plan.picture() == picture and plan.needed_pivot == needed_pivot
+}
