@@ -39,8 +39,8 @@ pub spec fn Delivery.ends_after(self, release: Stamp, timeline: Timeline, offset
 
 pub type Deliveries {
   pub readonly open: Map<NoteId, Delivery> = Map(),
-  closed_until: Beat = 0,  // comes after the ending of every note that's no longer open
-  next_turn: Size = 0,     // the position in `open` where the repeats will go on
+  pub readonly latest_slot: Stamp = Stamp { beat: 0 },  // even if its note is no longer open
+  next_turn: Size = 0,                                  // where in `open` the repeats will go on
 }
   // A note ends after it starts, so a client that plays by either the beats or the times can't be
   // left with it sounding.
@@ -51,7 +51,13 @@ pub type Deliveries {
   }
 
   claim every _, delivery in @open { delivery.is_in_range() }
-  claim @closed_until <= last_slot + 2
+  claim @latest_slot.beat <= last_slot + 1
+
+  // No start or ending that has ever been sent comes after the latest slot.
+  claim every _, delivery in @open {
+    (delivery.end else delivery.echo.start).stamp <= @latest_slot
+  }
+  claim every method { @latest_slot >= old @latest_slot }
 
   // No note is forgotten before it has an ending.
   claim every method {
@@ -74,7 +80,7 @@ pub fn Deliveries.new() -> Deliveries { Deliveries {} }
 pub fn Deliveries.is_overflowing(self) -> Bool { @open.size > max_open }
 
 pub spec fn Deliveries.are_before(self, limit: Int) -> Bool {
-  @closed_until <= limit and every _, delivery in @open {
+  @latest_slot.beat < limit and every _, delivery in @open {
     delivery.echo.start.stamp.beat < limit
       and if delivery.end is some(end) { end.stamp.beat < limit }
   }
@@ -84,13 +90,7 @@ pub spec fn Deliveries.are_before(self, limit: Int) -> Bool {
 pub fn Deliveries.sent_until(self) -> Beat {
   claim @are_before(result) and result <= last_slot + 2
 
-  var until = @closed_until
-  for _, delivery in @open {
-    latest = delivery.end else delivery.echo.start
-    until = max(until, latest.stamp.beat + 1)
-  }
-
-  until
+  @latest_slot.beat + 1
 }
 
 // Remembers a note that has just been sent.
@@ -98,6 +98,7 @@ pub fn Deliveries.add(edit self, from: PlayerId, take echo: Echo, delay: Delay, 
   proved require can_start_at(echo.start) and not @open.has(echo.id)
 
   id = echo.id
+  @latest_slot = max(@latest_slot, echo.start.stamp)
   @open[id] = Delivery { from, echo, delay, repeat_at: timing.reply_due() }
 }
 
@@ -111,7 +112,9 @@ pub fn Deliveries.end(
 ) {
   proved require stamp.beat <= last_beat
 
-  if edit @open.get(id) is some(delivery) { delivery.finish(stamp, timing, edit outbox) }
+  if edit @open.get(id) is some(delivery) {
+    delivery.finish(stamp, timing, edit @latest_slot, edit outbox)
+  }
 }
 
 // Ends a player's notes, as if they had released them all now.
@@ -136,20 +139,29 @@ pub fn Deliveries.end_all_from(
   }
 
   for _, edit delivery in @open {
-    if delivery.from == player { delivery.finish(timing.position(), timing, edit outbox) }
+    if delivery.from == player {
+      delivery.finish(timing.position(), timing, edit @latest_slot, edit outbox)
+    }
   }
 }
 
 // An ending has the delay that its note had, so the note keeps its length. It's never too late.
-fn Delivery.finish(edit self, stamp: Stamp, timing: Timing, edit outbox: List<Message>) {
+fn Delivery.finish(
+  edit self,
+  stamp: Stamp,
+  timing: Timing,
+  edit latest_slot: Stamp,
+  edit outbox: List<Message>,
+) {
   proved require stamp.beat <= last_beat and @is_in_range()
   claim @is_in_range()
   claim if old @end is none {
     @end is some(end)
       and outbox == old outbox + [:off(@echo, end)]
       and @ends_after(stamp, timing.timeline, timing.estimate.offset)
+      and latest_slot == max(old latest_slot, end.stamp)
   } else {
-    @end == old @end and outbox == old outbox
+    @end == old @end and outbox == old outbox and latest_slot == old latest_slot
   }
 
   if @end is not none { return }
@@ -159,6 +171,7 @@ fn Delivery.finish(edit self, stamp: Stamp, timing: Timing, edit outbox: List<Me
   // The estimate of the listener's clock may have moved back since the note was sent.
   end = Cue { ..cue, time: max(cue.time, start.time + 1) }
   @end = end
+  latest_slot = max(latest_slot, end.stamp)
   @repeat_at = timing.reply_due()
   outbox.push(:off(@echo, end))
 }
@@ -172,8 +185,7 @@ pub fn Deliveries.acknowledge_end(edit self, id: NoteId) -> PlayerId? {
   // A tempo change still has to wait for it.
   claim every limit: Beat { (old self).are_before(limit) or not @are_before(limit) }
 
-  end = try (try @open.get(id)).end
-  @closed_until = max(@closed_until, end.stamp.beat + 1)
+  if (try @open.get(id)).end is none { return none }
   @open.swap_remove(id)?.from
 }
 
