@@ -23,11 +23,12 @@ A datagram is text of at most 1,200 bytes, with one message on each line. demo/c
 | `ack on ID` | You got that `on`. |
 | `ack off ID heard`, `ack off ID missed` | You got that `off`. A note is missed if you first learned of it after its start. |
 | `tempo BPM` | Change everyone's tempo, to a whole number from 20 to 400. It takes effect on your first phrase boundary after everyone has heard the phrases that are already fixed. |
+| `cancel BEAT LENGTH` | Call off the coming change whose `tempo` line has that beat and length. See Calling off a tempo change, below. |
 | `canon NUMBER NAME GAP NAME GAP ...` | Hear up to 15 players in this order, each at least GAP beats (1 to 128) after the one before. It replaces your whole canon, and `canon NUMBER` alone clears it. See Canons, below. |
 | `score`, `score BEAT` | Show the latest 16 beats as you hear them, or the 16 from BEAT on. |
 | `bye` | Leave. |
 
-`join`, `on`, `off`, `tempo` and `canon` are answered with `ok LINE`. Repeat them until they're answered. That does no harm, except that a repeated `tempo` can undo a change that someone has made since. Any line may be answered with `refused REASON LINE`, and then it had no effect.
+`join`, `on`, `off`, `tempo`, `cancel` and `canon` are answered with `ok LINE`. Repeat them until they're answered. That does no harm, except that a repeated `tempo` can undo a change or a cancel that someone has made since, and a repeated `cancel` calls off the same change if it's coming again. Any line may be answered with `refused REASON LINE`, and then it had no effect.
 
 | Reason | Meaning |
 |-|-|
@@ -41,6 +42,8 @@ A datagram is text of at most 1,200 bytes, with one message on each line. demo/c
 | `too_many_held` | You're holding 128 notes. |
 | `too_fast` | You may send 200 commands a second, and 400 at once. A `score` counts as 50, and `pong`, `ack` and `bye` are free. So is an `on` or `off` of a note that's already been accepted. |
 | `tempo_pending` | Another tempo change is still to come, or came less than the slowest player's travel time ago. |
+| `no_change` | The cancel is no repeat, and no change with its numbers is still to come. |
+| `too_late` | The change can no longer be called off. |
 | `bad_part` | The canon has your own name, or a name twice. |
 | `too_long` | Even with every lag 0, the last part's delay would be over 128 beats. |
 
@@ -53,6 +56,7 @@ These come together, four times a second:
 | `clock OFFSET BEST WORST` | Your clock minus the relay's, and your best and worst recent travel times, one way. |
 | `beat BEAT TIME LENGTH` | The current beat began at TIME, and each beat lasts LENGTH. Stamp your notes by this. |
 | `tempo BEAT TIME LENGTH` | The same, for the beat on which the tempo will change. |
+| `canceled BEAT LENGTH` | That change was called off, and no other is coming, so forget the last `tempo` line. This takes that line's place until BEAT begins or another change is set. |
 | `canon NUMBER BEAT` | Your latest canon applies to what's played from BEAT on. This comes once you've had one accepted. |
 | `voice NAME LAG DELAY FORWARDED DROPPED MISSED` | The lag from that player to you, the delay in beats for what they're playing now, and counts of their notes. The missed ones are among the forwarded. |
 | `heard NAME DELAY` | That player hears you, and this is the delay that their `voice` line gives for you. |
@@ -73,6 +77,13 @@ An `off` may overtake its `on`, and either may come twice, so start a note only 
 Do the same if your clock jumps back. A note's start keeps the time that it was first given, and its ending is never put before that.
 
 Before you join again, get a new token, and forget your own held notes and unanswered lines. Otherwise a line from the earlier visit counts as new, and the others may hear a note twice.
+
+## Calling off a tempo change
+Any player may call off the coming change. The present tempo goes on, and a new change may be asked for at once. BEAT and LENGTH are whole numbers from 0 to 2^53.
+
+- **Repeats.** A repeat of your last accepted cancel gets `ok` and changes nothing, however late it comes. But if a change with the same numbers is coming again, it counts as a new cancel.
+- **Refusals** come in this order: `malformed`, `too_fast`, `not_synced`, `no_change`, `too_late`.
+- **It's too late** when the change is a second away or less.
 
 ## Canons
 A canon changes only what you hear, and lasts for your visit. It begins with your first phrase that isn't yet fixed. Phrases are fixed a second ahead, even when you're alone.

@@ -45,8 +45,6 @@ test "a canon needs a tempo change only if a part would have come elsewhere with
   expect canon.needed_pivot == needed_pivot
 }
 
-fn Rehearsal.run_to_beat(edit self, beat: Int) { @run_until(beat * 500) }
-
 // Returns the delays in the `voice` lines that Ann is sent in the first half of that beat.
 fn Rehearsal.delays_at(edit self, beat: Int) -> Text {
   @run_to_beat(beat)
@@ -185,14 +183,6 @@ test "a tempo change waits for the last part" {
   band.run_until(10_000)
   band.say("cat", "on 1 62 90 20:0")
   expect band.lines("ann", "on 2") == ["on 2 cat 62 90 36:0 20000000"]
-}
-
-// Returns "ok", or the reason why the line was refused.
-fn Rehearsal.answer_to(edit self, name: Str, line: Str) -> Text {
-  @say(name, line)
-  [answer] = (@lines(name, "ok") + @lines(name, "refused")) else panic("not one answer")
-  expect answer.ends_with(" {line}")
-  answer.trim_suffix(" {line}").trim_prefix("refused ")
 }
 
 test "a canon that's refused doesn't use up its number" {

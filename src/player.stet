@@ -7,7 +7,7 @@ import ./lineup { Lags }
 import ./quota { Quota }
 import ./score { Entry, Score }
 import ./sync { Estimate, Reading, Sync }
-import ./timeline { Beat, Instant, Micros, Stamp, Timeline, last_beat }
+import ./timeline { Beat, Change, Instant, Micros, Stamp, Timeline, last_beat }
 import ./timing { Timing, horizon }
 import ./voice { Voice, memory }
 import ./wire {
@@ -28,6 +28,7 @@ pub type Player {
   quota: Quota,
   pub keyboard: Keyboard = Keyboard(),
   pub outbox: List<Message> = [],
+  pub last_cancel: Change? = none,  // their latest that was accepted
   pub readonly voices: Map<PlayerId, Voice> = Map(),
   pub readonly deliveries: Deliveries = Deliveries(),
   score: Score = Score(),
@@ -382,15 +383,17 @@ pub fn Player.repeat_overdue(edit self, timeline: Timeline, now: Instant) {
 
 // All that a player needs to know is repeated with each ping, so a lost datagram is soon made good.
 // Returns false if no ping is due, or there's nothing to tell them yet.
-pub fn Player.pulse(edit self, timeline: Timeline, now: Instant) -> Bool {
+pub fn Player.pulse(edit self, timeline: Timeline, canceled: Change?, now: Instant) -> Bool {
   proved require timeline.beat_at(now) >= 0
   claim identical(@voices, old @voices)
 
   @outbox.push(:ping(@sync.next_ping(now) else return false))
   timing = @timing(timeline, now) else return false
   @outbox.push(:clock(timing.estimate))
-  @outbox.push(:beat(timing.anchor(timing.position().beat)))
+  beat = timing.position().beat
+  @outbox.push(:beat(timing.anchor(beat)))
   if timeline.has_pending_change(now) { @outbox.push(:tempo(timing.anchor(timeline.pivot))) }
+  if canceled is some(change) and beat < change.beat { @outbox.push(:canceled(change)) }
   if @canon.number is some(number) { @outbox.push(:canon(number, @canon.begins)) }
   for _, voice in @voices {
     @outbox.push(:voice(voice.name, voice.lag, voice.delay, voice.tally))

@@ -14,7 +14,7 @@ fn cost(command: Command, keyboard: Keyboard) -> Int {
   match command {
     :pong(_, _) | :ack_on(_) | :ack_off(_, _) | :bye => 0
     :on(number, _) | :off(number, _, _) => if keyboard.is_new(number) { 1 } else { 0 }
-    :join(_, _) | :tempo(_) | :canon(_, _) => 1
+    :join(_, _) | :tempo(_) | :cancel(_) | :canon(_, _) => 1
     :score(_) => 50
   }
 }

@@ -50,9 +50,20 @@ pub fn Rehearsal.latest(edit self, name: Str, word: Str) -> Text? {
   found.pop()
 }
 
+// Returns "ok", or the reason why the line was refused.
+pub fn Rehearsal.answer_to(edit self, name: Str, line: Str) -> Text {
+  @say(name, line)
+  [answer] = (@lines(name, "ok") + @lines(name, "refused")) else panic("not one answer")
+  expect answer.ends_with(" {line}")
+  answer.trim_suffix(" {line}").trim_prefix("refused ")
+}
+
 pub fn Rehearsal.discard_lines(edit self) {
   for _, edit musician in @musicians { musician.inbox.clear() }
 }
+
+// This goes by the opening tempo.
+pub fn Rehearsal.run_to_beat(edit self, beat: Int) { @run_until(beat * 500) }
 
 pub fn Rehearsal.run_until(edit self, ms: Int) {
   while @now < ms * 1000 {

@@ -8,7 +8,7 @@ import ./deliveries { last_slot }
 import ./lineup { Lags }
 import ./player { Offer, Player, PlayerId, has_ending, have_same_plans }
 import ./score { page_beats }
-import ./timeline { Beat, Instant, Stamp, Tempo, Timeline, last_beat }
+import ./timeline { Beat, Change, Instant, Stamp, Tempo, Timeline, last_beat }
 import ./timing { Timing, horizon }
 import ./wire {
   CanonNumber, Command, Farewell, Message, Name, Note, NoteId, NoteNumber, Parts, Refusal,
@@ -22,6 +22,7 @@ pub data Mail { to: PlayerId, messages: List<Message>, is_last: Bool = false }
 pub type Room {
   opening_tempo: Tempo,
   timeline: Timeline,
+  canceled: Change? = none,  // the latest tempo change, if it was called off
   now: Instant = 0,
   players: Map<PlayerId, Player> = Map(),
   pub readonly visit_count: Int = 0,
@@ -65,7 +66,10 @@ pub type Room {
     every id: PlayerId { @players.has(id) == (old @players).has(id) }
   }
 
-  claim every method except [join, receive, run, change_tempo] { @timeline == old @timeline }
+  claim every method except [join, receive, run, change_tempo, cancel] {
+    @timeline == old @timeline and @canceled == old @canceled
+  }
+
   claim every method { @keeps_delays(old self) }
 
 spec fn Room.beat(self) -> Int { @timeline.beat_at(@now) }
@@ -139,7 +143,11 @@ pub fn Room.join(edit self, name: Name, phrasing: Phrasing, now: Instant) -> Pla
   @advance(now)
   if @players.any((_, player) => player.name == name) { fail :name_taken }
   if @players.size >= max_players { fail :full }
-  if @is_empty() { @timeline = Timeline(now, @opening_tempo) }
+  if @is_empty() {
+    @timeline = Timeline(now, @opening_tempo)
+    @canceled = none
+  }
+
   count_one(edit @visit_count)
   @players[@visit_count] = Player(name, phrasing, now)
   @visit_count
@@ -246,7 +254,7 @@ pub fn Room.receive(edit self, id: PlayerId, text: Str, now: Instant) {
 // A client repeats these until they're answered, so running one twice in a row must do no harm.
 fn needs_ok(command: Command) -> Bool {
   match command {
-    :join(_, _) | :on(_, _) | :off(_, _, _) | :tempo(_) | :canon(_, _) => true
+    :join(_, _) | :on(_, _) | :off(_, _, _) | :tempo(_) | :cancel(_) | :canon(_, _) => true
     :pong(_, _) | :ack_on(_) | :ack_off(_, _) | :score(_) | :bye => false
   }
 }
@@ -312,6 +320,7 @@ fn Room.run(edit self, id: PlayerId, command: Command) fails Refusal {
     :ack_on(note_id) => @players[id].acknowledge_start(note_id)
     :ack_off(note_id, outcome) => @players[id].acknowledge_end(note_id, outcome)
     :tempo(tempo) => @change_tempo(id, tempo)
+    :cancel(change) => @cancel(id, change)
     :canon(number, parts) => @arrange(id, number, parts)
     :score(requested) => {
       first = requested else max(@timeline.stamp_at(@now).beat + 1 - page_beats, 0)
@@ -343,8 +352,9 @@ fn Room.change_tempo(edit self, id: PlayerId, tempo: Tempo) fails Refusal {
   if @timeline.has_pending_change(@now) { fail :tempo_pending }
 
   // A change forgets the tempo before the last one. Notes that were played in it may still be on
-  // their way, and a newcomer's delay has to cover them.
-  if @players.any((_, player) => player.may_be_behind(@timeline.pivot_time, @now)) {
+  // their way, and a newcomer's delay has to cover them. After a cancel, it's already forgotten.
+  if @canceled is none
+      and @players.any((_, player) => player.may_be_behind(@timeline.pivot_time, @now)) {
     fail :tempo_pending
   }
 
@@ -359,6 +369,23 @@ fn Room.change_tempo(edit self, id: PlayerId, tempo: Tempo) fails Refusal {
   }
 
   @timeline.change_tempo(earliest.round_up(@players[id].phrasing.length), tempo)
+  @canceled = none
+}
+
+// Calls off the coming tempo change.
+fn Room.cancel(edit self, id: PlayerId, change: Change) fails Refusal {
+  proved require @players.has(id)
+
+  if @players[id].sync.estimate is none { fail :not_synced }
+  if not @timeline.is_coming(change, @now) {
+    if @players[id].last_cancel == change { return }
+    fail :no_change
+  }
+
+  if horizon(@timeline, @now).beat >= @timeline.pivot { fail :too_late }
+  @timeline = @timeline.without_change()
+  @canceled = change
+  @players[id].last_cancel = change
 }
 
 // No note, plan or message has changed since `before`, and each canon keeps all that it had fixed.
@@ -403,7 +430,7 @@ pub fn Room.tick(edit self, now: Instant) {
 
 fn Room.tick_players(edit self) {
   for id in @players.keys() {
-    if @players[id].pulse(@timeline, @now) { @tell_how_heard(id) }
+    if @players[id].pulse(@timeline, @canceled, @now) { @tell_how_heard(id) }
     @players[id].repeat_overdue(@timeline, @now)
   }
 }

@@ -47,6 +47,9 @@ pub fn Stamp.next_tick(self) -> Stamp {
   }
 }
 
+// A tempo change, as players name it: its beat, and the length of the beats from there on.
+pub data Change { beat: Int, length: Micros }
+
 // The beats before `pivot` have one length, and the rest have another. The pivot is the latest
 // tempo change, which may be still to come. Older tempos are forgotten, since it's enough to know
 // of their beats that they have passed.
@@ -138,6 +141,10 @@ pub fn Timeline.stamp_at(self, time: Micros) -> Stamp {
 }
 
 pub fn Timeline.has_pending_change(self, now: Instant) -> Bool { now < @pivot_time }
+
+pub fn Timeline.is_coming(self, change: Change, now: Instant) -> Bool {
+  @has_pending_change(now) and change == Change { beat: @pivot, length: @length_after }
+}
 
 pub fn Timeline.ends_in(self, tempo: Tempo) -> Bool { @length_after == beat_length(tempo) }
 

@@ -1,7 +1,7 @@
 // The lines that players and the relay send each other.
 import ./delay { Delay, DelayUnit, Gap, PhraseLength, Phrasing, max_parts }
 import ./sync { Estimate, Reading }
-import ./timeline { Beat, Micros, Stamp, Tempo, Tick, max_beat }
+import ./timeline { Beat, Change, Micros, Stamp, Tempo, Tick, max_beat }
 
 const name_characters = ascii_set_where(c => c is 'a'..='z' | '0'..='9' | '_' | '-')
 
@@ -42,6 +42,9 @@ pub type Parts = List<Part> where it.size <= max_parts
 // A listener numbers their canons in rising order, so that a late one can't undo a newer one.
 pub type CanonNumber = Int where 0 <= it <= 1 << 53
 
+// A cancel may have numbers that no change could have.
+type CancelNumber = Int where 0 <= it <= 1 << 53
+
 // What a listener did with a note.
 pub type Outcome = heard | missed
 
@@ -54,6 +57,7 @@ pub type Command =
   | ack_on(NoteId)
   | ack_off(NoteId, Outcome)
   | tempo(Tempo)
+  | cancel(Change)
   | canon(CanonNumber, Parts)
   | score(first: Beat?)
   | bye
@@ -73,6 +77,8 @@ pub type Refusal =
   | too_fast
   | bad_part
   | too_long
+  | no_change
+  | too_late
 
 // Why a visit ended.
 pub type Farewell = left | timeout | backlog | shutdown
@@ -85,6 +91,7 @@ pub type Message =
   | clock(Estimate)
   | beat(Anchor)
   | tempo(Anchor)
+  | canceled(Change)
   | canon(number: CanonNumber, begins: Beat)
   | voice(name: Name, lag: Micros, delay: Delay, tally: Tally)
   | heard(listener: Name, delay: Delay)
@@ -114,6 +121,10 @@ pub fn parse(line: Str) -> Command? {
     ["ack", "on", id] => :ack_on(try whole_number(id))
     ["ack", "off", id, outcome] => :ack_off(try whole_number(id), try Outcome.from_name(outcome))
     ["tempo", tempo] => :tempo(try Tempo.of(try whole_number(tempo)))
+    ["cancel", beat, length] => :cancel(Change {
+      beat: try CancelNumber.of(try whole_number(beat)),
+      length: try CancelNumber.of(try whole_number(length)),
+    })
     ["canon", number, ..] =>
       :canon(try CanonNumber.of(try whole_number(number)), try parse_parts(words[2..]))
     ["score"] => :score(none)
@@ -169,6 +180,7 @@ pub fn Message.line(self) -> Text {
       "clock {offset} {best_travel} {worst_travel}"
     :beat(anchor) => "beat {anchor.words()}"
     :tempo(anchor) => "tempo {anchor.words()}"
+    :canceled(change) => "canceled {change.beat} {change.length}"
     :canon(number, begins) => "canon {number} {begins}"
     :voice(name, lag, delay, tally) => "voice {name} {lag} {delay} {tally.words()}"
     :heard(listener, delay) => "heard {listener} {delay}"

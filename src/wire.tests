@@ -30,3 +30,11 @@ test "a canon has a number, and up to 15 parts that each have a name and a gap" 
   expect parse("canon 1{" ben 1".repeat(15)}") is not none
   expect parse("canon 1{" ben 1".repeat(16)}") is none
 }
+
+expect parse("cancel 9007199254740992  0") == :cancel(Change { beat: 1 << 53, length: 0 })
+expect parse("cancel 0 9007199254740992") == :cancel(Change { beat: 0, length: 1 << 53 })
+
+test "a cancel has just two whole numbers, up to 2^53" {
+  odd = each("", "x", "-1", "+1", "1.0", "1 1", "9007199254740993", "99999999999999999999")
+  expect parse("cancel 16 {odd}") is none and parse("cancel {odd} 500000") is none
+}
