@@ -83,7 +83,10 @@ Any player may call off the coming change. The present tempo goes on, and a new 
 
 - **Repeats.** A repeat of your last accepted cancel gets `ok` and changes nothing, however late it comes. But if a change with the same numbers is coming again, it counts as a new cancel.
 - **Refusals** come in this order: `malformed`, `too_fast`, `not_synced`, `no_change`, `too_late`.
-- **It's too late** when the change is a second away or less.
+- **It's too late** when the change is a second away or less, or sooner if:
+  - a listener has been sent a start or an ending that falls after `BEAT:0`, since it would move;
+  - a delay has been fixed that would have been different without the change, since it would be too short or longer than it needs to be;
+  - the next `canceled` line might not reach some player by BEAT, going by their worst travel time.
 
 ## Canons
 A canon changes only what you hear, and lasts for your visit. It begins with your first phrase that isn't yet fixed. Phrases are fixed a second ahead, even when you're alone.

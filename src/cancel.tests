@@ -204,3 +204,76 @@ test "a cancel costs one command, and its refusals come in their order" {
   expect band.answer_to(name, line) == "too_fast"
   expect band.answer_to(name, "cancel 16") == "malformed"
 }
+
+test "a cancel is too late once it would move a start or an ending, even by a tick" {
+  var band = mistyped()
+  (line, answer) = each(
+    ("on 0 60 90 12:0", "ok"),
+    ("on 0 60 90 12:1", "too_late"),
+    ("off 0 60 90 10:0 12:0", "ok"),
+    ("off 0 60 90 10:0 12:1", "too_late"),
+    ("off 0 60 90 12:0 12:0", "too_late"),
+  )
+  band.say("ben", "{line}\noff 1 62 90 11:0 11:1")
+  if each(false, true) { band.say("ann", "ack on 1\nack off 1 heard") }
+  expect band.answer_to("ann", "cancel 16 3000000") == answer
+}
+
+test "a note holds up a cancel after its player has left, but not after its listener has" {
+  var band = mistyped()
+  expect band.answer_to("ben", "on 0 60 90 {each("11:0", "13:0")}") == "ok"
+  band.run_to_beat(13)
+  (leaving, staying, answer) = each(("ben", "ann", "too_late"), ("ann", "ben", "ok"))
+  band.say(leaving, "bye")
+  expect band.answer_to(staying, "cancel 16 3000000") == answer
+}
+
+test "a cancel is too late once a delay has been fixed that only the slower tempo covers" {
+  var band = duo("1 beats", travel_ms: 600)
+  if each(false, true) {
+    band.run_to_beat(5)
+    expect band.answer_to("ann", "canon 1 ben 1") == "ok"
+    expect band.answer_to("ben", "canon 1 ann 1") == "ok"
+  }
+
+  band.run_to_beat(9)
+  expect band.answer_to("ann", "tempo 20") == "ok"
+  (ms, answer, slot) = each((5500, "ok", "16:0 8000000"), (5510, "too_late", "15:0 10000000"))
+  band.run_until(ms)
+  expect band.answer_to("ann", "cancel 14 3000000") == answer
+  band.run_until(7100)
+  band.say("ben", "on 0 60 90 13:0")
+  expect band.lines("ann", "on") == ["on 1 ben 60 90 {slot}"]
+}
+
+test "a cancel is too late once a delay has been lengthened for the faster tempo" {
+  var band = duo("4 beats", travel_ms: 100)
+  band.run_to_beat(9)
+  expect band.answer_to("ann", "tempo 400") == "ok"
+  (ms, answer, delay) = each((5000, "ok", 1), (5010, "too_late", 2))
+  band.run_until(ms)
+  expect band.answer_to("ann", "cancel 16 150000") == answer
+  band.run_to_beat(13)
+  expect band.latest("ann", "voice") == "voice ben 220000 {delay} 0 0 0"
+}
+
+test "a delay holds up a cancel after its player has left, only if it's a part's" {
+  var band = duo("4 beats", travel_ms: 100)
+  (canon, answer) = each(("canon 1", "ok"), ("canon 1 ben 1", "too_late"))
+  band.run_to_beat(9)
+  for line in [canon, "tempo 400"] { expect band.answer_to("ann", line) == "ok" }
+
+  band.run_to_beat(11)
+  band.say("ben", "bye")
+  expect band.answer_to("ann", "cancel 16 150000") == answer
+}
+
+test "a cancel is too late once a distant player couldn't be told before its beat" {
+  var band = duo()
+  band.join("cat 4 phrases", travel_ms: 1500)
+  band.run_to_beat(9)
+  expect band.answer_to("ann", "tempo 20") == "ok"
+  (ms, answer) = each((6500, "ok"), (6510, "too_late"))
+  band.run_until(ms)
+  expect band.answer_to("ann", "cancel 16 3000000") == answer
+}

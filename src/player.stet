@@ -369,6 +369,15 @@ pub fn Player.promised_until(self) -> Beat {
   until
 }
 
+// Whether the coming tempo change has to be made for this player's sake. Without it, a note that
+// they've been sent would move, a fixed delay would be wrong, or they might lose the beat.
+pub fn Player.needs_change(self, timeline: Timeline, now: Instant) -> Bool {
+  @deliveries.latest_slot > Stamp { beat: timeline.pivot }
+    or @canon.needed_pivot == timeline.pivot
+    or @voices.any((_, voice) => voice.plan.needed_pivot == timeline.pivot)
+    or @sync.may_hear_after(timeline.pivot_time, now)
+}
+
 pub fn Player.reason_to_remove(self, now: Instant) -> Farewell? {
   if @sync.has_timed_out(now) { return :timeout }
   if @deliveries.is_overflowing() { :backlog } else { none }

@@ -372,7 +372,7 @@ fn Room.change_tempo(edit self, id: PlayerId, tempo: Tempo) fails Refusal {
   @canceled = none
 }
 
-// Calls off the coming tempo change.
+// Calls off the coming tempo change, unless that would break a promise.
 fn Room.cancel(edit self, id: PlayerId, change: Change) fails Refusal {
   proved require @players.has(id)
 
@@ -383,6 +383,7 @@ fn Room.cancel(edit self, id: PlayerId, change: Change) fails Refusal {
   }
 
   if horizon(@timeline, @now).beat >= @timeline.pivot { fail :too_late }
+  if @players.any((_, player) => player.needs_change(@timeline, @now)) { fail :too_late }
   @timeline = @timeline.without_change()
   @canceled = change
   @players[id].last_cancel = change

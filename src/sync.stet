@@ -1,6 +1,6 @@
 // Estimates a player's clock offset and travel time from pings, much as NTP does.
 import clock
-import ./timeline { Instant, Micros }
+import ./timeline { Instant, Micros, last_instant }
 
 const ping_interval: Micros = 250_000
 const min_samples = 4
@@ -41,6 +41,8 @@ pub type Sync {
   samples: List<Sample> = [],
   pub readonly estimate: Estimate? = none,
 }
+  claim @next_ping_at <= last_instant + ping_interval
+
   // Only a pong makes a clock known or puts off the timeout, and only a ping is there to answer.
   claim every method except [record_pong] {
     @estimate == old @estimate and @last_answer == old @last_answer
@@ -53,6 +55,11 @@ pub type Sync {
 pub fn Sync.new(now: Instant) -> Sync { Sync { last_answer: now, next_ping_at: now } }
 
 pub fn Sync.has_timed_out(self, now: Instant) -> Bool { now - @last_answer >= timeout }
+
+// Whether the next ping, and what's sent with it, may not have reached the player by `time`.
+pub fn Sync.may_hear_after(self, time: Micros, now: Instant) -> Bool {
+  @estimate is some(estimate) and max(@next_ping_at, now) + estimate.worst_travel > time
+}
 
 // Returns the number of the ping to send now, if one is due.
 pub fn Sync.next_ping(edit self, now: Instant) -> Int? {
