@@ -50,6 +50,7 @@ type Concert {
   rng: random.Rng,
   weather: Weather,
   has_canons: Bool = false,
+  has_cancels: Bool = false,
   room: Room = Room(120),
   model: Model = Model(),
   now: Int = 0,
@@ -64,6 +65,8 @@ type Concert {
   pings: Set<Int> = Set(),
   late_count: Int = 0,
   canon_refusals: Set<Text> = Set(),
+  cancel_refusals: Set<Text> = Set(),
+  cancel_count: Int = 0,
 }
 
 // Jitter can make an offset wrong by half of itself, and drift by as much as the clock has gained
@@ -183,6 +186,10 @@ fn Concert.improvise(edit self, index: Int) {
       if @clients[index].held.pop() is some(note) { @request(index, "off {note} {stamp}") }
     }
     41 | 42 if @has_canons => @ask_for_canon(index)
+    43 if @has_cancels => {
+      change = @clients[index].tempo_change else return
+      @request(index, "cancel {change.beat} {change.beat_length}")
+    }
     else => {}
   }
 }
@@ -228,9 +235,11 @@ fn Concert.client_receives(edit self, index: Int, line: Str) {
       edit anchor = if kind == "beat" { @clients[index].beat } else { @clients[index].tempo_change }
       anchor = Section { beat: number(beat), time: number(time), beat_length: number(length) }
     }
+    ["canceled", _, _] => @clients[index].tempo_change = none
     ["ok", ..] => @clients[index].unanswered.swap_remove(line.trim_prefix("ok "))
-    ["refused", reason, "canon", ..] => {
-      @canon_refusals.add(reason)
+    ["refused", reason, kind, ..] if kind is "canon" | "cancel" => {
+      edit refusals = if kind == "canon" { @canon_refusals } else { @cancel_refusals }
+      refusals.add(reason)
       @clients[index].unanswered.swap_remove(line.trim_prefix("refused {reason} "))
     }
     ["on", id, _, _, _, _, time] => {
@@ -245,6 +254,10 @@ fn Concert.client_receives(edit self, index: Int, line: Str) {
     }
     else => {}
   }
+}
+
+fn Concert.section_at(self, ticks: Int) -> Section {
+  @sections.last_where(each => each.beat * 960 <= ticks) else panic("the first begins at 0")
 }
 
 // Checks a line as it leaves the relay.
@@ -289,6 +302,12 @@ fn Concert.inspect(edit self, to: Int, line: Str) {
       // A bye cancels the notes that a listener has yet to hear.
       @promises.retain(promise => promise.to != to or promise.time <= @now)
     }
+    ["beat", beat, time, length] if @now >= settled_at => {
+      section = @section_at(number(beat) * 960)
+      actual = section.time + (number(beat) - section.beat) * section.beat_length
+      expect (number(time) - offset - actual).abs() <= @weather.offset_error()
+      expect number(length) == section.beat_length
+    }
     ["tempo", beat, _, length] => {
       last = @sections[@sections.size - 1]
       time = last.time + (number(beat) - last.beat) * last.beat_length
@@ -312,6 +331,17 @@ fn Concert.inspect_gaps(self, to: Int, messages: [Message]) {
         expect delay >= least
         least = delay
       }
+    }
+  }
+}
+
+// A change that's called off is struck out, and every promise has to hold without it.
+fn Concert.inspect_cancels(edit self, messages: [Message]) {
+  for message in messages {
+    last = @sections[@sections.size - 1]
+    if last.time > @now and message == :ok("cancel {last.beat} {last.beat_length}") {
+      @sections.pop()
+      @cancel_count += 1
     }
   }
 }
@@ -344,7 +374,12 @@ fn Concert.advance(edit self) {
 
 fn Concert.send_mail(edit self) {
   var sent = List<(Int, Text)>()
-  for mail in @room.take_mail() {
+  batch = @room.take_mail()
+
+  // These come first, since an earlier mail may already tell of the next change.
+  for mail in batch { @inspect_cancels(mail.messages) }
+
+  for mail in batch {
     to = @clients.find_where(client => client.id == mail.to) else panic("not a player")
     @inspect_gaps(to, mail.messages)
     for message in mail.messages {
@@ -426,8 +461,7 @@ fn Concert.perform(edit self) {
   }
 
   for Promise { promised, time, .. } in @promises {
-    section =
-      @sections.last_where(each => each.beat * 960 <= promised) else panic("the first begins at 0")
+    section = @section_at(promised)
     actual = section.time + (promised - section.beat * 960) * section.beat_length / 960
     expect (time - actual).abs() <= @weather.offset_error()
   }
@@ -490,4 +524,33 @@ test "canons make long delays, are refused for each reason, and are carried acro
   expect concert.delays.any((_, delay) => delay > 64)
   expect concert.canon_refusals.keys().sorted() == ["bad_part", "stale", "too_long"]
   expect concert.sections.size > 2
+}
+
+test "on a steady network no note is late or moved, whatever is called off" (
+  seed: u32,
+  phrasings: [Phrasing; 3],
+) {
+  var concert = Concert(seed, phrasings, Weather {})
+  concert.has_cancels = true
+  concert.perform()
+  expect concert.late_count == 0
+}
+
+test "the rules hold while tempo changes are called off in a storm" (
+  seed: u32,
+  phrasings: [Phrasing; 3],
+  has_canons: Bool,
+) {
+  var concert = Concert(seed, phrasings, storm)
+  concert.has_cancels = true
+  concert.has_canons = has_canons
+  concert.perform()
+}
+
+test "in a concert with cancels, some changes are called off and others are made" {
+  var concert = Concert(1, [Phrasing { length: 2, unit: :beats }; 3], lossy)
+  concert.has_cancels = true
+  concert.perform()
+  expect concert.cancel_count > 1 and concert.sections.size > 2
+  expect concert.cancel_refusals.keys().sorted() == ["no_change", "too_late"]
 }

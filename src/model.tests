@@ -21,12 +21,16 @@ type Visit {
   is_known: Bool = false,
   note_ids: Map<Text, Int> = Map(),  // by note number
   latest_place_sent: Int = 0,
+  last_cancel: (Int, Int)? = none,
   canon: Request? = none,
   kept: List<Map<Text, Int>> = [],  // the parts' delays by name, for each phrase that's fixed
 }
 
 // `delays` has one for each of the listener's phrases, from the start of the piece.
 type Pair { delays: List<Int> = [], forwarded: Int = 0, dropped: Int = 0, missed: Int = 0 }
+
+// A fixed delay, and what it was chosen from. It matters while the players in `visits` all stay.
+type Choice { visits: List<Int>, phrasing: Phrasing, phrase: Int, lag: Int, least: Int, delay: Int }
 
 // Places in the piece are counted in ticks.
 type Echo { from: Int, words: Text, start: Int, time: Int, delay: Int, is_ended: Bool = false }
@@ -35,6 +39,8 @@ pub type Model {
   pub now: Int = 0,
   earlier: Section = Section { beat: 0, time: 0, beat_length: 500_000 },
   latest: Section = Section { beat: 0, time: 0, beat_length: 500_000 },
+  canceled: Section? = none,
+  choices: List<Choice> = [],
   visits: Map<Int, Visit> = Map(),
   pairs: Map<(Int, Int), Pair> = Map(),   // by player and listener
   echoes: Map<(Int, Int), Echo> = Map(),  // by note id and listener
@@ -105,6 +111,14 @@ fn Model.smallest_delay(self, phrasing: Phrasing, phrase: Int, lag: Int, least: 
   panic("no lag is that long")
 }
 
+// The listener is the first of `visits`.
+fn Model.choose(edit self, visits: [Int], phrase: Int, lag: Int, least: Int = 1) -> Int {
+  phrasing = @visits[visits[0]].phrasing
+  delay = @smallest_delay(phrasing, phrase, lag, least)
+  @choices.push(Choice { visits, phrasing, phrase, lag, least, delay })
+  delay
+}
+
 fn Model.fix_parts(edit self, to: Int) {
   if not @visits[to].is_known { return }
   phrasing = @visits[to].phrasing
@@ -113,7 +127,7 @@ fn Model.fix_parts(edit self, to: Int) {
     for (name, gap) in @visits[to].canon?.parts else [] {
       player = @listeners(to).filter(from => @visits[from].name == name)
       lag = if player is [from] { @lag(from, to) } else { 0 }
-      previous = @smallest_delay(phrasing, phrase, lag, previous + gap)
+      previous = @choose([to], phrase, lag, previous + gap)
       delays[name] = previous
     }
 
@@ -128,7 +142,7 @@ fn Model.fix_delays(edit self, from: Int) {
     fixed = @pairs.get_or_insert((from, to), Pair {}).delays.size
     for phrase in fixed..@horizon() / 960 / phrasing.length + 1 {
       delay = @visits[to].kept[phrase].get(@visits[from].name)
-        else @smallest_delay(phrasing, phrase, @lag(from, to))
+        else @choose([to, from], phrase, @lag(from, to))
       @pairs[(from, to)].delays.push(delay)
     }
   }
@@ -157,6 +171,7 @@ pub fn Model.receive(edit self, from: Int, line: Str) {
       struck
     }
     ["tempo", tempo] => @change_tempo(from, 60 * second / number(tempo))
+    ["cancel", beat, length] => @cancel(from, (number(beat), number(length)))
     ["canon", ..] => @ask_for_canon(from, line.words().list())
     ["ack", "on", _] => return
     ["ack", "off", id, outcome] => return @close_echo(number(id), from, outcome)
@@ -253,7 +268,7 @@ fn Model.change_tempo(edit self, from: Int, beat_length: Int) -> Text {
   if not @visits[from].is_known { return "refused not_synced" }
   if beat_length == @latest.beat_length { return "ok" }
   slowest = @visits.values().filter(visit => visit.is_known).map(visit => visit.worst()).max()
-  if @now < @latest.time + (slowest else 0) { return "refused tempo_pending" }
+  if @canceled is none and @now < @latest.time + (slowest else 0) { return "refused tempo_pending" }
   var taken = @visits.values().map(visit => visit.latest_place_sent) + [@horizon()]
   for (_, to), pair in @pairs {
     length = @visits[to].phrasing.length
@@ -272,6 +287,38 @@ fn Model.change_tempo(edit self, from: Int, beat_length: Int) -> Text {
   while taken.any(ticks => ticks >= beat * 960) { beat += @visits[from].phrasing.length }
 
   (@earlier, @latest) = (@latest, Section { beat, time: @time_of(beat * 960), beat_length })
+  @canceled = none
+  "ok"
+}
+
+fn Model.cancel(edit self, from: Int, numbers: (Int, Int)) -> Text {
+  if not @visits[from].is_known { return "refused not_synced" }
+  change = @latest
+  if @now >= change.time or numbers != (change.beat, change.beat_length) {
+    return if @visits[from].last_cancel == numbers { "ok" } else { "refused no_change" }
+  }
+
+  trial = Model { earlier: @earlier, latest: @earlier }
+  moves_note = @visits.any((_, visit) => visit.latest_place_sent > change.beat * 960)
+  spoils_delay = @choices.any(choice => {
+    Choice { phrasing, phrase, lag, least, delay, .. } = choice
+    (phrase + 1) * phrasing.length + delay > change.beat
+      and trial.smallest_delay(phrasing, phrase, lag, least) != delay
+  })
+
+  is_heard_late = @visits.any((_, visit) => {
+    visit.is_known
+      and visit.last_ping_at is some(sent)
+      and max(sent + second / 4, @now) + visit.worst() > change.time
+  })
+
+  if change.time - @now <= second or moves_note or spoils_delay or is_heard_late {
+    return "refused too_late"
+  }
+
+  @latest = @earlier
+  @canceled = change
+  @visits[from].last_cancel = numbers
   "ok"
 }
 
@@ -285,6 +332,7 @@ fn Model.remove(edit self, who: Int, reason: Str) {
   }
 
   @pairs.retain((key, _) => key.0 != who and key.1 != who)
+  @choices.retain(choice => not choice.visits.has(who))
   @visits.swap_remove(who)
   @due.push((who, "bye {reason}"))
 }
@@ -323,6 +371,10 @@ fn Model.report(self, to: Int) -> List<Text> {
   lines.push("clock {visit.offset()} {visit.best()} {visit.worst()}")
   lines.push("beat {@anchor(here / 960, visit)}")
   if @now < @latest.time { lines.push("tempo {@anchor(@latest.beat, visit)}") }
+  if @canceled is some(change) and @now < change.time {
+    lines.push("canceled {change.beat} {change.beat_length}")
+  }
+
   lines
 }
 
