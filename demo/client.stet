@@ -103,6 +103,7 @@ fn Client.handle(edit self, line: Str, edit answers: List<Text>) fails Trouble {
       anchor = Anchor { beat: number(beat), time: number(time), length: number(length) }
       if kind == "beat" { @current = anchor } else { @tempo_change = anchor }
     }
+    ["canceled", _, _] => @tempo_change = none  // Whichever it names, no change is coming.
     [kind, id, _, _, _, _, time, ..] if kind is "on" | "off" => {
       is_in_time = @clock() <= number(time)
       outcome = @outcomes.get_or_insert(id, if is_in_time { "heard" } else { "missed" })
