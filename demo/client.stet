@@ -111,6 +111,9 @@ fn Client.handle(edit self, line: Str, edit answers: List<Text>) fails Trouble {
     }
     ["ok", ..] => @unanswered.swap_remove(line.trim_prefix("ok "))
     ["refused", "too_fast" | "early" | "too_many_held", ..] => {}  // A repeat will get through.
+    ["refused", reason, "cancel", ..] if reason is "no_change" | "too_late" => {
+      @unanswered.swap_remove(line.trim_prefix("refused {reason} "))  // The music goes on.
+    }
     ["refused", ..] => fail :refused(line.trim_prefix("refused "))
     ["bye", reason] => fail :dismissed(reason)
     else => {}
