@@ -30,6 +30,7 @@ pub type Canon {
   }
 
   claim @begins % @phrasing.length == 0
+  claim every method except [extend] { @needed_pivot == old @needed_pivot }
 
 pub fn Canon.new(phrasing: Phrasing) -> Canon { Canon { phrasing } }
 
@@ -155,6 +156,12 @@ pub fn Canon.extend(edit self, through: Beat, lags: Lags, timeline: Timeline) {
   proved require through <= last_beat
   claim @keeps(old self, 0) and @adds_tightest(old self, lags, timeline)
   claim @next_phrase == max(old @next_phrase, through / @phrasing.length + 1)
+
+  // Unless the canon needs the coming tempo change, the new delays are right without it too.
+  claim @needed_pivot == timeline.pivot or @needed_pivot == old @needed_pivot
+  claim if through < timeline.pivot and @needed_pivot != timeline.pivot {
+    @adds_tightest(old self, lags, timeline.without_change())
+  }
 
   end = max(@next_phrase, through / @phrasing.length + 1)
   if not @parts.is_empty() {

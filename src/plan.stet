@@ -12,6 +12,7 @@ pub type Plan {
   pub readonly needed_pivot: Beat = 0,  // the latest tempo change that a delay depends on
 } where first_phrase >= 0
   claim (@first_phrase + @delays.size) * @phrasing.length <= last_beat + 64
+  claim every method except [extend, choose_delay] { @needed_pivot == old @needed_pivot }
 
 pub spec fn Plan.first_beat(self) -> Int { @first_phrase * @phrasing.length }
 
@@ -132,6 +133,12 @@ pub fn Plan.extend(
 
   claim @adds_smallest(old self, lag, timeline, canon, name) and @reaches(through)
   claim @first_beat() == (old self).first_beat()
+
+  // Unless the plan needs the coming tempo change, the new delays are right without it too.
+  claim @needed_pivot == timeline.pivot or @needed_pivot == old @needed_pivot
+  claim if through < timeline.pivot and @needed_pivot != timeline.pivot {
+    @adds_smallest(old self, lag, timeline.without_change(), canon, name)
+  }
 
   while @first_phrase + @delays.size <= through / @phrasing.length {
     start = @phrase_start(@delays.size)

@@ -274,6 +274,8 @@ fn Room.run(edit self, id: PlayerId, command: Command) fails Refusal {
     after Room.start_note returned _ { Room.release(_, id, number, end) returned _ }
   }
 
+  claim if succeeds and command is :cancel(change) { Room.cancel(_, id, change) returned _ }
+  claim if fails and command is :cancel(_) { @timeline == old @timeline }
   claim if succeeds and command is :canon(number, parts) {
     Room.arrange(_, id, number, parts) returned _
   }
@@ -347,6 +349,9 @@ fn Room.change_tempo(edit self, id: PlayerId, tempo: Tempo) fails Refusal {
     @timeline.exact_start(beat) == (old @timeline).exact_start(beat)
   }
 
+  // If it's called off, each beat will begin as though it had never been asked for.
+  claim @timeline == old @timeline or @timeline.without_change().goes_on_as(old @timeline)
+
   if @players[id].sync.estimate is none { fail :not_synced }
   if @timeline.ends_in(tempo) { return }
   if @timeline.has_pending_change(@now) { fail :tempo_pending }
@@ -375,6 +380,41 @@ fn Room.change_tempo(edit self, id: PlayerId, tempo: Tempo) fails Refusal {
 // Calls off the coming tempo change, unless that would break a promise.
 fn Room.cancel(edit self, id: PlayerId, change: Change) fails Refusal {
   proved require @players.has(id)
+  spec before = old @timeline
+  spec is_synced = old @players[id].sync.estimate is not none
+  spec is_repeat = old @players[id].last_cancel == change
+  spec is_coming = old @now < before.pivot_time
+    and change.beat == before.pivot
+    and change.length == before.length_after
+  spec is_too_late = before.pivot_time - old @now <= 1_000_000
+    or any _, player in old @players { player.needs_change(before, old @now) }
+
+  claim (fails :not_synced) == not is_synced
+  claim (fails :no_change) == (is_synced and not is_coming and not is_repeat)
+  claim (fails :too_late) == (is_synced and is_coming and is_too_late)
+  claim if is_synced and (if is_coming { not is_too_late } else { is_repeat }) { succeeds }
+
+  // Only the change that it names is called off. A refusal or a repeat changes nothing.
+  claim if succeeds and is_coming {
+    @timeline == before.without_change()
+      and @canceled == change
+      and @players[id].last_cancel == change
+  } else {
+    identical(self, old self)
+  }
+
+  // No start or ending that's been sent is moved.
+  claim every _, listener in old @players {
+    every slot: Stamp {
+      slot > listener.deliveries.latest_slot or @timeline.has_same_time(before, slot)
+    }
+  }
+
+  // No change is called off that a fixed delay depends on.
+  claim @timeline == before or every _, listener in old @players {
+    listener.canon.needed_pivot != before.pivot
+      and every _, voice in listener.voices { voice.plan.needed_pivot != before.pivot }
+  }
 
   if @players[id].sync.estimate is none { fail :not_synced }
   if not @timeline.is_coming(change, @now) {

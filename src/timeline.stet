@@ -148,6 +148,13 @@ pub fn Timeline.is_coming(self, change: Change, now: Instant) -> Bool {
 
 pub fn Timeline.ends_in(self, tempo: Tempo) -> Bool { @length_after == beat_length(tempo) }
 
+// From `other`'s latest change on, each beat begins when it does there.
+pub spec fn Timeline.goes_on_as(self, other: Timeline) -> Bool {
+  every beat: Int {
+    beat < other.pivot or @exact_start(beat) == other.exact_start(beat)
+  }
+}
+
 pub fn Timeline.change_tempo(edit self, from: Beat, tempo: Tempo) {
   require from >= @pivot
   proved require @pivot_time <= last_instant
@@ -167,6 +174,9 @@ pub fn Timeline.change_tempo(edit self, from: Beat, tempo: Tempo) {
 
   claim every beat: Beat { beat < from or @length_of(beat) == 60_000_000 / tempo }
 
+  // Calling it off would put every beat back.
+  claim @without_change().goes_on_as(old self)
+
   self = Timeline {
     pivot: from,
     pivot_time: @start_of(from),
@@ -176,8 +186,21 @@ pub fn Timeline.change_tempo(edit self, from: Beat, tempo: Tempo) {
   }
 }
 
+pub spec fn Timeline.has_same_time(self, other: Timeline, stamp: Stamp) -> Bool {
+  @exact_time(stamp.beat, stamp.tick) == other.exact_time(stamp.beat, stamp.tick)
+}
+
 // Returns the timeline in which the tempo before the latest change goes on.
 pub fn Timeline.without_change(self) -> Timeline {
+  // Nothing up to the change is moved.
+  claim every stamp: Stamp {
+    if stamp <= Stamp { beat: @pivot } { result.has_same_time(self, stamp) }
+  }
+
+  claim every time: Instant {
+    time >= @pivot_time or result.beat_at(time) == @beat_at(time)
+  }
+
   Timeline {
     pivot: @previous_pivot,
     pivot_time: @start_of(@previous_pivot),
