@@ -48,6 +48,16 @@ It applies to what they play from beat 8, so from beat 24 her second page has a 
     G3   .   .   .   .   .   |.   Aaaa.   .   .   Aaaa.   .   |.   Bbbb.
     A ann, B ben, C cat, * together, ! too late
 
+## Calling off a tempo change
+
+If the relay says `tempo 16 TIME 3000000`, any player can send `cancel 16 3000000`. The present tempo goes on, and a new change may be asked for at once.
+
+Be quick about it. A cancel is `too_late` a second before the change, or as soon as anyone has been sent a note that starts or ends after it. While people are playing, that can be a whole delay earlier. PROTOCOL.md has the other reasons.
+
+Late datagrams put two limits on this:
+- A repeat of your last accepted cancel changes nothing, unless a change with the same numbers is coming again. Then it counts as a new cancel.
+- A `tempo` line that arrives after a cancel is a new request, even if it's a repeat of the one that was called off. So stop repeating a `tempo` before you cancel it.
+
 ## What's proved
 
 These hold for every input. The ones about music begin at a parsed command and the estimates of the players' clocks, and stop at the messages that are queued for each listener.
@@ -62,6 +72,12 @@ These hold for every input. The ones about music begin at a parsed command and t
 - A delay is the same throughout a listener's phrase. Once it's fixed, nothing changes it while both players stay, and it's forgotten only when its slots have all passed.
 - A tempo change comes after every slot that's planned or on its way, and moves nothing between the previous change and itself.
 - Until their clock is known, a player can neither change the tempo nor play a note.
+
+**Cancels**
+- After a cancel, each beat to come begins by the relay's clock just when it would have if that change had never been asked for.
+- A cancel calls off only the coming change with its numbers. A refused one leaves the tempo as it was, and so does a repeat, unless the same change is coming again.
+- A cancel moves no start or ending that's been sent to a listener who is still here.
+- A delay that's fixed for a phrase before a coming change is either just the one that it would be without the change, or is recorded as needing it. A change isn't called off while it's recorded as needed.
 
 **Canons**
 - When a phrase is fixed, each part gets the smallest musical delay that covers its lag and is at least its gap after the part before. The lag is that of the player with its name, or 0 if they're absent or their clock isn't known.
@@ -87,8 +103,9 @@ These hold for every input. The ones about music begin at a parsed command and t
 - That things happen when they should: fixing a delay a second ahead, making a tempo change as soon as it may be made, repeating what was lost, ending a note after ten minutes, and noticing that a player has disappeared.
 - Where the endings fall when a player or a listener leaves, and the notes that are already on their way when someone joins.
 - Which refusal a canon gets, and what the `canon` and `heard` lines say.
+- The `canceled` line, that everyone can be told in time, and that the demo's players keep the beat. Also that a cancel is `too_late` no sooner than PROTOCOL.md says, and that the record of a needed change lasts as long as its delay.
 - Reading and writing lines, sending the queued messages, quotas, the sizes of the limits, and the score.
 - That a signal or a closed terminal starts the shutdown, and the exit status. test/stop.stet tries those on the built relay.
 - That a token is good only at its own address, that it carries the time when it was issued, which can't be altered, and that no other player is sent it.
-- That the parts work together. src/concert.tests plays whole concerts with tempo changes and canons, in which datagrams are lost, repeated and reordered, routes change, clocks drift and jump, and players join late and come back. It checks the rules from the lines that the relay sends, and compares those lines with a plain model's, in src/model.tests.
-- Load. test/load.stet runs the built relay with 16 players, each sending 200 notes a second. In test/canons.stet, each sends 200 canons of 15 parts a second.
+- That the parts work together. src/concert.tests plays whole concerts with tempo changes, cancels and canons, in which datagrams are lost, repeated and reordered, routes change, clocks drift and jump, and players join late and come back. It checks the rules from the lines that the relay sends, and compares those lines with a plain model's, in src/model.tests.
+- Load. test/load.stet runs the built relay with 16 players, each sending 200 notes a second. In test/canons.stet, each sends 200 canons of 15 parts a second, and in test/cancels.stet each spends that quota on asking for a tempo and calling it off.
