@@ -77,7 +77,7 @@ These hold for every input. The ones about music begin at a parsed command and t
 - After a cancel, each beat to come begins by the relay's clock just when it would have if that change had never been asked for.
 - A cancel calls off only the coming change with its numbers. A refused one leaves the tempo as it was, and so does a repeat, unless the same change is coming again.
 - A cancel moves no start or ending that's been sent to a listener who is still here.
-- A delay that's fixed for a phrase before a coming change is either just the one that it would be without the change, or is recorded as needing it. A change isn't called off while it's recorded as needed.
+- A delay that's fixed while a change is more than a second away is either just the one that it would be without the change, or is recorded as needing it. A change isn't called off while it's recorded as needed.
 
 **Canons**
 - When a phrase is fixed, each part gets the smallest musical delay that covers its lag and is at least its gap after the part before. The lag is that of the player with its name, or 0 if they're absent or their clock isn't known.
