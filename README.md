@@ -60,24 +60,27 @@ Late datagrams put two limits on this:
 
 ## What's proved
 
-These hold for every input. The ones about music begin at a parsed command and the estimates of the players' clocks, and stop at the messages that are queued for each listener.
+These hold for every input. The ones about music begin at a parsed command and the estimates of the players' clocks, and stop at the notes and endings that are queued for each listener. They leave out three things, which are only tested:
+- What else players are told, such as the beat, a coming or canceled change, their delays and their counts.
+- That a tempo change, a cancel or a new canon is accepted whenever it should be.
+- That the relay goes by the name and the phrase that a player joined with.
 
 **Notes**
 - A new note that's accepted is offered once to every other player whose clock is known. No note number is taken as new twice in one visit, and a repeat isn't forwarded. A player within their quota has an `on` refused only for the reasons in PROTOCOL.md.
-- A note is forwarded if its phrase has a delay and it can reach the listener by its slot, going by their best travel time. Otherwise it's dropped. Either way, it's counted. It's never dropped because its delay has yet to be fixed.
+- A note's slot is where it was played, plus its phrase's delay. It's forwarded if it has a slot and can reach the listener by then, going by their best travel time. Otherwise it's dropped. Either way, it's counted. It's never dropped because its delay has yet to be fixed.
 - A forwarded note keeps its pitch, its velocity and its place within the beat. A repeat says just what was first sent.
 
 **Delays and tempo**
-- The delay chosen for a phrase leaves the start of every note in it at least that pair's estimated lag, even across a tempo change. Unless it's for a part of a canon, no smaller musical delay covers that lag from the phrase's start to its end.
-- A delay is the same throughout a listener's phrase. Once it's fixed, nothing changes it while both players stay, and it's forgotten only when its slots have all passed.
-- A tempo change comes after every slot that's planned or on its way, and moves nothing between the previous change and itself.
+- A phrase's delay covers the pair's lag, as estimated when the delay is fixed, wherever in the phrase a note starts and even across a tempo change. Unless it's for a part of a canon, it's the smallest musical delay that covers the whole phrase.
+- All that a player plays during one of a listener's phrases has the same delay. Once that's fixed, nothing changes it while both players stay, and it's forgotten only when its slots have all passed.
+- A tempo change comes after every slot that's planned or on its way, and moves no beat between the previous change and itself.
 - Until their clock is known, a player can neither change the tempo nor play a note.
 
 **Cancels**
 - After a cancel, each beat to come begins by the relay's clock just when it would have if that change had never been asked for.
 - A cancel calls off only the coming change with its numbers. A refused one leaves the tempo as it was, and so does a repeat, unless the same change is coming again.
 - A cancel moves no start or ending that's been sent to a listener who is still here.
-- A delay that's fixed while a change is more than a second away is either just the one that it would be without the change, or is recorded as needing it. A change isn't called off while it's recorded as needed.
+- If a change that could still be called off makes a difference to a new delay, the relay marks the change as needed. A marked change isn't called off. That the mark lasts as long as the delay is only tested.
 
 **Canons**
 - When a phrase is fixed, each part gets the smallest musical delay that covers its lag and is at least its gap after the part before. The lag is that of the player with its name, or 0 if they're absent or their clock isn't known.
@@ -102,8 +105,9 @@ These hold for every input. The ones about music begin at a parsed command and t
 - The estimates of clocks and lag, apart from a proved limit on their size.
 - That things happen when they should: fixing a delay a second ahead, making a tempo change as soon as it may be made, repeating what was lost, ending a note after ten minutes, and noticing that a player has disappeared.
 - Where the endings fall when a player or a listener leaves, and the notes that are already on their way when someone joins.
-- Which refusal a canon gets, and what the `canon` and `heard` lines say.
-- The `canceled` line, that everyone can be told in time, and that the demo's players keep the beat. Also that a cancel is `too_late` no sooner than PROTOCOL.md says, and that the record of a needed change lasts as long as its delay.
+- That a change has the tempo that was asked for, and falls on its player's phrase boundary.
+- Which refusal a canon gets.
+- That everyone can be told of a cancel in time, and that the demo's players keep the beat.
 - Reading and writing lines, sending the queued messages, quotas, the sizes of the limits, and the score.
 - That a signal or a closed terminal starts the shutdown, and the exit status. test/stop.stet tries those on the built relay.
 - That a token is good only at its own address, that it carries the time when it was issued, which can't be altered, and that no other player is sent it.
