@@ -1,0 +1,194 @@
+// These run the demo against the real relay, on a simulated network and clock.
+import fake_net
+import net
+import system { FakeEnv, FakeLog, FakeStdout }
+import tasks
+import /src/server
+
+with fake_net
+
+// What becomes of a datagram.
+type Fate = lost | late(ms: Int)
+
+// The way between Ann and the relay. The fates befall the datagrams of her scores, one each.
+type Route {
+  travel_ms: Int = 50,
+  copies: Int = 1,
+  requests: List<Fate> = [],
+  replies: List<Fate> = [],
+}
+
+// The lines that have set out along a route, each with its time.
+type Traffic { from_ann: List<(MonotonicTime, Text)> = [], from_relay: List<Text> = [] }
+
+type Datagram { arrival: MonotonicTime, is_to_relay: Bool, text: Text }
+
+type Run { exit_code: u8, printed: List<Text>, logged: List<Text>, ended: MonotonicTime }
+
+fn Route.carry(edit self, is_to_relay: Bool, text: Str) -> List<Datagram> {
+  var travel_ms = @travel_ms
+  edit fates = if is_to_relay { @requests } else { @replies }
+  if text.contains("score") and not fates.is_empty() {
+    :late(ms) = fates.remove(0) else return []
+    travel_ms += ms
+  }
+
+  arrival = Clock.monotonic() + Duration.from_ms(travel_ms)
+  List.filled(@copies, Datagram { arrival, is_to_relay, text })
+}
+
+// Stands between Ann and the relay until her visit ends.
+fn proxy(near: net.Socket, take route: Route) -> Traffic {
+  :ok(far) = Udp.connect("127.0.0.1", 9000) else panic("the relay is listening")
+  var traffic = Traffic {}, in_flight = List<Datagram>(), ann: net.Peer? = none
+  while tasks.sleep(5ms) is :woke {
+    for is_to_relay in [true, false] {
+      loop {
+        var bytes = List<u8>()
+        received = if is_to_relay {
+          Udp.receive_now(near, edit bytes, 1200)
+        } else {
+          Udp.receive_now(far, edit bytes, 1200)
+        }
+
+        :ok(_, sender) = received else break
+        text = bytes.utf8_lossy()
+        in_flight.append(route.carry(is_to_relay, text))
+        if is_to_relay {
+          ann = sender
+          traffic.from_ann.push((Clock.monotonic(), text.cut(' ').1 else ""))
+        } else {
+          for line in text.lines() { traffic.from_relay.push(line) }
+          if text.lines().any(line => line.starts_with("bye ")) { return traffic }
+        }
+      }
+    }
+
+    now = Clock.monotonic()
+    for Datagram { arrival, is_to_relay, text } in in_flight {
+      if arrival > now { continue }
+      if is_to_relay {
+        _ = Udp.write(far, text)
+      } else {
+        _ = Udp.reply(near, ann else panic("she speaks first"), text)
+      }
+    }
+
+    in_flight.retain(datagram => datagram.arrival > now)
+  }
+
+  panic("her visit never ended")
+}
+
+fn run_round(name: Str, port: Int, options: [Text] = []) -> Run {
+  arguments: List<Text> = ["--relay", "127.0.0.1:{port}", "--name", name]
+  with Env = FakeEnv { arguments: arguments + options, trusts_arguments: true },
+      Stdout, Console = FakeStdout.new(),
+      Log = FakeLog.new() {
+    exit_code = main()
+    printed = Console.out.utf8_lossy().lines().map(line => Text(line))
+    Run { exit_code, printed, logged: Log.lines, ended: Clock.monotonic() }
+  }
+}
+
+fn with_relay<R>(tempo: Int, scene: fn() -> R) -> R {
+  :ok(socket) = Udp.listen("127.0.0.1", 9000) else panic("the port is free")
+  tasks.cancel_when(scene, () => { _ = server.serve(socket, tempo) })
+}
+
+// Plays README.md's round of two, with Ann at the end of the route.
+fn duet(route: Route, tempo: Int = 120) -> (Run, Traffic) {
+  :ok(near) = Udp.listen("127.0.0.1", 9001) else panic("the port is free")
+  (ann, traffic, _) = with_relay(
+    tempo,
+    () => tasks.all(
+      () => run_round("ann", 9001),
+      () => proxy(near, route),
+      () => run_round("ben", 9000),
+    ),
+  )
+  (ann, traffic)
+}
+
+// Returns the first beat of each page that was printed.
+fn Run.page_starts(self) -> List<Int> {
+  @printed.filter_map(row => (try row.strip_prefix("beat ")).words().first()?.to_int())
+}
+
+fn Run.expect_two_pages(self) {
+  starts = @page_starts()
+  expect starts is [first, second] and second == first + 16
+  expect @printed.count(row => row.ends_with("! too late")) == 2
+  expect @exit_code == 0 and @logged == []
+}
+
+// Expects that the relay took all 32 notes of the tune, and that none was dropped.
+fn Traffic.expect_whole_tune(self) {
+  for kind in ["on", "off"] {
+    expect Set.of(@from_relay.filter(line => line.starts_with("ok {kind} "))).size == 32
+  }
+
+  expect not @from_relay.any(line => line.starts_with("dropped "))
+  expect @from_relay.last() == "bye left"
+}
+
+test "README.md's round of two prints its first page as shown" {
+  (ann, _) =
+    with_relay(120, () => tasks.all(() => run_round("ann", 9000), () => run_round("ben", 9000)))
+  expect ann.printed[..8].join("\n") == """
+    beat 3                   8                                16
+    A4   .   .   .   .   .   |.   .   .   .   .   .   .   .   |. Aa.   .
+    G4   .   .   .   .   .   |.   .   Aaaaaaaa.   .   Aaaaaaaa|Aa  Aa  Bbbb
+    F4   .   .   .   .   .   |.   Aaaa.   .   .   Aaaa.   .   |.   BbAa.
+    E4   .   .   .   Aaaa.   |Aaaa.   .   .   Aaaa.   Bbbb.   |Bbbb.   Aaaa
+    D4   .   .   Aaaa.   .   |.   .   .   .   .   Bbbb.   .   |.   .   .
+    C4   AaaaAaaa.   .   Aaaa|.   .   .   BbbbBbbb.   .   Bbbb|.   .   .
+    A ann, B ben, * together, ! too late
+    """
+}
+
+test "README.md's round of three prints its second page as shown" {
+  (_, _, ann) = with_relay(
+    120,
+    () => tasks.all(
+      () => run_round("ben", 9000),
+      () => run_round("cat", 9000),
+      () => run_round("ann", 9000, ["--canon", "ben 8 cat 8"]),
+    ),
+  )
+  expect ann.printed.last_items(9).join("\n") == """
+    beat 19                  24                               32
+    A4   .   . Aa.   .   .   |. Bb.   .   .   . Bb.   .   .   |. Cc.   .
+    G4   bbbbAa  Aa  Bbbbbbbb|Bb  Bb  CcccccccBb  Bb  Cccccccc|Cc  Cc  .
+    F4   .   .   BbAa.   .   |.   CcBb.   .   .   CcBb.   .   |.   . Cc.
+    E4   .   Bbbb.   Aaaa.   |Cccc.   Bbbb.   Cccc.   Bbbb.   |.   .   *aaa
+    D4   .   .   .   .   .   |.   .   .   .   .   .   .   .   |.   Aaaa.
+    C4   Aaaa.   .   .   Aaaa|Aaaa.   AaaaBbbbAaaa.   AaaaBbbb|*aaa.   Bbbb
+    G3   .   .   .   .   .   |.   Aaaa.   .   .   Aaaa.   .   |.   Bbbb.
+    A ann, B ben, C cat, * together, ! too late
+    """
+}
+
+test "a distant player prints both pages" {
+  (tempo, travel_ms) = each((120, 300), (400, 80))
+  (ann, traffic) = duet(Route { travel_ms }, tempo)
+  ann.expect_two_pages()
+  traffic.expect_whole_tune()
+}
+
+test "each page is printed once, though a request or a reply is lost, or all come twice" {
+  (ann, traffic) =
+    duet(each(Route { requests: [:lost] }, Route { replies: [:lost] }, Route { copies: 2 }))
+  ann.expect_two_pages()
+  traffic.expect_whole_tune()
+}
+
+test "a page that never comes is reported ten seconds after the tune" {
+  (ann, traffic) = duet(Route { requests: List.filled(1000, Fate.lost) })
+  expect ann.exit_code == 1 and ann.printed == []
+  expect ann.logged == ["round: a page of the score is missing"]
+  traffic.expect_whole_tune()
+  (tune_end, _) = traffic.from_ann.last_where(((_, line)) => line.starts_with("off "))
+    else panic("she played nothing")
+  expect (ann.ended - tune_end - 10s).ms().abs() <= 10
+}
