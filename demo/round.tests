@@ -7,8 +7,9 @@ import /src/server
 
 with fake_net
 
-// What becomes of a datagram.
-type Fate = lost | late(ms: Int)
+// What becomes of a datagram. A late one may be overtaken.
+type Fate = lost | late(ms: LateMs)
+type LateMs = Int where 0 <= it <= 10_000
 
 // The way between Ann and the relay. The fates befall the datagrams of her scores, one each.
 type Route {
@@ -96,15 +97,26 @@ fn with_relay<R>(tempo: Int, scene: fn() -> R) -> R {
   tasks.cancel_when(scene, () => { _ = server.serve(socket, tempo) })
 }
 
+// Cat holds so many pitches that a page takes several datagrams, and both have as many rows.
+fn hold_cluster() {
+  var cat = Client.join("127.0.0.1", 9000, "cat 8 phrases")
+  for pitch in 40..80 { cat.request("on {pitch} {pitch} 90 {stamp(cat.position())}") }
+
+  while cat.position() < 40 * ticks_per_beat { _ = cat.poll() }
+
+  cat.send("bye")
+}
+
 // Plays README.md's round of two, with Ann at the end of the route.
-fn duet(route: Route, tempo: Int = 120) -> (Run, Traffic) {
+fn duet(route: Route, tempo: Int = 120, has_cluster: Bool = false) -> (Run, Traffic) {
   :ok(near) = Udp.listen("127.0.0.1", 9001) else panic("the port is free")
-  (ann, traffic, _) = with_relay(
+  (ann, traffic, _, _) = with_relay(
     tempo,
     () => tasks.all(
       () => run_round("ann", 9001),
       () => proxy(near, route),
       () => run_round("ben", 9000),
+      () => if has_cluster { hold_cluster() },
     ),
   )
   (ann, traffic)
@@ -191,4 +203,79 @@ test "a page that never comes is reported ten seconds after the tune" {
   (tune_end, _) = traffic.from_ann.last_where(((_, line)) => line.starts_with("off "))
     else panic("she played nothing")
   expect (ann.ended - tune_end - 10s).ms().abs() <= 10
+}
+
+// Expects each printed row to be one that the relay sent for that page and that place in it, and
+// each page to have them all.
+fn Run.expect_rows_from(self, traffic: Traffic) {
+  var sent = Set<(Text, Text)>(), ruler = ""
+  for line in traffic.from_relay {
+    ["score", row, count, ..] = line.words().list()[..] else continue
+    if row == "1" { ruler = line.trim_prefix("score 1 {count} ") }
+    sent.add((ruler, line))
+  }
+
+  var pages = List<List<Text>>()
+  for row in @printed {
+    if row.starts_with("beat ") { pages.push([]) }
+    pages[pages.size - 1].push(row)
+  }
+
+  for page in pages {
+    for at, row in page {
+      expect sent.has((page[0], "score {at + 1} {page.size} {row}"))
+    }
+  }
+}
+
+// Expects that each note was struck on time, and that the relay put off none of their lines.
+fn Traffic.expect_steady_tune(self, tempo: Int) {
+  var lateness = Map<Int, Duration>()  // by step, give or take a constant
+  for (time, line) in @from_ann {
+    ["on", number, ..] = line.words().list()[..] else continue
+    step = number.to_int() else panic("not a number")
+    _ = lateness.get_or_insert(step, time - @from_ann[0].0 - 30s * step / tempo)
+  }
+
+  // The proxy looks every 5 ms, which also shifts the relay's estimate of her clock.
+  expect lateness.all((_, one) => lateness.all((_, other) => one - other <= 15ms))
+  expect @from_relay.filter(line => line.words().list()[..] is ["refused", _, "on" | "off", ..])
+    == []
+  @expect_whole_tune()
+}
+
+type TravelMs = Int where 0 <= it <= 800
+type Copies = Int where 1 <= it <= 3
+
+// These are few enough that a page can get through in the ten seconds.
+type Fates = List<Fate> where it.size <= 6
+
+// How many datagrams get through before the trouble begins. A page takes up to four.
+type Calm = Int where 0 <= it <= 7
+
+fn after_calm(trouble: (Calm, Fates)) -> List<Fate> {
+  List.filled(trouble.0, Fate.late(0)) + trouble.1
+}
+
+test "on any route that recovers, both pages are printed once and whole, and the tune is steady" (
+  travel_ms: TravelMs,
+  copies: Copies,
+  requests: (Calm, Fates),
+  replies: (Calm, Fates),
+  is_fast: Bool,
+  has_cluster: Bool,
+) {
+  tempo = if is_fast { 400 } else { 120 }
+  route = Route { travel_ms, copies, requests: after_calm(requests), replies: after_calm(replies) }
+  (ann, traffic) = duet(route, tempo, has_cluster)
+  ann.expect_two_pages()
+  ann.expect_rows_from(traffic)
+  traffic.expect_steady_tune(tempo)
+}
+
+test "however long a page is awaited, and whatever that draws from her quota, the tune is steady" {
+  tempo = each(20, 120, 400)
+  (ann, traffic) = duet(Route { copies: 2, replies: List.filled(1000, Fate.lost) }, tempo)
+  expect ann.exit_code == 1 and ann.printed == []
+  traffic.expect_steady_tune(tempo)
 }
