@@ -1,6 +1,7 @@
 # Notes
 
 ## Open questions
+- Should every row of a score say which page it's of? Only the ruler does, and the ticket asks for no new field. So the demo could print rows of its first page in its second, but only if both have as many rows and take several datagrams, and one of the first's is overtaken by half a second or more and lands just where the second's is missing.
 - May a cancel leave a fixed delay longer than it needs to be? Rules 2 and 10 say not, so for now it's `too_late` once a delay has been lengthened for a faster tempo. Allowing it would lose no note, but a phrase or more would be heard later than the lag calls for.
 
 ## Rules that always hold
@@ -18,6 +19,7 @@
 12. However late its part, a note that I'm sent keeps its place within the beat and gets an ending.
 13. Once a cancel is accepted, each beat to come begins for everyone just when it would have if that change had never been asked for.
 14. A cancel never calls off a change with other numbers, and a refused one leaves the tempo as it was.
+15. The demo exits with 0 only when it has printed both pages, once each.
 
 ## Other rules
 - Anyone who can reach the port may join, and any player whose clock is known may change the tempo. A relay has one piece, and one tempo at a time. So one machine can take all 16 places, or answer four pings, change the tempo and leave. Unless it's called off in time, that change may hold up any other for minutes.
@@ -48,3 +50,4 @@
 - Counts are for a pair, and last until either player leaves.
 - A score goes back 16,384 notes, and is drawn to a quarter of a beat. They're counted as they're played, so in a busy room a very late part may leave the score before it's heard.
 - A score marks a late note at the slot that it missed, over any other note there. If it's more than 100 beats late, or from before the listener joined, the mark may go by the current delay.
+- The demo asks for a missing page twice a second, and for the second only once it has the first. A page that comes late shows the piece as it was then, and its rows may be from several answers that agree.

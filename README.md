@@ -19,6 +19,8 @@ The demo plays Frère Jacques for 32 beats. Two of them play in unison, and each
     tmp/round --relay 127.0.0.1:9000 --name ben > /dev/null &
     tmp/round --relay 127.0.0.1:9000 --name ann
 
+Each prints two pages of score, 16 beats apart, and asks again for one that's lost. If a page still hasn't come ten seconds after the tune ends, the player says so on standard error, leaves and exits with 1.
+
 The relay draws Ann's version of the piece, with Ben exactly one phrase late. A capital is where a note is struck, a dot is a beat, and a bar begins one of her phrases.
 
     beat 3                   8                                16
@@ -108,6 +110,7 @@ These hold for every input. The ones about music begin at a parsed command and t
 - That a change has the tempo that was asked for, and falls on its player's phrase boundary.
 - Which refusal a canon gets.
 - That everyone can be told of a cancel in time, and that the demo's players keep the beat.
+- That the demo prints both pages whole and plays on time, or else exits with 1. demo/round.tests runs it over routes that are long, and that lose, repeat and reorder datagrams.
 - Reading and writing lines, sending the queued messages, quotas, the sizes of the limits, and the score.
 - That a signal or a closed terminal starts the shutdown, and the exit status. test/stop.stet tries those on the built relay.
 - That a token is good only at its own address, that it carries the time when it was issued, which can't be altered, and that no other player is sent it.
