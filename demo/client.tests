@@ -26,3 +26,23 @@ test "a player keeps the beat when a change is called off" with fake_net {
     () => { _ = server.serve(socket, 100) },
   )
 }
+
+// Joins a relay that answers with just this line, and returns where the client takes the piece to
+// be.
+fn position_after(line: Str) -> Int {
+  :ok(socket) = Udp.listen("127.0.0.1", 9000) else panic("the port is free")
+  (position, _) = tasks.all(
+    () => Client.join("127.0.0.1", 9000, "ann 4 beats").position(),
+    () => for reply in ["token abc", line] {
+      var bytes = List<u8>()
+      :ok(_, ann) = Udp.receive(socket, edit bytes, 1200) else return
+      _ = Udp.reply(socket, ann, reply)
+    },
+  )
+  position
+}
+
+test "a beat without a length is garbled" with fake_net {
+  expect position_after("beat 8 0 500000") == 8 * ticks_per_beat
+  expect position_after("beat 8 2 0") fails :garbled
+}
