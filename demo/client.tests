@@ -46,3 +46,12 @@ test "a beat without a length is garbled" with fake_net {
   expect position_after("beat 8 0 500000") == 8 * ticks_per_beat
   expect position_after("beat 8 2 0") fails :garbled
 }
+
+test "whatever numbers a beat has, it's garbled or it gives a place in the piece" (
+  beat: Int,
+  time: Int,
+  length: Int,
+) with fake_net {
+  position = position_after("beat {beat} {time} {each(length, 500_000)}") catch :garbled { return }
+  expect position >= 0
+}
