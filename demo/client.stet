@@ -9,7 +9,12 @@ const timeout = 5s
 
 pub type Trouble = unreachable | refused(Text) | dismissed(Text) | garbled
 
-type Anchor { beat: Int, time: Int, length: Int }
+// The tempo is from 20 to 400, and no piece lasts long enough for a beat or a time beyond these.
+type Beat = Int where 0 <= it <= 1 << 36
+type Time = Int where -(1 << 53) <= it <= 1 << 53
+type BeatLength = Int where 150_000 <= it <= 3_000_000
+
+type Anchor { beat: Beat, time: Time, length: BeatLength }
 
 pub type Client {
   pub readonly socket: net.Socket,
@@ -30,6 +35,7 @@ pub fn Client.join(host: Host, port: net.Port, who: Str) -> Client fails Trouble
   client.request("join {who}")
   while client.current is none { _ = client.poll() }
 
+  if client.position() < 0 { fail :garbled }
   client
 }
 
@@ -50,6 +56,14 @@ fn ask_for_token(socket: net.Socket) -> Text? {
 }
 
 fn number(word: Str) -> Int fails Trouble { word.to_int() else fail :garbled }
+
+fn parse_anchor(beat: Str, time: Str, length: Str) -> Anchor? {
+  Anchor {
+    beat: try Beat.of(try beat.to_int()),
+    time: try Time.of(try time.to_int()),
+    length: try BeatLength.of(try length.to_int()),
+  }
+}
 
 fn Client.clock(self) -> Int { (Clock.monotonic() - @started).micros() }
 
@@ -100,7 +114,7 @@ fn Client.handle(edit self, line: Str, edit answers: List<Text>) fails Trouble {
   match line.words().list() {
     ["ping", ping] => answers.push("pong {ping} {@clock()}")
     [kind, beat, time, length] if kind is "beat" | "tempo" => {
-      anchor = Anchor { beat: number(beat), time: number(time), length: number(length) }
+      anchor = parse_anchor(beat, time, length) else fail :garbled
       if kind == "beat" { @current = anchor } else { @tempo_change = anchor }
     }
     ["canceled", _, _] => @tempo_change = none  // Whichever it names, no change is coming.
