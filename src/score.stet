@@ -21,6 +21,10 @@ pub data Entry {
 }
 
 pub type Score { entries: Map<NoteId, Entry> = Map() }
+  // A note that's still held is never forgotten.
+  claim every method {
+    every id, entry in old @entries { @entries.has(id) or entry.end is not none }
+  }
 
 pub fn Score.new() -> Score { Score {} }
 

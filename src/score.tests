@@ -1,4 +1,5 @@
 import ./rehearsal { Rehearsal }
+import ./timeline { Tick }
 
 fn held(player: Name, pitch: Pitch, beat: Beat) -> Entry {
   Entry { player, note: Note { pitch, velocity: 90, start: Stamp { beat } } }
@@ -132,4 +133,104 @@ test "a part that's forgotten before it's heard is said to be missing, up to its
   }
 
   expect not band.page("ann", "score 140").has(warning)
+}
+
+// A score beside a plain one, which keeps every note and how many had been played at its release.
+type Twins {
+  score: Score = Score(),
+  notes: List<Entry> = [],  // by id
+  released_at: Map<NoteId, Int> = Map(),
+}
+
+type Who = ann | ben
+type EarlyBeat = Int where 0 <= it <= 24
+type Margin = Int where -2 <= it <= 2
+
+// A step picks one of the notes that have been struck by counting round them.
+type Step =
+  | strike(who: Who, beat: EarlyBeat, tick: Tick, delay: EarlyBeat, is_late: Bool)
+  | release(pick: u8, beat: EarlyBeat, tick: Tick)
+  | miss(pick: u8)
+  | leave(who: Who, beat: EarlyBeat)
+  | flood(Margin)  // about half as many notes as it takes to forget one
+
+type Steps = List<Step> where it.size <= 16
+
+fn Twins.add(edit self, entry: Entry) -> NoteId {
+  @score.add(@notes.size, entry)
+  @notes.push(entry)
+  @notes.size - 1
+}
+
+fn Twins.note_release(edit self, id: NoteId, stamp: Stamp) {
+  @notes[id].end = stamp
+  @released_at[id] = @notes.size
+}
+
+fn Twins.is_forgotten(self, id: NoteId) -> Bool {
+  @released_at.get(id) is some(count) and @notes.size - count >= 16_384
+}
+
+// Returns the last beat in which a released note shows.
+fn last_beat_drawn(entry: Entry) -> Int {
+  start = entry.note.start
+  end = entry.end else panic("it's still held")
+  last_tick = if entry.is_late { 0 } else { end.beat * 960 + end.tick - 1 }
+  max(start.beat, last_tick / 960) + entry.delay
+}
+
+fn Twins.run(edit self, steps: [Step]) {
+  var struck = List<NoteId>()
+  for step in steps {
+    match step {
+      :strike(who, beat, tick, delay, is_late) => {
+        note = Note { pitch: 60, velocity: 90, start: Stamp { beat, tick } }
+        struck.push(@add(Entry { player: Name(who.name), note, delay, is_late }))
+      }
+      :release(pick, beat, tick) => {
+        id = struck.get(pick % max(struck.size, 1)) else continue
+        if @released_at.has(id) { continue }
+        @score.end(id, Stamp { beat, tick })
+        @note_release(id, Stamp { beat, tick })
+      }
+      :miss(pick) => {
+        id = struck.get(pick % max(struck.size, 1)) else continue
+        @score.mark_late(id)
+        if not @is_forgotten(id) { @notes[id].is_late = true }
+      }
+      :leave(who, beat) => {
+        @score.end_all_from(Name(who.name), Stamp { beat })
+        for id in struck {
+          if @notes[id].player == who.name and not @released_at.has(id) {
+            @note_release(id, Stamp { beat })
+          }
+        }
+      }
+      :flood(margin) => for _ in 0..8192 + margin {
+        id = @add(held("cat", 72, 0))
+        @score.end(id, Stamp { beat: 1 })
+        @note_release(id, Stamp { beat: 1 })
+      }
+    }
+  }
+}
+
+test "a score has just the notes that are held or lately released, and owns up to the rest" (
+  steps: Steps,
+  margin: Margin,
+) {
+  var twins = Twins {}, last_missing = -1
+  twins.run(steps + [Step.flood(0), Step.flood(margin)])
+  for id, entry in twins.notes {
+    if twins.is_forgotten(id) {
+      expect not twins.score.entries.has(id)
+      last_missing = max(last_missing, last_beat_drawn(entry))
+    } else {
+      expect twins.score.entries.get(id) == entry
+    }
+  }
+
+  for first in [0, max(last_missing, 0), last_missing + 1] {
+    expect (twins.score.draw(first, 4).last() == warning) == (first <= last_missing)
+  }
 }
