@@ -20,6 +20,8 @@
 13. Once a cancel is accepted, each beat to come begins for everyone just when it would have if that change had never been asked for.
 14. A cancel never calls off a change with other numbers, and a refused one leaves the tempo as it was.
 15. The demo exits with 0 only when it has printed both pages, once each.
+16. My score never forgets a note that's still held.
+17. A page that lacks a forgotten note says so.
 
 ## Other rules
 - Anyone who can reach the port may join, and any player whose clock is known may change the tempo. A relay has one piece, and one tempo at a time. So one machine can take all 16 places, or answer four pings, change the tempo and leave. Unless it's called off in time, that change may hold up any other for minutes.
@@ -48,6 +50,7 @@
 - A player isn't sent their own notes, nor those that reached the relay before their clock was known.
 - The relay remembers two tempos, or just the present one after a cancel. If a newcomer's first phrase began in an older one, its delay is reckoned as if that part had the earliest that's remembered.
 - Counts are for a pair, and last until either player leaves.
-- A score goes back 16,384 notes, and is drawn to a quarter of a beat. They're counted as they're played, so in a busy room a very late part may leave the score before it's heard.
+- A score is drawn to a quarter of a beat. Its 16,384 notes are counted from when a release reaches the relay, whatever its stamp, and include the listener's own and those that were dropped.
+- A late note that's forgotten counts as missing only up to its mark. But one that's reported as missed after it's forgotten still counts for its whole length.
 - A score marks a late note at the slot that it missed, over any other note there. If it's more than 100 beats late, or from before the listener joined, the mark may go by the current delay.
 - The demo asks for a missing page twice a second, and for the second only once it has the first. A page that comes late shows the piece as it was then, and its rows may be from several answers that agree.

@@ -69,7 +69,7 @@ These come when there's cause:
 | `off ID NAME PITCH VELOCITY STAMP TIME STAMP TIME` | The same note, and when to end it. If that has passed, end it now. It's repeated until you acknowledge it. |
 | `dropped NUMBER NAME` | Your note was too late for that listener. |
 | `gone NAME FORWARDED DROPPED MISSED` | You no longer hear that player. |
-| `score ROW ROWS TEXT` | One row of a page, counted from 1. If a row is lost, ask again. |
+| `score ROW ROWS TEXT` | One row of a page, counted from 1. If a row is lost, ask again. The last is `some notes may be missing` if a forgotten note would have been on this page or a later one. |
 | `bye REASON` | Your visit is over: `left`, `timeout` (no `pong` for 5 seconds), `backlog` (over 16,384 notes without an `ack off`) or `shutdown`. |
 
 An `off` may overtake its `on`, and either may come twice, so start a note only the first time that you see its id. After a `bye`, or 5 seconds without a datagram, silence every note and cancel those to come, since no ending can reach you any more.

@@ -50,6 +50,10 @@ It applies to what they play from beat 8, so from beat 24 her second page has a 
     G3   .   .   .   .   .   |.   Aaaa.   .   .   Aaaa.   .   |.   Bbbb.
     A ann, B ben, C cat, * together, ! too late
 
+## How far back a score goes
+
+A score keeps a note while it's held, and forgets it once 16,384 more have been played since its release. In a full room at its quota, that's about five seconds, so a very late part can be forgotten before it's heard. If a forgotten note would have been drawn on the page that you ask for, or on a later one, the page ends with one more row: `some notes may be missing`.
+
 ## Calling off a tempo change
 
 If the relay says `tempo 16 TIME 3000000`, any player can send `cancel 16 3000000`. The present tempo goes on, and a new change may be asked for at once.
@@ -96,6 +100,10 @@ These hold for every input. The ones about music begin at a parsed command and t
 - A held note's `off` ends it for each listener who was sent it, unless the `off` is stamped too far ahead. The quota never holds it back. The ending has the note's delay, or else falls one tick after its start. It may still come too late, if the tempo or the lag has risen since the note began, or the listener's clock has jumped back.
 - When the relay shuts down, the last messages that it queues for each player have an ending for every note that's sounding for them, and then the `bye`.
 
+**Scores**
+- A score never forgets a note until it's been told of its release. That it's told only then, and how long it keeps the note afterward, are only tested.
+- Once a score has forgotten a note, every page that the note was on ends with `some notes may be missing`. That a page has that row only when it should, and draws the notes that are kept, is only tested.
+
 **The server**
 - A line is run only as the player who joined from its address with its token, and only after that token has passed its check. A datagram without one gets no reply, except for a single token if it has at least 64 bytes.
 - A token begins a visit only if the time that it carries is less than 60 seconds ago, and is never refused as `expired` before that. A visit's own token is never refused for its age.
@@ -111,7 +119,7 @@ These hold for every input. The ones about music begin at a parsed command and t
 - Which refusal a canon gets.
 - That everyone can be told of a cancel in time, and that the demo's players keep the beat.
 - That the demo prints both pages whole and plays on time, or else exits with 1. demo/round.tests runs it over routes that are long, and that lose, repeat and reorder datagrams.
-- Reading and writing lines, sending the queued messages, quotas, the sizes of the limits, and the score.
+- Reading and writing lines, sending the queued messages, quotas, the sizes of the limits, and how the score is drawn.
 - That a signal or a closed terminal starts the shutdown, and the exit status. test/stop.stet tries those on the built relay.
 - That a token is good only at its own address, that it carries the time when it was issued, which can't be altered, and that no other player is sent it.
 - That the parts work together. src/concert.tests plays whole concerts with tempo changes, cancels and canons, in which datagrams are lost, repeated and reordered, routes change, clocks drift and jump, and players join late and come back. It checks the rules from the lines that the relay sends, and compares those lines with a plain model's, in src/model.tests.

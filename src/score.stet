@@ -8,8 +8,14 @@ const cells_per_beat = 4
 const page_cells = page_beats * cells_per_beat
 const ticks_per_cell = ticks_per_beat / cells_per_beat
 const label_width = 5
-const max_entries = 16_384
 const pitch_names = ["C", "C#", "D", "D#", "E", "F", "F#", "G", "G#", "A", "A#", "B"]
+
+// A note is forgotten once this many more have been played since its release.
+const memory = 16_384
+const warning = "some notes may be missing"
+
+// `latest` is the last note that had been played by then.
+pub data Release { stamp: Stamp, latest: NoteId }
 
 // The stamps are as they were played. A player's own notes have no delay.
 pub data Entry {
@@ -17,33 +23,57 @@ pub data Entry {
   note: Note,
   delay: Beat = 0,
   is_late: Bool = false,
-  end: Stamp? = none,
+  release: Release? = none,
 }
 
-pub type Score { entries: Map<NoteId, Entry> = Map() }
+pub type Score {
+  entries: Map<NoteId, Entry> = Map(),
+  latest: NoteId = 0,
+  released: Deque<NoteId> = Deque(),  // in the order of their releases
+  whole_from: Int = 0,                // no forgotten note reaches this beat
+}
   // A note that's still held is never forgotten.
   claim every method {
-    every id, entry in old @entries { @entries.has(id) or entry.end is not none }
+    every id, entry in old @entries { @entries.has(id) or entry.release is not none }
+  }
+
+  // Any page that a forgotten note was on begins before `whole_from`, from then on.
+  claim every method {
+    @whole_from >= old @whole_from and every id, entry in old @entries {
+      @entries.has(id) or every first: Beat { first < @whole_from or not entry.is_on_page(first) }
+    }
   }
 
 pub fn Score.new() -> Score { Score {} }
 
 // A score is given every note from its first on, so the ids have no gaps.
 pub fn Score.add(edit self, id: NoteId, take entry: Entry) {
-  proved require id >= 0
+  proved require id >= 0 and entry.release is none
+  claim @entries.has(id)
 
-  @entries.swap_remove(id - max_entries)
+  @latest = id
+  while @released.first() is some(oldest)
+      and @entries.get(oldest) is some(old_entry)
+      and old_entry.release is some(release)
+      and release.latest <= id - memory {
+    @whole_from = max(@whole_from, old_entry.last_beat_drawn() + 1)
+    @entries.swap_remove(oldest)
+    @released.pop_front()
+  }
+
   @entries[id] = entry
 }
 
 pub fn Score.end(edit self, id: NoteId, stamp: Stamp) {
-  if edit @entries.get(id) is some(entry) { entry.end = stamp }
+  if edit @entries.get(id) is some(entry) and entry.release is none {
+    entry.release = Release { stamp, latest: @latest }
+    @released.push_back(id)
+  }
 }
 
 pub fn Score.end_all_from(edit self, player: Name, stamp: Stamp) {
-  for _, edit entry in @entries {
-    if entry.end is none and entry.player == player { entry.end = stamp }
-  }
+  held = @entries.filter((_, entry) => entry.release is none and entry.player == player)
+  for id in held.keys() { @end(id, stamp) }
 }
 
 pub fn Score.mark_late(edit self, id: NoteId) {
@@ -54,7 +84,7 @@ pub fn Score.mark_late(edit self, id: NoteId) {
 fn Entry.cells(self, first: Beat) -> (Int, Int) {
   shift = (@delay - first) * cells_per_beat
   from = shift + @note.start.beat * cells_per_beat + @note.start.tick / ticks_per_cell
-  end = @end else return (from, page_cells)
+  end = @release?.stamp else return (from, page_cells)
   (from, max(shift + end.beat * cells_per_beat + end.tick.ceil_div(ticks_per_cell), from + 1))
 }
 
@@ -63,8 +93,19 @@ fn Entry.is_on_page(self, first: Beat) -> Bool {
   from < page_cells and if @is_late { from >= 0 } else { to > 0 }
 }
 
-// Returns the page that begins at `first`: a ruler, a row for each pitch in use, and a key.
+// A late note is only marked where it would have begun.
+fn Entry.last_beat_drawn(self) -> Int {
+  proved require @release is not none
+
+  (from, to) = @cells(0)
+  (if @is_late { from } else { to - 1 }) / cells_per_beat
+}
+
+// Returns the page that begins at `first`: a ruler, a row for each pitch in use, a key, and a
+// warning if it or a later page lacks a forgotten note.
 pub fn Score.draw(self, first: Beat, phrase: PhraseLength) -> List<Text> {
+  claim first >= @whole_from or result.last() == "some notes may be missing"
+
   var ids = @entries.filter_map((id, entry) => if entry.is_on_page(first) { id } else { none })
 
   // Where notes of one pitch overlap, the one that was struck last is on top.
@@ -89,6 +130,7 @@ pub fn Score.draw(self, first: Beat, phrase: PhraseLength) -> List<Text> {
   })
 
   lines.push("{key.join("")}* together, ! too late")
+  if first < @whole_from { lines.push(warning) }
   lines
 }
 

@@ -8,11 +8,13 @@ fn held(player: Name, pitch: Pitch, beat: Beat) -> Entry {
 test "a page shows notes that began before it, unisons, and players with the same initial" {
   var score = Score()
   score.add(1, held("ann", 0, 0))
-  score.add(2, Entry { ..held("ann", 127, 4), end: Stamp { beat: 5 } })
-  score.add(3, Entry { ..held("al", 127, 2), delay: 2, end: Stamp { beat: 4 } })
-  score.add(4, Entry { ..held("al", 60, 1), end: Stamp { beat: 2 } })
+  score.add(2, held("ann", 127, 4))
+  score.add(3, Entry { ..held("al", 127, 2), delay: 2 })
+  score.add(4, held("al", 60, 1))
   score.add(5, Entry { ..held("al", 61, 1), is_late: true })
   score.add(6, held("al", 62, 18))
+  for (id, beat) in [(2, 5), (3, 4), (4, 2)] { score.end(id, Stamp { beat }) }
+
   expect score.draw(2, 8).join("\n") == """
     beat 2                       8                                16
     G9   .   .   *aaaaaaa.   .   |.   .   .   .   .   .   .   .   |.   .
@@ -21,22 +23,27 @@ test "a page shows notes that began before it, unisons, and players with the sam
     """
 }
 
-test "only the latest notes are kept, and the key stays short however many have played" {
+test "only the latest released notes are kept, and the key stays short however many have played" {
   var score = Score()
-  for id in 1..=20_000 { score.add(id, held("player-{id % 100}", 60, 0)) }
+  for id in 1..=20_000 {
+    score.add(id, held("player-{id % 100}", 60, 0))
+    score.end(id, Stamp { beat: 1 })
+  }
 
   expect score.entries.size == 16_384 and score.entries.keys().min() == 3617
   expect score.draw(0, 4)[2].count("player-") == 26
+  expect score.draw(0, 4)[3] == "some notes may be missing"
 }
 
 test "a short note shows on top of a longer one that's heard first" {
   var score = Score()
-  score.add(1, Entry { ..held("ann", 60, 2), end: Stamp { beat: 3 } })
-  score.add(2, Entry { ..held("ben", 60, 0), delay: 1, end: Stamp { beat: 3 } })
+  score.add(1, held("ann", 60, 2))
+  score.add(2, Entry { ..held("ben", 60, 0), delay: 1 })
+  for id in 1..=2 { score.end(id, Stamp { beat: 3 }) }
+
   expect score.draw(0, 4)[1].starts_with("C4   |.   BbbbAaaabbbb|")
 }
 
-const warning = "some notes may be missing"
 const crowd = ["cat", "dan", "eve", "fay"]
 
 fn busy_room() -> Rehearsal {
@@ -135,12 +142,8 @@ test "a part that's forgotten before it's heard is said to be missing, up to its
   expect not band.page("ann", "score 140").has(warning)
 }
 
-// A score beside a plain one, which keeps every note and how many had been played at its release.
-type Twins {
-  score: Score = Score(),
-  notes: List<Entry> = [],  // by id
-  released_at: Map<NoteId, Int> = Map(),
-}
+// A score beside a plain one, which keeps every note by its id.
+type Twins { score: Score = Score(), notes: List<Entry> = [] }
 
 type Who = ann | ben
 type EarlyBeat = Int where 0 <= it <= 24
@@ -163,18 +166,19 @@ fn Twins.add(edit self, entry: Entry) -> NoteId {
 }
 
 fn Twins.note_release(edit self, id: NoteId, stamp: Stamp) {
-  @notes[id].end = stamp
-  @released_at[id] = @notes.size
+  if @notes[id].release is none {
+    @notes[id].release = Release { stamp, latest: @notes.size - 1 }
+  }
 }
 
 fn Twins.is_forgotten(self, id: NoteId) -> Bool {
-  @released_at.get(id) is some(count) and @notes.size - count >= 16_384
+  @notes[id].release is some(release) and @notes[release.latest + 1..].size >= 16_384
 }
 
 // Returns the last beat in which a released note shows.
 fn last_beat_drawn(entry: Entry) -> Int {
   start = entry.note.start
-  end = entry.end else panic("it's still held")
+  end = entry.release?.stamp else panic("it's still held")
   last_tick = if entry.is_late { 0 } else { end.beat * 960 + end.tick - 1 }
   max(start.beat, last_tick / 960) + entry.delay
 }
@@ -189,7 +193,6 @@ fn Twins.run(edit self, steps: [Step]) {
       }
       :release(pick, beat, tick) => {
         id = struck.get(pick % max(struck.size, 1)) else continue
-        if @released_at.has(id) { continue }
         @score.end(id, Stamp { beat, tick })
         @note_release(id, Stamp { beat, tick })
       }
@@ -201,9 +204,7 @@ fn Twins.run(edit self, steps: [Step]) {
       :leave(who, beat) => {
         @score.end_all_from(Name(who.name), Stamp { beat })
         for id in struck {
-          if @notes[id].player == who.name and not @released_at.has(id) {
-            @note_release(id, Stamp { beat })
-          }
+          if @notes[id].player == who.name { @note_release(id, Stamp { beat }) }
         }
       }
       :flood(margin) => for _ in 0..8192 + margin {
