@@ -74,7 +74,7 @@ These come when there's cause:
 
 An `off` may overtake its `on`, and either may come twice, so start a note only the first time that you see its id. After a `bye`, or 5 seconds without a datagram, silence every note and cancel those to come, since no ending can reach you any more.
 
-Do the same if your clock jumps back. A note's start keeps the time that it was first given, and its ending is never put before that.
+If your clock jumps, forward or back, do the same: silence every note, and cancel those to come. A note's start keeps the time that it was first given, and its ending is never put before that.
 
 Before you join again, get a new token, and forget your own held notes and unanswered lines. Otherwise a line from the earlier visit counts as new, and the others may hear a note twice.
 

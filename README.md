@@ -64,6 +64,10 @@ Late datagrams put two limits on this:
 - A repeat of your last accepted cancel changes nothing, unless a change with the same numbers is coming again. Then it counts as a new cancel.
 - A `tempo` line that arrives after a cancel is a new request, even if it's a repeat of the one that was called off. So stop repeating a `tempo` before you cancel it.
 
+## If your clock jumps
+
+The notes that you've already been sent keep their times, so after a jump either way they're off the beat. The counts of dropped and missed notes don't show this. Your client should silence every note and cancel those to come, as PROTOCOL.md says.
+
 ## What's proved
 
 These hold for every input. The ones about music begin at a parsed command and the estimates of the players' clocks, and stop at the notes and endings that are queued for each listener. They leave out three things, which are only tested:

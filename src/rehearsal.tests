@@ -31,6 +31,8 @@ pub fn Rehearsal.disconnect(edit self, name: Str) { @musicians[name].is_connecte
 
 pub fn Rehearsal.set_travel(edit self, name: Str, ms: Int) { @musicians[name].travel_ms = ms }
 
+pub fn Rehearsal.set_offset(edit self, name: Str, offset: Int) { @musicians[name].offset = offset }
+
 // The text reaches the room at once.
 pub fn Rehearsal.say(edit self, name: Str, text: Str) {
   @room.receive(@musicians[name].id, text, @now)

@@ -634,3 +634,20 @@ test "a clock that leaps back can't put an ending before its start" {
   expect band.lines("ben", "off") == ["off 1 ann 60 90 5:0 102500000 6:0 102500001"]
   expect band.lines("ann", "refused") == []
 }
+
+test "when a clock jumps forward, the notes already sent keep their times, and no count shows it" {
+  var band = Rehearsal()
+  for name in ["ann", "ben"] { band.join("{name} 4 phrases", travel_ms: 50) }
+
+  band.run_to_beat(8)
+  band.say("ben", "on 1 60 90 8:0")
+  band.set_offset("ann", 200_000)
+  band.run_to_beat(10)
+  band.say("ben", "on 2 62 90 10:0")
+
+  // The first is repeated all the while, since she hasn't acknowledged it.
+  expect Set.of(band.lines("ann", "on")).keys()
+    == ["on 1 ben 60 90 12:0 6000000", "on 2 ben 62 90 14:0 7200000"]
+  band.run_to_beat(11)
+  expect band.latest("ann", "voice ben") == "voice ben 120000 4 2 0 0"
+}
