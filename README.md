@@ -60,6 +60,8 @@ If the relay says `tempo 16 TIME 3000000`, any player can send `cancel 16 300000
 
 Be quick about it. A cancel is `too_late` a second before the change, or as soon as anyone has been sent a note that starts or ends after it. While people are playing, that can be a whole delay earlier. PROTOCOL.md has the other reasons.
 
+A change waits until everyone has heard the phrases that are already fixed. So one listener's long phrase or canon puts it off for everyone: with `64 phrases`, a change that's asked for at beat 9 is set for beat 128. Once it's announced it stays there, even if that listener leaves. But after they've left, canceling it and asking again can bring it forward.
+
 Late datagrams put two limits on this:
 - A repeat of your last accepted cancel changes nothing, unless a change with the same numbers is coming again. Then it counts as a new cancel.
 - A `tempo` line that arrives after a cancel is a new request, even if it's a repeat of the one that was called off. So stop repeating a `tempo` before you cancel it.

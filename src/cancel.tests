@@ -277,3 +277,24 @@ test "a cancel is too late once a distant player couldn't be told before its bea
   band.run_until(ms)
   expect band.answer_to("ann", "cancel 16 3000000") == answer
 }
+
+test "a change stays where a visitor put it off to, until it's canceled and asked for again" {
+  (phrasing, canon, beat) =
+    each(("64 phrases", "canon 1", 128), ("4 phrases", "canon 1 ben 128", 140))
+  var band = duo()
+  band.join("eve {phrasing}", travel_ms: 50)
+  band.run_to_beat(5)
+  expect band.answer_to("eve", canon) == "ok"
+  band.run_to_beat(9)
+  expect band.answer_to("ann", "tempo 100") == "ok"
+  band.run_to_beat(11)
+  expect band.latest("ann", "tempo") == "tempo {beat} {beat * 500_000} 600000"
+  band.say("eve", "bye")
+  band.run_to_beat(13)
+  expect band.latest("ann", "tempo") == "tempo {beat} {beat * 500_000} 600000"
+
+  for line in ["cancel {beat} 600000", "tempo 100"] { expect band.answer_to("ann", line) == "ok" }
+
+  band.run_to_beat(14)
+  expect band.latest("ann", "tempo") == "tempo 20 10000000 600000"
+}
