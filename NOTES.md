@@ -7,7 +7,7 @@
 ## Rules that always hold
 1. I hear a note at exactly the place within the beat where it was played.
 2. I hear each player who isn't in my canon with the smallest musical delay that covers the lag between us.
-3. That delay never changes partway through one of my phrases.
+3. For as long as we both stay, that delay never changes partway through one of my phrases.
 4. A note that can't reach me in time is dropped and counted. It's never moved, and never forwarded as two notes.
 5. Every note that I'm sent gets an ending, even if its player disappears.
 6. A tempo change never moves a note that I've already been sent, and never leaves a delay too short. Nor does calling one off.

@@ -66,6 +66,10 @@ Late datagrams put two limits on this:
 - A repeat of your last accepted cancel changes nothing, unless a change with the same numbers is coming again. Then it counts as a new cancel.
 - A `tempo` line that arrives after a cancel is a new request, even if it's a repeat of the one that was called off. So stop repeating a `tempo` before you cancel it.
 
+## When a player comes back
+
+Outside a canon, whoever joins is a newcomer, whatever their name. A player who leaves and returns gets a new delay for their new lag, so it can differ from the one that they had earlier in the same phrase of yours. Their counts start again too. If their name has a part in your canon, they take the delays that are already fixed for that part.
+
 ## If your clock jumps
 
 The notes that you've already been sent keep their times, so after a jump either way they're off the beat. The counts of dropped and missed notes don't show this. Your client should silence every note and cancel those to come, as PROTOCOL.md says.

@@ -651,3 +651,24 @@ test "when a clock jumps forward, the notes already sent keep their times, and n
   band.run_to_beat(11)
   expect band.latest("ann", "voice ben") == "voice ben 120000 4 2 0 0"
 }
+
+test "a player who comes back is a newcomer, whose delay may differ within the same phrase" {
+  var band = Rehearsal()
+  band.join("ann 64 beats", travel_ms: 50)
+  band.join("ben 4 phrases", travel_ms: 50)
+  band.run_to_beat(9)
+  band.say("ben", "off 1 60 90 9:0 9:480")
+  expect band.lines("ann", "on") == ["on 1 ben 60 90 10:0 5000000"]
+  band.run_to_beat(10)
+  band.say("ben", "bye")
+  expect band.lines("ann", "gone") == ["gone ben 1 0 0"]
+
+  band.run_to_beat(12)
+  band.join("ben 4 phrases", travel_ms: 500)
+  band.run_to_beat(21)  // It takes a beat for his note to arrive.
+  band.say("ben", "on 1 60 90 20:0")
+  expect band.lines("ann", "on") == ["on 2 ben 60 90 22:0 11000000"]
+  expect band.lines("ben", "dropped") == []
+  band.run_to_beat(22)
+  expect band.latest("ann", "voice ben") == "voice ben 570000 2 1 0 0"
+}
