@@ -2,7 +2,6 @@
 
 ## Open questions
 - Should every row of a score say which page it's of? Only the ruler does, and the ticket asks for no new field. So the demo could print rows of its first page in its second, but only if both have as many rows and take several datagrams, and one of the first's is overtaken by half a second or more and lands just where the second's is missing.
-- May a cancel leave a fixed delay longer than it needs to be? Rules 2 and 10 say not, so for now it's `too_late` once a delay has been lengthened for a faster tempo. Allowing it would lose no note, but a phrase or more would be heard later than the lag calls for.
 
 ## Rules that always hold
 1. I hear a note at exactly the place within the beat where it was played.
@@ -27,7 +26,7 @@
 - Anyone who can reach the port may join, and any player whose clock is known may change the tempo. A relay has one piece, and one tempo at a time. So one machine can take all 16 places, or answer four pings, change the tempo and leave. Unless it's called off in time, that change may hold up any other for minutes.
 - Replies aren't limited until a player's clock is known, and that's the limit of rule 7. In a token's first minute, someone who has seen it and can forge its address can join from there again and again. No notes flow, and each visit ends within five seconds. But the pings, empty scores and refusals can come to about ten times the bytes that they send.
 - A repeated `tempo` isn't told from a new one. So if its `ok`s are lost for a few seconds, a repeat can undo another player's later change.
-- A change that's more than a second away can still be `too_late` to call off, for the three reasons in PROTOCOL.md. They keep rules 2, 6, 10 and 13.
+- A change that's more than a second away can still be `too_late` to call off, for the three reasons in PROTOCOL.md. They keep rules 2, 6, 10 and 13. So a cancel may not leave a fixed delay longer than it needs to be, though that would lose no note.
 - A cancel judges a fixed delay by the lag that it was fixed for. If the lag has outgrown it since, notes are dropped just as if the change had never been asked for.
 - A note stops holding up a cancel when its listener leaves, and a pair's delay when either player does. A part's delay holds it up for as long as its listener stays.
 - A player's last accepted cancel is remembered for their visit. A repeat has the same two numbers, however it's spaced, and counts as a command too.
