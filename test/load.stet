@@ -7,7 +7,7 @@ import tasks
 import /demo/client { Client, stamp }
 
 const player_count = 16
-const notes_each = 1000
+const notes_each = 1100  // In all, these are more than a score keeps.
 const note_interval = 5ms
 const held_count = 128
 
@@ -58,8 +58,8 @@ fn play(port: net.Port, index: Int, downbeat: MonotonicTime) {
 
   if not heard.endings.has_all(heard.starts) { panic("a note has no ending") }
 
-  // The largest page has every pitch, a ruler and a key.
-  while heard.score_rows.size < 130 {
+  // The largest page has every pitch, a ruler, a key and the warning.
+  while heard.score_rows.size < 131 {
     player.send("score 4")
     for _ in 0..100 { listen(edit player, edit heard) }
   }
