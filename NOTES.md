@@ -52,4 +52,4 @@
 - A score is drawn to a quarter of a beat. Its 16,384 notes are counted from when a release reaches the relay, whatever its stamp, and include the listener's own and those that were dropped.
 - A late note that's forgotten counts as missing only up to its mark. But one that's reported as missed after it's forgotten still counts for its whole length.
 - A score marks a late note at the slot that it missed, over any other note there. If it's more than 100 beats late, or from before the listener joined, the mark may go by the current delay.
-- The demo asks for a missing page twice a second, and for the second only once it has the first. A page that comes late shows the piece as it was then, and its rows may be from several answers that agree.
+- The demo asks for a missing page twice a second, and for the second only once it has the first. That's within its quota, even if each request arrives twice. A page that comes late shows the piece as it was then, and its rows may be from several answers that agree.

@@ -273,9 +273,10 @@ test "on any route that recovers, both pages are printed once and whole, and the
   traffic.expect_steady_tune(tempo)
 }
 
-test "however long a page is awaited, and whatever that draws from her quota, the tune is steady" {
+test "however long a page is awaited, asking stays within her quota, and the tune is steady" {
   tempo = each(20, 120, 400)
   (ann, traffic) = duet(Route { copies: 2, replies: List.filled(1000, Fate.lost) }, tempo)
   expect ann.exit_code == 1 and ann.printed == []
+  expect not traffic.from_relay.any(line => line.starts_with("refused too_fast "))
   traffic.expect_steady_tune(tempo)
 }
