@@ -181,6 +181,22 @@ test "README.md's round of three prints its second page as shown" {
     """
 }
 
+test "each player's bars and delays go by their own phrase" {
+  (ann, ben) = with_relay(
+    120,
+    () => tasks.all(() => run_round("ann", 9000, ["--phrase", "4"]), () => run_round("ben", 9000)),
+  )
+  for run in [ann, ben] { run.expect_two_pages() }
+
+  // These are the ruler and one row of her first page, and then of his.
+  expect [ann.printed[0], ann.printed[5], ben.printed[0], ben.printed[5]].join("\n") == """
+    beat 3   4                8                12               16
+    D4   .   |.   Aaaa.   .   |.   Bbbb.   .   |.   .   .   .   |.   .   .
+    beat 3                   8                                16
+    D4   .   .   Bbbb.   .   |.   .   .   .   .   Aaaa.   .   |.   .   .
+    """
+}
+
 test "a distant player prints both pages" {
   (tempo, travel_ms) = each((120, 300), (400, 80))
   (ann, traffic) = duet(Route { travel_ms }, tempo)

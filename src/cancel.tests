@@ -148,6 +148,18 @@ test "a repeat is a new cancel if the same change is coming again" {
   expect band.answer_to("ann", "cancel 16 3000000") == "ok"
 }
 
+test "a late repeat of a tempo is a new request, which a repeat of its cancel leaves alone" {
+  var band = mistyped()
+  expect band.answer_to("ben", "cancel 16 3000000") == "ok"
+  band.run_to_beat(12)
+  expect band.answer_to("ann", "tempo 20") == "ok"
+  band.run_to_beat(13)
+  expect band.latest("ben", "tempo") == "tempo 20 10000000 3000000"
+  expect band.answer_to("ben", "cancel 16 3000000") == "ok"
+  expect band.answer_to("ben", "tempo 200") == "tempo_pending"
+  expect band.beat_at("ben", 10_000) == "beat 20 10000000 3000000"
+}
+
 test "only the last cancel that was accepted can be repeated" {
   var band = mistyped()
   for (line, answer) in [

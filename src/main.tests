@@ -1,6 +1,6 @@
 // These tests run the real main on a simulated network and clock.
 import tasks
-import server/scenarios { checkpoint, send_sigterm, udp_connect_to, wait, write_bytes }
+import server/scenarios { checkpoint, run_command, send_sigterm, udp_connect_to, wait, write_bytes }
 
 with scenarios
 
@@ -152,6 +152,21 @@ test "a shutdown is prompt, and the players are told" {
     send_sigterm()
     expect since.exit_codes() == [0] and checkpoint().at - since.at < 1000
     expect drain("ann").ends_with("bye shutdown\n")
+  })
+}
+
+test "a relay that can't start says why, and leaves the first one playing" {
+  (options, exit_code, reason) = each(
+    ("--listen 127.0.0.1:8090", 1, "the address is already in use"),
+    ("--listen 127.0.0.1:8091 --tempo 401", 2, "--tempo must be 20 to 400"),
+  )
+  with_relay(() => {
+    var band = duo()
+    second = run_command(options)
+    expect second.exit_code == exit_code and second.stderr.contains(reason)
+    band.say("ann", "on 1 60 90 4:0")
+    band.run_for(100ms)
+    expect band.lines("ben", "on 1 ann 60 90 8:0") != []
   })
 }
 

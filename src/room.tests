@@ -672,3 +672,37 @@ test "a player who comes back is a newcomer, whose delay may differ within the s
   band.run_to_beat(22)
   expect band.latest("ann", "voice ben") == "voice ben 570000 2 1 0 0"
 }
+
+test "with `beats`, a small rise in lag drops every note for the rest of a long phrase" {
+  var band = Rehearsal()
+  band.join("ann 64 beats", travel_ms: 50)
+  band.join("ben 4 phrases", travel_ms: 400)
+  band.run_to_beat(8)
+  band.set_travel("ben", 500)
+  for beat in 9..=65 {
+    band.run_to_beat(beat + 1)  // It takes a beat for his note to arrive.
+    band.say("ben", "on {beat} 60 90 {beat}:0")
+  }
+
+  expect band.lines("ben", "dropped") == List.filled_by(55, at => "dropped {9 + at} ann")
+  expect Set.of(band.lines("ann", "on")).keys()
+    == ["on 56 ben 60 90 66:0 33000000", "on 57 ben 60 90 67:0 33500000"]
+  band.run_to_beat(67)
+  expect band.latest("ann", "voice ben") == "voice ben 570000 2 2 55 0"
+}
+
+test "a new piece has the opening tempo, whatever the last one changed to" {
+  var band = Rehearsal()
+  for name in ["ann", "ben"] { band.join("{name} 4 phrases", travel_ms: 50) }
+
+  band.run_to_beat(9)
+  expect band.answer_to("ann", "tempo 60") == "ok"
+  band.run_until(10_000)  // This is beat 18.
+  expect band.latest("ann", "tempo") == "tempo 16 8000000 1000000"
+  for name in ["ann", "ben"] { band.say(name, "bye") }
+
+  band.join("cat 4 phrases", travel_ms: 50)
+  band.run_until(20_000)
+  expect band.lines("cat", "beat").first() == "beat 2 11000000 500000"
+  expect band.lines("cat", "tempo") == []
+}

@@ -235,3 +235,24 @@ test "a score has just the notes that are held or lately released, and owns up t
     expect (twins.score.draw(first, 4).last() == warning) == (first <= last_missing)
   }
 }
+
+test "a player who leaves ends their own notes in the score, and nobody else's" {
+  var band = Rehearsal()
+  for name in ["ann", "ben", "cat"] { band.join("{name} 4 phrases", travel_ms: 50) }
+
+  band.run_to_beat(8)
+  for (name, pitch) in [("ann", 60), ("ben", 62), ("cat", 64)] {
+    band.say(name, "on 0 {pitch} 90 8:0")
+  }
+
+  band.run_to_beat(10)
+  band.say("ben", "bye")
+  band.run_to_beat(12)
+  expect band.page("ann", "score 8").join("\n") == """
+    beat 8                12               16               20
+    E4   |.   .   .   .   |Cccccccccccccccc|cccccccccccccccc|cccccccccccccccc
+    D4   |.   .   .   .   |Bbbbbbbb.   .   |.   .   .   .   |.   .   .   .
+    C4   |Aaaaaaaaaaaaaaaa|aaaaaaaaaaaaaaaa|aaaaaaaaaaaaaaaa|aaaaaaaaaaaaaaaa
+    A ann, B ben, C cat, * together, ! too late
+    """
+}
