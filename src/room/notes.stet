@@ -1,15 +1,6 @@
 // Carries each note, and then its ending, from its player to the others.
 part of room
 
-// Whether the others all have delays for whatever that player may send now.
-spec fn Room.everyone_hears(self, from: PlayerId) -> Bool {
-  every id, listener in @players {
-    if id != from and listener.sync.estimate is not none {
-      listener.voices.get(from) is some(voice) and voice.plan.reaches(@horizon_beat())
-    }
-  }
-}
-
 // Since `before`, a note has been offered once to every other player whose clock is known.
 spec fn Room.has_offered(self, before: Room, from: PlayerId, note_id: NoteId, note: Note) -> Bool {
   offer = Offer { from, id: note_id, note, timeline: @timeline, now: @now }
