@@ -75,7 +75,15 @@ pub fn Player.record_pong(edit self, number: Int, reading: Reading, now: Instant
   @sync.record_pong(number, reading, now)
 }
 
-// These two are none until the player's clock is known. Till then they neither play nor hear.
+// Whether their clock is known. Till then they neither play nor hear.
+pub fn Player.is_synced(self) -> Bool {
+  // The room's code and its claims both call this, so a slip here could fool both.
+  claim result == (@sync.estimate is not none)
+
+  @sync.estimate is not none
+}
+
+// These two are none until the player is synced.
 pub fn Player.as_source(self, id: PlayerId) -> Source? {
   Source { id, name: @name, estimate: try @sync.estimate }
 }

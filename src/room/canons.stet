@@ -12,14 +12,14 @@ spec fn Room.only_adds_to_canons(self, before: Room) -> Bool {
 
 fn Room.arrange(edit self, id: PlayerId, number: CanonNumber, parts: Parts) fails Refusal {
   proved require @players.has(id)
-  claim (fails :not_synced) == (old @players[id].sync.estimate is none)
+  claim (fails :not_synced) == (not (old @players[id]).is_synced())
   claim @only_adds_to_canons(old self)
   claim every key, was in old @players { key == id or identical(@players[key], was) }
   claim if succeeds {
     @players[id].canon.number == number and @players[id].canon.parts == parts
   }
 
-  if @players[id].sync.estimate is none { fail :not_synced }
+  if not @players[id].is_synced() { fail :not_synced }
 
   // A phrase that has come within a second since the last tick still gets the old parts.
   @fix_canon(id)
@@ -28,7 +28,7 @@ fn Room.arrange(edit self, id: PlayerId, number: CanonNumber, parts: Parts) fail
 
 spec fn Room.has_fixed_canons(self) -> Bool {
   every _, player in @players {
-    player.sync.estimate is none or player.canon.reaches(@horizon_beat())
+    not player.is_synced() or player.canon.reaches(@horizon_beat())
   }
 }
 
@@ -40,7 +40,7 @@ fn Room.fix_canons(edit self) {
     invariant @only_adds_to_canons(old self)
     invariant every done in ids[..at] {
       @players.get(done) is some(player)
-        and (player.sync.estimate is none or player.canon.reaches(@horizon_beat()))
+        and (not player.is_synced() or player.canon.reaches(@horizon_beat()))
     }
 
     @fix_canon(id)
@@ -52,9 +52,7 @@ fn Room.fix_canon(edit self, id: PlayerId) {
   proved require @players.has(id)
   claim @only_adds_to_canons(old self)
   claim every key, was in old @players { key == id or identical(@players[key], was) }
-  claim if old @players[id].sync.estimate is not none {
-    @players[id].canon.reaches(@horizon_beat())
-  }
+  claim if (old @players[id]).is_synced() { @players[id].canon.reaches(@horizon_beat()) }
 
   claim before Player.fix_canon(listener, lags, timing) {
     listener.sync.estimate == timing.estimate
@@ -72,7 +70,7 @@ fn Room.fix_canon(edit self, id: PlayerId) {
 spec fn Room.has_lags(self, lags: Lags, listener: Timing) -> Bool {
   opaque
 
-  (every _, player in @players { player.sync.estimate is none or lags.has(player.name) })
+  (every _, player in @players { not player.is_synced() or lags.has(player.name) })
     and every name, lag in lags {
       any _, player in @players {
         player.name == name

@@ -56,7 +56,7 @@ fn Room.run(edit self, id: PlayerId, command: Command) fails Refusal {
   spec player = old @players[id]
 
   // Until their clock is known, a player can change neither the tempo nor what's played.
-  claim if player.sync.estimate is none {
+  claim if not player.is_synced() {
     @timeline == old @timeline and @note_count == old @note_count
   }
 
@@ -67,7 +67,7 @@ fn Room.run(edit self, id: PlayerId, command: Command) fails Refusal {
 
   // A held note's `off` ends it, unless it's stamped too far ahead.
   claim if command is :off(number, _, end)
-      and player.sync.estimate is not none
+      and player.is_synced()
       and player.keyboard.id_of(number) is some(note_id) {
     if succeeds {
       @has_ended(old self, note_id, end)

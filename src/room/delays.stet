@@ -9,7 +9,7 @@ fn Room.plan_delays(edit self) {
 // Whether the others all have delays for whatever that player may send now.
 spec fn Room.everyone_hears(self, from: PlayerId) -> Bool {
   every id, listener in @players {
-    if id != from and listener.sync.estimate is not none {
+    if id != from and listener.is_synced() {
       listener.voices.get(from) is some(voice) and voice.plan.reaches(@horizon_beat())
     }
   }
@@ -18,7 +18,7 @@ spec fn Room.everyone_hears(self, from: PlayerId) -> Bool {
 // Brings up to date the delays with which the others hear a player.
 fn Room.plan_delays_from(edit self, id: PlayerId) {
   proved require @players.has(id) and @has_fixed_canons()
-  claim old @players[id].sync.estimate is none or @everyone_hears(id)
+  claim not (old @players[id]).is_synced() or @everyone_hears(id)
   claim every key, before in old @players {
     @players.get(key) is some(after)
       and after.outbox == before.outbox
@@ -28,7 +28,7 @@ fn Room.plan_delays_from(edit self, id: PlayerId) {
 
   claim if old @players[id].sync.estimate is some(estimate) {
     every listener_id, listener in @players {
-      if listener_id != id and listener.sync.estimate is not none {
+      if listener_id != id and listener.is_synced() {
         listener.has_planned(old @players[listener_id], id, estimate, @timeline)
       }
     }
@@ -38,7 +38,7 @@ fn Room.plan_delays_from(edit self, id: PlayerId) {
   for listener_id, edit listener in @players {
     invariant every key, other in @players {
       (old @players).get(key) is some(before)
-        and if _rest.has(key) or key == id or before.sync.estimate is none {
+        and if _rest.has(key) or key == id or not before.is_synced() {
           identical(other, before)
         } else {
           other.has_planned(before, id, source.estimate, @timeline)

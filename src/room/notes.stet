@@ -7,10 +7,10 @@ spec fn Room.has_offered(self, before: Room, from: PlayerId, note_id: NoteId, no
   every id, was in before.players {
     @players.get(id) is some(listener)
       and if id != from {
-        if listener.sync.estimate is none {
-          listener.outbox == was.outbox
-        } else {
+        if listener.is_synced() {
           listener.was_offered(offer, was.outbox, was.tally_of(from))
+        } else {
+          listener.outbox == was.outbox
         }
       }
   }
@@ -20,7 +20,7 @@ spec fn Room.has_offered(self, before: Room, from: PlayerId, note_id: NoteId, no
 fn Room.start_note(edit self, id: PlayerId, number: NoteNumber, note: Note) fails Refusal {
   proved require @players.has(id)
   spec keyboard = old @players[id].keyboard
-  spec is_synced = old @players[id].sync.estimate is not none
+  spec is_synced = (old @players[id]).is_synced()
 
   // A note is refused only for the reasons in PROTOCOL.md.
   claim if keyboard.is_new(number) {
@@ -39,7 +39,7 @@ fn Room.start_note(edit self, id: PlayerId, number: NoteNumber, note: Note) fail
   }
 
   edit player = @players[id]
-  if player.sync.estimate is none { fail :not_synced }
+  if not player.is_synced() { fail :not_synced }
   if player.keyboard.is_stale(number) { fail :stale }
   if not player.keyboard.is_new(number) { return }
   if note.start > horizon(@timeline, @now) { fail :early }
@@ -91,10 +91,10 @@ fn Room.forward(edit self, id: PlayerId, number: NoteNumber, note_id: NoteId, no
     invariant every message in drops { message is :dropped(_, _) }
     invariant every key, other in @players {
       (old @players).get(key) is some(before)
-        and if _rest.has(key) or key == id or before.sync.estimate is none {
+        and if _rest.has(key) or key == id or not before.is_synced() {
           identical(other, before)
         } else {
-          other.sync.estimate is not none
+          other.is_synced()
             and have_same_plans(before.voices, other.voices)
             and other.was_offered(offer, before.outbox, before.tally_of(id))
         }

@@ -4,10 +4,10 @@ part of room
 // Schedules the change for the first of the player's phrase boundaries that breaks no promise.
 fn Room.change_tempo(edit self, id: PlayerId, tempo: Tempo) fails Refusal {
   proved require @players.has(id)
-  claim if old @players[id].sync.estimate is none {
-    fails :not_synced and identical(self, old self)
-  } else {
+  claim if (old @players[id]).is_synced() {
     never fails :not_synced
+  } else {
+    fails :not_synced and identical(self, old self)
   }
 
   // The change comes after every slot that's planned, and every note that's on its way.
@@ -20,7 +20,7 @@ fn Room.change_tempo(edit self, id: PlayerId, tempo: Tempo) fails Refusal {
   // If it's called off, each beat will begin as though it had never been asked for.
   claim @timeline == old @timeline or @timeline.without_change().goes_on_as(old @timeline)
 
-  if @players[id].sync.estimate is none { fail :not_synced }
+  if not @players[id].is_synced() { fail :not_synced }
   if @timeline.ends_in(tempo) { return }
   if @timeline.has_pending_change(@now) { fail :tempo_pending }
 
@@ -49,7 +49,7 @@ fn Room.change_tempo(edit self, id: PlayerId, tempo: Tempo) fails Refusal {
 fn Room.cancel(edit self, id: PlayerId, change: Change) fails Refusal {
   proved require @players.has(id)
   spec before = old @timeline
-  spec is_synced = old @players[id].sync.estimate is not none
+  spec is_synced = (old @players[id]).is_synced()
   spec is_repeat = old @players[id].last_cancel == change
   spec is_coming = old @now < before.pivot_time
     and change.beat == before.pivot
@@ -84,7 +84,7 @@ fn Room.cancel(edit self, id: PlayerId, change: Change) fails Refusal {
       and every _, voice in listener.voices { voice.plan.needed_pivot != before.pivot }
   }
 
-  if @players[id].sync.estimate is none { fail :not_synced }
+  if not @players[id].is_synced() { fail :not_synced }
   if not @timeline.is_coming(change, @now) {
     if @players[id].last_cancel == change { return }
     fail :no_change
