@@ -1,17 +1,9 @@
 // Calling off a tempo change.
-import ./rehearsal { Rehearsal }
-
-fn duo(phrasing: Str = "4 phrases", travel_ms: Int = 50) -> Rehearsal {
-  var band = Rehearsal()
-  for name in ["ann", "ben"] { band.join("{name} {phrasing}", travel_ms) }
-
-  band
-}
+import ./rehearsal { Rehearsal, duo }
 
 // It's beat 11, and the tempo will fall to 20 at beat 16.
 fn mistyped() -> Rehearsal {
-  var band = duo()
-  band.run_to_beat(9)
+  var band = duo(beat: 9)
   expect band.answer_to("ann", "tempo 20") == "ok"
   band.run_to_beat(11)
   expect band.latest("ben", "tempo") == "tempo 16 8000000 3000000"
@@ -72,8 +64,7 @@ test "a new change may follow a cancel at once, and a late repeat leaves it alon
 }
 
 test "a change that waits for a long canon can be called off, and a newcomer is told" {
-  var band = duo()
-  band.run_to_beat(5)
+  var band = duo(beat: 5)
   band.say("ann", "canon 1 eve 128")
   band.run_to_beat(9)
   expect band.answer_to("ben", "tempo 60") == "ok"
@@ -88,8 +79,7 @@ test "a change that waits for a long canon can be called off, and a newcomer is 
 }
 
 test "a cancel leaves the change before it as it was made" {
-  var band = duo()
-  band.run_to_beat(9)
+  var band = duo(beat: 9)
   expect band.answer_to("ann", "tempo 60") == "ok"
   band.run_until(9000)
   expect band.answer_to("ann", "tempo 240") == "ok"
@@ -135,8 +125,7 @@ test "a cancel is too late from exactly a second before the change, until it's m
 }
 
 test "a repeat is a new cancel if the same change is coming again" {
-  var band = duo()
-  band.run_to_beat(9)
+  var band = duo(beat: 9)
   for line in ["tempo 20", "cancel 16 3000000", "tempo 20"] {
     expect band.answer_to("ann", line) == "ok"
   }
@@ -188,8 +177,7 @@ test "a cancel outlasts its player and a request for the present tempo, but not 
 }
 
 test "a new change may follow a cancel at once, though a route has just got slower" {
-  var band = duo()
-  band.run_to_beat(9)
+  var band = duo(beat: 9)
   expect band.answer_to("ann", "tempo 60") == "ok"
   band.run_until(7800)
   band.disconnect("ben")
@@ -259,8 +247,7 @@ test "a cancel is too late once a delay has been fixed that only the slower temp
 }
 
 test "a cancel is too late once a delay has been lengthened for the faster tempo" {
-  var band = duo("4 beats", travel_ms: 100)
-  band.run_to_beat(9)
+  var band = duo("4 beats", travel_ms: 100, beat: 9)
   expect band.answer_to("ann", "tempo 400") == "ok"
   (ms, answer, delay) = each((5000, "ok", 1), (5010, "too_late", 2))
   band.run_until(ms)

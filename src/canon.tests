@@ -62,8 +62,7 @@ fn Rehearsal.delays_at(edit self, beat: Int) -> Text {
 fn quartet(anns_phrasing: Str = "4 phrases") -> Rehearsal {
   var band = Rehearsal()
   band.join("ann {anns_phrasing}", travel_ms: 50)
-  for name in ["ben", "cat", "dan"] { band.join("{name} 4 phrases", travel_ms: 50) }
-
+  band.join_all(["ben", "cat", "dan"], "4 phrases", travel_ms: 50)
   band.run_to_beat(9)
   band
 }

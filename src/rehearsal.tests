@@ -21,10 +21,32 @@ pub type Rehearsal {
 
 pub fn Rehearsal.new() -> Rehearsal { Rehearsal {} }
 
+// Ann and Ben joined at beat 0, and it's now `beat`.
+pub fn duo(phrasing: Str = "4 phrases", travel_ms: Int = 50, beat: Int = 0) -> Rehearsal {
+  var band = Rehearsal()
+  band.join_all(["ann", "ben"], phrasing, travel_ms)
+  band.run_to_beat(beat)
+  band
+}
+
+// Ann is near the relay, Ben is far from it, and Cat wants whole phrases. It's now beat 4.
+pub fn trio() -> Rehearsal {
+  var band = Rehearsal()
+  band.join("ann 4 beats", travel_ms: 10)
+  band.join("ben 3 beats", travel_ms: 400, offset: 100_000_000)
+  band.join("cat 8 phrases", travel_ms: 100)
+  band.run_to_beat(4)
+  band
+}
+
 // `who` is the rest of a join line.
 pub fn Rehearsal.join(edit self, who: Str, travel_ms: Int = 20, offset: Int = 0) {
   some(:join(name, phrasing)) = wire.parse("join {who}") else panic("a malformed join")
   @musicians[name] = Musician { id: @room.join(name, phrasing, @now), travel_ms, offset }
+}
+
+pub fn Rehearsal.join_all(edit self, names: [Str], phrasing: Str, travel_ms: Int) {
+  for name in names { @join("{name} {phrasing}", travel_ms) }
 }
 
 pub fn Rehearsal.disconnect(edit self, name: Str) { @musicians[name].is_connected = false }

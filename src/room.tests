@@ -1,5 +1,5 @@
 import random
-import ./rehearsal { Rehearsal }
+import ./rehearsal { Rehearsal, duo, trio }
 
 test "a player is told the beat by their own clock" {
   var band = Rehearsal()
@@ -44,16 +44,6 @@ test "a silent player is gone after five seconds, and the next one starts a new 
   band.join("ben 4 beats")
   band.run_until(6100)
   expect band.latest("ben", "beat") == "beat 2 6010000 500000"
-}
-
-// Ann is near the relay, Ben is far from it, and Cat wants whole phrases. It's now beat 4.
-fn trio() -> Rehearsal {
-  var band = Rehearsal()
-  band.join("ann 4 beats", travel_ms: 10)
-  band.join("ben 3 beats", travel_ms: 400, offset: 100_000_000)
-  band.join("cat 8 phrases", travel_ms: 100)
-  band.run_until(2000)
-  band
 }
 
 test "each pair has its own delay" {
@@ -137,17 +127,8 @@ test "a player neither plays nor hears until their clock is known" {
   expect band.lines("dan", "on") == []
 }
 
-// It's now beat 4, and the last pongs came at 1,790 ms.
-fn duo() -> Rehearsal {
-  var band = Rehearsal()
-  for name in ["ann", "ben"] { band.join("{name} 4 phrases") }
-
-  band.run_until(2000)
-  band
-}
-
 test "a caller who guesses at pings is sent no music, and is gone after five seconds" {
-  var band = duo()
+  var band = duo(travel_ms: 20, beat: 4)
   band.join("cat 4 phrases")
   band.disconnect("cat")
   for ms in 2100..=7000 by 100 {
@@ -170,9 +151,9 @@ fn take_pings(edit band: Rehearsal, name: Str) -> List<Int> {
 }
 
 test "a player who stops reading can't stay by counting on from their last ping" {
-  var band = duo()
+  var band = duo(travel_ms: 20, beat: 4)
   last = take_pings(edit band, "ann").last() else panic("no ping came")
-  band.disconnect("ann")
+  band.disconnect("ann")  // Her last pong came at 1,790 ms.
   for ms in 2090..=6790 by 100 {
     band.run_until(ms)
     for step in 1..=100 { band.say("ann", "pong {last + step} {band.now}") }
@@ -185,7 +166,7 @@ test "a player who stops reading can't stay by counting on from their last ping"
 }
 
 test "no ping can be answered from those of an earlier visit, or from another player's" (step: i8) {
-  var band = duo()
+  var band = duo(travel_ms: 20, beat: 4)
   var seen = take_pings(edit band, "ann")
   band.say("ann", "bye")
   band.join("ann 4 phrases")
@@ -308,8 +289,7 @@ test "no unacknowledged start or ending is left waiting, whatever becomes of the
   seed: u32,
   acknowledged: Percent,
 ) {
-  var band = Rehearsal(), rng = random.new(seed)
-  for name in ["ann", "ben"] { band.join("{name} 64 phrases", travel_ms: 10) }
+  var band = duo("64 phrases", travel_ms: 10), rng = random.new(seed)
 
   // When each note was last sent, by its id. No slot passes during the test.
   var waiting = Map<Text, Int>()
@@ -382,9 +362,7 @@ test "a note whose off never comes is ended after ten minutes" {
 }
 
 test "a listener who acknowledges nothing is removed before the backlog grows large" {
-  var band = Rehearsal()
-  band.join("ann 4 beats")
-  band.join("ben 4 beats")
+  var band = duo("4 beats", travel_ms: 20)
   for i in 0..=16_384 {
     band.run_until(2000 + i * 10)
     expect band.room.players.size == 2
@@ -574,7 +552,7 @@ test "a score costs 50 commands, which come back in a quarter of a second" {
 test "nothing that a caller says before their clock is known reaches the others" (
   steps: List<(Command, u8)>,
 ) {
-  var band = duo(), undisturbed = duo()
+  var band = duo(travel_ms: 20, beat: 4), undisturbed = duo(travel_ms: 20, beat: 4)
   stranger = band.room.join("x", Phrasing { length: 64, unit: :phrases }, band.now)
   for (command, pause_ms) in steps {
     if band.room.players.has(stranger) {
@@ -593,7 +571,7 @@ test "nothing that a caller says before their clock is known reaches the others"
 }
 
 test "any tempo is refused until the player's clock is known, even one that changes nothing" {
-  var band = duo()
+  var band = duo(travel_ms: 20, beat: 4)
   if each(false, true) { band.say("ann", "tempo 100") }
   band.join("cat 4 beats")
   line = "tempo {each(20, 100, 120)}"
@@ -636,10 +614,7 @@ test "a clock that leaps back can't put an ending before its start" {
 }
 
 test "when a clock jumps forward, the notes already sent keep their times, and no count shows it" {
-  var band = Rehearsal()
-  for name in ["ann", "ben"] { band.join("{name} 4 phrases", travel_ms: 50) }
-
-  band.run_to_beat(8)
+  var band = duo(beat: 8)
   band.say("ben", "on 1 60 90 8:0")
   band.set_offset("ann", 200_000)
   band.run_to_beat(10)
@@ -692,10 +667,7 @@ test "with `beats`, a small rise in lag drops every note for the rest of a long 
 }
 
 test "a new piece has the opening tempo, whatever the last one changed to" {
-  var band = Rehearsal()
-  for name in ["ann", "ben"] { band.join("{name} 4 phrases", travel_ms: 50) }
-
-  band.run_to_beat(9)
+  var band = duo(beat: 9)
   expect band.answer_to("ann", "tempo 60") == "ok"
   band.run_until(10_000)  // This is beat 18.
   expect band.latest("ann", "tempo") == "tempo 16 8000000 1000000"

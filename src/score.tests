@@ -1,4 +1,4 @@
-import ./rehearsal { Rehearsal }
+import ./rehearsal { Rehearsal, duo }
 import ./timeline { Tick }
 
 fn held(player: Name, pitch: Pitch, beat: Beat) -> Entry {
@@ -47,10 +47,8 @@ test "a short note shows on top of a longer one that's heard first" {
 const crowd = ["cat", "dan", "eve", "fay"]
 
 fn busy_room() -> Rehearsal {
-  var band = Rehearsal()
-  for name in ["ann", "ben"] { band.join("{name} 4 phrases", travel_ms: 50) }
-  for name in crowd { band.join("{name} 4 phrases", travel_ms: 50) }
-
+  var band = duo()
+  band.join_all(crowd, "4 phrases", travel_ms: 50)
   band
 }
 
@@ -237,9 +235,8 @@ test "a score has just the notes that are held or lately released, and owns up t
 }
 
 test "a player who leaves ends their own notes in the score, and nobody else's" {
-  var band = Rehearsal()
-  for name in ["ann", "ben", "cat"] { band.join("{name} 4 phrases", travel_ms: 50) }
-
+  var band = duo()
+  band.join("cat 4 phrases", travel_ms: 50)
   band.run_to_beat(8)
   for (name, pitch) in [("ann", 60), ("ben", 62), ("cat", 64)] {
     band.say(name, "on 0 {pitch} 90 8:0")
