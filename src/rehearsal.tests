@@ -74,6 +74,11 @@ pub fn Rehearsal.latest(edit self, name: Str, word: Str) -> Text? {
   found.pop()
 }
 
+// Removes the pings that have been sent to `name`, and returns their numbers.
+pub fn Rehearsal.pings(edit self, name: Str) -> List<Int> {
+  @lines(name, "ping").map(line => line.trim_prefix("ping ").to_int() else panic("no number"))
+}
+
 // Returns "ok", or the reason why the line was refused.
 pub fn Rehearsal.answer_to(edit self, name: Str, line: Str) -> Text {
   @say(name, line)

@@ -1,5 +1,5 @@
 // Calling off a tempo change.
-import ./rehearsal { Rehearsal, duo }
+import ../rehearsal { Rehearsal, duo }
 
 // It's beat 11, and the tempo will fall to 20 at beat 16.
 fn mistyped() -> Rehearsal {
