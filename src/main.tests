@@ -18,7 +18,7 @@ fn get_token(client: Str) -> Text {
   send(client, "hello".pad_end(64)).trim_prefix("token ").trim()
 }
 
-// Returns the client's token.
+// Returns the client's token. Nothing answers its pings, so a client that plays needs a Band.
 fn join(client: Str) -> Text {
   token = get_token(client)
   expect send(client, "{token} join {client} 4 beats").starts_with("ok join {client} 4 beats\n")
@@ -33,6 +33,60 @@ fn drain(client: Str) -> Text {
     if datagram.is_empty() { return all }
     all.add(datagram)
   }
+}
+
+// Several clients at once. Each answers the relay, and keeps the lines that it's sent.
+type Band { callers: Map<Text, Caller> = Map() }
+type Caller { token: Text, heard: List<Text> = [] }
+
+const time_to_sync = 1500ms
+
+// Returns a band of players who have joined, and whose clocks are known. It's about beat 4.
+fn Band.new(names: [Str], phrasing: Str = "4 phrases") -> Band {
+  var band = Band {}
+  for name in names {
+    band.hello(name)
+    band.say(name, "join {name} {phrasing}")
+  }
+
+  band.run_for(time_to_sync)
+  for name in names { expect band.lines(name, "beat") != [] }
+
+  band
+}
+
+fn Band.hello(edit self, name: Str) { @callers[name] = Caller { token: get_token(name) } }
+
+// Sends the text, unless it's empty, and reads what has arrived.
+fn Band.say(edit self, name: Str, text: Str) {
+  edit caller = @callers[name]
+  var unsent: Text = text
+  loop {
+    datagram = if unsent.is_empty() { "" } else { "{caller.token} {replace(edit unsent, "")}" }
+    reply = write_bytes(name, datagram, 1ms).bytes().utf8_lossy()
+    if reply.is_empty() { return }
+    for line in reply.lines() {
+      caller.heard.push(line)
+      match line.words().list() {
+        ["ping", ping] => unsent.add("pong {ping} {checkpoint().at * 1000}\n")
+        ["off", id, ..] => unsent.add("ack off {id} heard\n")
+        else => {}
+      }
+    }
+  }
+}
+
+fn Band.run_for(edit self, duration: Duration) {
+  end = checkpoint().at + duration.ms()
+  while checkpoint().at < end {
+    wait(50ms)
+    for name in @callers.keys() { @say(name, "") }
+  }
+}
+
+// Returns the lines that `name` has been sent that begin with `word`.
+fn Band.lines(self, name: Str, word: Str) -> List<Text> {
+  @callers[name].heard.filter(line => line.starts_with("{word} "))
 }
 
 test "a hello gets a token, in fewer bytes than it had" {
@@ -96,49 +150,37 @@ test "nonsense is refused, and nothing after a bye is read" {
   })
 }
 
-// Answers pings until the relay knows the client's clock, and returns the token.
-fn join_and_sync(client: Str) -> Text {
-  token = join(client)
-  var answer = ""
-  for _ in 0..20 {
-    reply = send(client, replace(edit answer, ""))
-    if reply.contains("\nbeat ") { return token }
-    if reply.words().list()[..] is ["ping", ping] {
-      answer = "{token} pong {ping} {checkpoint().at * 1000}"
-    }
-  }
-
-  panic("the relay never sent the beat")
-}
-
 test "nothing that a player is sent has another's token in it" {
   with_relay(() => {
-    hidden = join_and_sync("ann")
-    _ = send("ann", "{hidden} off 1 60 90 3:0 3:1")
-    var seen = send("eve", "{get_token("eve")} join ann 4 beats")
-    token = join_and_sync("eve")
-    _ = send("ann", "{hidden} on 2 60 90 5:0")
+    var band = Band(["ann"], "4 beats")
+    band.say("ann", "off 1 60 90 3:0 3:1")
+    band.hello("eve")
+    for name in ["ann", "eve"] { band.say("eve", "join {name} 4 beats") }
+
+    band.run_for(time_to_sync)
+    band.say("ann", "on 2 60 90 7:0")
     for line in ["join ann 4 beats", "score", "tempo 60", "sing", "bye", "bye"] {
-      seen.add(send("eve", "{token} {line}") + drain("eve"))
+      band.say("eve", line)
+      band.run_for(250ms)
     }
 
+    seen = band.callers["eve"].heard.join("\n")
     for sign in ["refused name_taken", "on 2 ann", "voice ann", "score 1", "gone ann"] {
       expect seen.contains(sign)
     }
 
-    expect not seen.contains(hidden)
+    expect not seen.contains(band.callers["ann"].token)
   })
 }
 
 test "a note that's held at a shutdown is ended before the bye" {
   with_relay(() => {
-    _ = join_and_sync("ann")
-    token = join_and_sync("ben")
-    _ = send("ben", "{token} on 1 60 90 5:320")
+    var band = Band(["ann", "ben"], "4 beats")
+    band.say("ben", "on 1 60 90 5:320")
     send_sigterm()
-    heard = drain("ann")
-    lines = heard.lines()
-    start = lines.first_where(line => line.starts_with("on ")) else panic("no note came")
+    band.run_for(100ms)
+    lines = band.callers["ann"].heard
+    start = band.lines("ann", "on").first() else panic("no note came")
     expect start.starts_with("on 1 ben 60 90 6:320 ")
     expect lines[lines.size - 3].starts_with("off {start.trim_prefix("on ")} 6:321 ")
     expect lines.last_items(2).join("\n") == "gone ben 1 0 0\nbye shutdown"
@@ -161,7 +203,7 @@ test "a relay that can't start says why, and leaves the first one playing" {
     ("--listen 127.0.0.1:8091 --tempo 401", 2, "--tempo must be 20 to 400"),
   )
   with_relay(() => {
-    var band = duo()
+    var band = Band(["ann", "ben"])
     second = run_command(options)
     expect second.exit_code == exit_code and second.stderr.contains(reason)
     band.say("ann", "on 1 60 90 4:0")
@@ -170,59 +212,9 @@ test "a relay that can't start says why, and leaves the first one playing" {
   })
 }
 
-// Several clients at once. Each answers the relay, and keeps the lines that it's sent.
-type Band { callers: Map<Text, Caller> = Map() }
-type Caller { token: Text, heard: List<Text> = [] }
-
-fn Band.hello(edit self, name: Str) { @callers[name] = Caller { token: get_token(name) } }
-
-// Sends the text, unless it's empty, and reads what has arrived.
-fn Band.say(edit self, name: Str, text: Str) {
-  edit caller = @callers[name]
-  var unsent: Text = text
-  loop {
-    datagram = if unsent.is_empty() { "" } else { "{caller.token} {replace(edit unsent, "")}" }
-    reply = write_bytes(name, datagram, 1ms).bytes().utf8_lossy()
-    if reply.is_empty() { return }
-    for line in reply.lines() {
-      caller.heard.push(line)
-      match line.words().list() {
-        ["ping", ping] => unsent.add("pong {ping} {checkpoint().at * 1000}\n")
-        ["off", id, ..] => unsent.add("ack off {id} heard\n")
-        else => {}
-      }
-    }
-  }
-}
-
-fn Band.run_for(edit self, duration: Duration) {
-  end = checkpoint().at + duration.ms()
-  while checkpoint().at < end {
-    wait(50ms)
-    for name in @callers.keys() { @say(name, "") }
-  }
-}
-
-// Returns the lines that `name` has been sent that begin with `word`.
-fn Band.lines(self, name: Str, word: Str) -> List<Text> {
-  @callers[name].heard.filter(line => line.starts_with("{word} "))
-}
-
-// Ann and Ben have joined, and their clocks are known. It's about beat 4.
-fn duo() -> Band {
-  var band = Band {}
-  for name in ["ann", "ben"] {
-    band.hello(name)
-    band.say(name, "join {name} 4 phrases")
-  }
-
-  band.run_for(1500ms)
-  band
-}
-
 test "a token begins a visit at 59 seconds, but at 61 its caller needs a new one" {
   with_relay(() => {
-    var band = duo()
+    var band = Band(["ann", "ben"])
     for name in ["cat", "dan"] { band.hello(name) }
 
     band.run_for(59s)
@@ -243,7 +235,7 @@ test "a token begins a visit at 59 seconds, but at 61 its caller needs a new one
 
 test "a visit keeps its old token, which can't begin another" {
   with_relay(() => {
-    var band = duo()
+    var band = Band(["ann", "ben"])
     band.run_for(2m)
     band.say("ann", "join ann 4 phrases\noff 1 60 90 244:0 244:480")
     band.run_for(100ms)
@@ -319,7 +311,7 @@ test "an old token doesn't disturb a later visit from its address" {
 
 test "a stranger can't join, change the tempo and leave" {
   with_relay(() => {
-    var band = duo()
+    var band = Band(["ann", "ben"])
     band.hello("x")
     band.say("x", "join x 64 phrases\ntempo 20\nbye")
     band.run_for(1s)
