@@ -133,4 +133,4 @@ These hold for every input. The ones about music begin at a parsed command and t
 - That a signal or a closed terminal starts the shutdown, and the exit status. test/stop.stet tries those on the built relay.
 - That a token is good only at its own address, that it carries the time when it was issued, which can't be altered, and that no other player is sent it.
 - That the parts work together. src/concert.tests plays whole concerts with tempo changes, cancels and canons, in which datagrams are lost, repeated and reordered, routes change, clocks drift and jump, and players join late and come back. It checks the rules from the lines that the relay sends, and compares those lines with a plain model's, in src/model.tests.
-- Load. test/load.stet runs the built relay with 16 players, each sending 200 notes a second. In test/canons.stet, each sends 200 canons of 15 parts a second, and in test/cancels.stet each spends that quota on asking for a tempo and calling it off.
+- Load. test/load_notes.stet runs the built relay with 16 players, each sending 200 notes a second. In test/load_canons.stet, each sends 200 canons of 15 parts a second, and in test/load_cancels.stet each spends that quota on asking for a tempo and calling it off.

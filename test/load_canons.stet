@@ -1,12 +1,9 @@
 // Runs the built relay at its fastest tempo, with a full room and the shortest phrases. Everyone
 // spends their whole quota on the largest canons, and then listens for a note from each part.
-import exec
 import net
-import settings
-import tasks
+import ./full_room { player_count }
 import /demo/client { Client, ticks_per_beat }
 
-const player_count = 16
 const canons_each = 600
 const canon_interval = 5ms
 const last_number = 1 << 53
@@ -51,14 +48,4 @@ fn play(port: net.Port, index: Int) {
   if heard != expected { panic("a part came at the wrong place") }
 }
 
-fn main() {
-  program = Env.get("PROGRAM") else panic("PROGRAM isn't set")
-  port = settings.port("PORT") else panic("PORT isn't set")
-  command = exec.any_program(program, ["--listen", "127.0.0.1:{port}", "--tempo", "400"])
-  :started(relay) = exec.start(command, exec.Start { output: :pipe, error: :inherit })
-    else panic("the relay didn't start")
-  if Exec.stream(relay, :output)?.next() is none { panic("the relay didn't start") }
-
-  _ = tasks.limit_waits(55s, () => tasks.map_index(player_count, index => play(port, index)))
-  if exec.stop(relay, :term, 10s) is not :exited(0) { panic("the relay didn't stop cleanly") }
-}
+fn main() { full_room.run(tempo: 400, play) }

@@ -1,17 +1,14 @@
 // Runs the built relay on real sockets, with a full room at its full quota. Then one player
 // disappears with as many notes held as they may, and at last the relay is told to stop.
-import exec
 import net
-import settings
-import tasks
+import ./full_room { player_count }
 import /demo/client { Client, stamp }
 
-const player_count = 16
 const notes_each = 1100  // In all, these are more than a score keeps.
 const note_interval = 5ms
 const held_count = 128
 
-// The ids of the notes that a player has been sent.
+// The ids of the notes that a player has been sent, and the numbers of their score's rows.
 type Heard { starts: Set<Text> = Set(), endings: Set<Text> = Set(), score_rows: Set<Text> = Set() }
 
 fn listen(edit player: Client, edit heard: Heard) {
@@ -29,7 +26,8 @@ fn listen(edit player: Client, edit heard: Heard) {
   }
 }
 
-fn play(port: net.Port, index: Int, downbeat: MonotonicTime) {
+fn play(port: net.Port, index: Int) {
+  downbeat = Clock.monotonic() + 3s  // By then, everyone's clock is known.
   var player = Client.join("127.0.0.1", port, "player-{index} 64 phrases"), heard = Heard {}
   for number in 0..notes_each {
     while Clock.monotonic() < downbeat + note_interval * number { listen(edit player, edit heard) }
@@ -65,18 +63,4 @@ fn play(port: net.Port, index: Int, downbeat: MonotonicTime) {
   }
 }
 
-fn main() {
-  program = Env.get("PROGRAM") else panic("PROGRAM isn't set")
-  port = settings.port("PORT") else panic("PORT isn't set")
-  command = exec.any_program(program, ["--listen", "127.0.0.1:{port}"])
-  :started(relay) = exec.start(command, exec.Start { output: :pipe, error: :inherit })
-    else panic("the relay didn't start")
-  if Exec.stream(relay, :output)?.next() is none { panic("the relay didn't start") }
-
-  downbeat = Clock.monotonic() + 3s
-  _ = tasks.limit_waits(
-    55s,
-    () => tasks.map_index(player_count, index => play(port, index, downbeat)),
-  )
-  if exec.stop(relay, :term, 10s) is not :exited(0) { panic("the relay didn't stop cleanly") }
-}
+fn main() { full_room.run(tempo: 120, play) }
