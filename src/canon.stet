@@ -2,7 +2,7 @@
 // stay while players come and go.
 import ./delay { Delay, Phrasing, max_delay }
 import ./lineup { Lags, Lineup, have_different_names }
-import ./timeline { Beat, Timeline, last_beat }
+import ./timeline { Beat, Change, Timeline, last_beat }
 import ./wire { CanonNumber, Name, Part, Parts, Refusal }
 
 // The last part may be this many beats late, before any lag.
@@ -15,10 +15,10 @@ pub type Canon {
   pub readonly phrasing: Phrasing,
   pub readonly number: CanonNumber? = none,
   pub readonly parts: Parts = [],
-  pub readonly begins: Beat = 0,         // `parts` apply to what's played from here on
-  pub readonly needed_pivot: Beat = 0,   // the latest tempo change that a delay depends on
-  next_phrase: Phrase = 0,               // the first that isn't fixed
-  lineups: Map<Phrase, Lineup> = Map(),  // for the fixed phrases that have parts
+  pub readonly begins: Beat = 0,               // `parts` apply to what's played from here on
+  pub readonly needed_change: Change? = none,  // the latest tempo change that a delay depends on
+  next_phrase: Phrase = 0,                     // the first that isn't fixed
+  lineups: Map<Phrase, Lineup> = Map(),        // for the fixed phrases that have parts
 }
   claim have_different_names(@parts)
   claim @next_phrase * @phrasing.length <= last_beat + 64
@@ -30,7 +30,7 @@ pub type Canon {
   }
 
   claim @begins % @phrasing.length == 0
-  claim every method except [extend] { @needed_pivot == old @needed_pivot }
+  claim every method except [extend] { @needed_change == old @needed_change }
 
 pub fn Canon.new(phrasing: Phrasing) -> Canon { Canon { phrasing } }
 
@@ -158,8 +158,8 @@ pub fn Canon.extend(edit self, through: Beat, lags: Lags, timeline: Timeline) {
   claim @next_phrase == max(old @next_phrase, through / @phrasing.length + 1)
 
   // Unless the canon needs the coming tempo change, the new delays are right without it too.
-  claim @needed_pivot == timeline.pivot or @needed_pivot == old @needed_pivot
-  claim if through < timeline.pivot and @needed_pivot != timeline.pivot {
+  claim @needed_change == timeline.latest_change() or @needed_change == old @needed_change
+  claim if through < timeline.change_beat and @needed_change != timeline.latest_change() {
     @adds_tightest(old self, lags, timeline.without_change())
   }
 
@@ -168,9 +168,9 @@ pub fn Canon.extend(edit self, through: Beat, lags: Lags, timeline: Timeline) {
     for phrase in @next_phrase..end {
       start = phrase * @phrasing.length
       lineup = Lineup(@parts, @phrasing, lags, timeline, start)
-      if start < timeline.pivot
+      if start < timeline.change_beat
           and lineup != Lineup(@parts, @phrasing, lags, timeline.without_change(), start) {
-        @needed_pivot = timeline.pivot
+        @needed_change = timeline.latest_change()
       }
 
       @lineups[phrase] = lineup

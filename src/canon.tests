@@ -34,11 +34,11 @@ test "a phrase is forgotten once its last part has been heard" {
 }
 
 test "a canon needs a tempo change only if a part would have come elsewhere without it" {
-  (name, needed_pivot) = each(("ben", 4), ("cat", 0))
+  (name, is_needed) = each(("ben", true), ("cat", false))
   var canon = Canon(fours), timeline = steady, lags = Lags()
   timeline.change_tempo(4, 400)
   lags[name] = 300_000  // Two of the faster beats, which Cat has anyway.
   canon.arrange("ann", 0, in_turn(["ben", "cat"]))
   canon.extend(0, lags, timeline)
-  expect canon.needed_pivot == needed_pivot
+  expect canon.needed_change == if is_needed { Change { beat: 4, length: 150_000 } } else { none }
 }

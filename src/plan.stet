@@ -2,17 +2,17 @@
 // shortly before the phrase begins, and stays whatever the lag does afterward.
 import ./canon { Canon }
 import ./delay { Delay, Lag, Phrasing, is_smallest, max_delay, smallest_delay }
-import ./timeline { Beat, Timeline, last_beat }
+import ./timeline { Beat, Change, Timeline, last_beat }
 import ./wire { Name }
 
 pub type Plan {
   pub readonly phrasing: Phrasing,
   first_phrase: Int,
-  delays: List<Delay> = [],             // for `first_phrase` and those that follow it
-  pub readonly needed_pivot: Beat = 0,  // the latest tempo change that a delay depends on
+  delays: List<Delay> = [],                    // for `first_phrase` and those that follow it
+  pub readonly needed_change: Change? = none,  // the latest tempo change that a delay depends on
 } where first_phrase >= 0
   claim (@first_phrase + @delays.size) * @phrasing.length <= last_beat + 64
-  claim every method except [extend, choose_delay] { @needed_pivot == old @needed_pivot }
+  claim every method except [extend, choose_delay] { @needed_change == old @needed_change }
 
 pub spec fn Plan.first_beat(self) -> Int { @first_phrase * @phrasing.length }
 
@@ -135,8 +135,8 @@ pub fn Plan.extend(
   claim @first_beat() == (old self).first_beat()
 
   // Unless the plan needs the coming tempo change, the new delays are right without it too.
-  claim @needed_pivot == timeline.pivot or @needed_pivot == old @needed_pivot
-  claim if through < timeline.pivot and @needed_pivot != timeline.pivot {
+  claim @needed_change == timeline.latest_change() or @needed_change == old @needed_change
+  claim if through < timeline.change_beat and @needed_change != timeline.latest_change() {
     @adds_smallest(old self, lag, timeline.without_change(), canon, name)
   }
 
@@ -153,9 +153,9 @@ fn Plan.choose_delay(edit self, lag: Lag, timeline: Timeline, start: Beat) -> De
   proved require start <= last_beat
 
   delay = smallest_delay(@phrasing, lag, timeline, start)
-  if start < timeline.pivot
+  if start < timeline.change_beat
       and delay != smallest_delay(@phrasing, lag, timeline.without_change(), start) {
-    @needed_pivot = timeline.pivot
+    @needed_change = timeline.latest_change()
   }
 
   delay

@@ -32,14 +32,16 @@ test "a phrase is forgotten once its echo has ended" {
 }
 
 test "a plan needs a tempo change only if a delay would have been different without it" {
-  (tempo, lag, picture, needed_pivot) = each(
-    (400, 150_000, "1111............", 0),
-    (400, 150_001, "2222............", 2),
-    (20, 2_000_000, "4444............", 0),
-    (20, 2_000_001, "4444............", 2),
+  (tempo, lag, picture, is_needed) = each(
+    (400, 150_000, "1111............", false),
+    (400, 150_001, "2222............", true),
+    (20, 2_000_000, "4444............", false),
+    (20, 2_000_001, "4444............", true),
   )
   var plan = Plan(fours, 0), timeline = steady
   timeline.change_tempo(2, tempo)
   plan.extend(0, lag, timeline, no_canon(), "ben")
-  expect plan.picture() == picture and plan.needed_pivot == needed_pivot
+  expect plan.picture() == picture
+  change = Change { beat: 2, length: 60_000_000 / tempo }
+  expect plan.needed_change == if is_needed { change } else { none }
 }

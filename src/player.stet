@@ -380,10 +380,10 @@ pub fn Player.promised_until(self) -> Beat {
 // Whether the coming tempo change has to be made for this player's sake. Without it, a note that
 // they've been sent would move, a fixed delay would be wrong, or they might lose the beat.
 pub fn Player.needs_change(self, timeline: Timeline, now: Instant) -> Bool {
-  @deliveries.latest_slot > Stamp { beat: timeline.pivot }
-    or @canon.needed_pivot == timeline.pivot
-    or @voices.any((_, voice) => voice.plan.needed_pivot == timeline.pivot)
-    or @sync.may_hear_after(timeline.pivot_time, now)
+  @deliveries.latest_slot > Stamp { beat: timeline.change_beat }
+    or @canon.needed_change == timeline.latest_change()
+    or @voices.any((_, voice) => voice.plan.needed_change == timeline.latest_change())
+    or @sync.may_hear_after(timeline.change_time, now)
 }
 
 pub fn Player.reason_to_remove(self, now: Instant) -> Farewell? {
@@ -409,7 +409,7 @@ pub fn Player.pulse(edit self, timeline: Timeline, canceled: Change?, now: Insta
   @outbox.push(:clock(timing.estimate))
   beat = timing.position().beat
   @outbox.push(:beat(timing.anchor(beat)))
-  if timeline.has_pending_change(now) { @outbox.push(:tempo(timing.anchor(timeline.pivot))) }
+  if timeline.has_pending_change(now) { @outbox.push(:tempo(timing.anchor(timeline.change_beat))) }
   if canceled is some(change) and beat < change.beat { @outbox.push(:canceled(change)) }
   if @canon.number is some(number) { @outbox.push(:canon(number, @canon.begins)) }
   for _, voice in @voices {

@@ -50,23 +50,23 @@ pub fn Stamp.next_tick(self) -> Stamp {
 // A tempo change, as players name it: its beat, and the length of the beats from there on.
 pub data Change { beat: Int, length: Micros }
 
-// The beats before `pivot` have one length, and the rest have another. The pivot is the latest
-// tempo change, which may be still to come. Older tempos are forgotten, since it's enough to know
-// of their beats that they have passed.
+// The beats before the latest tempo change have one length, and the rest have another. That change
+// may be still to come, and until there is one, the start of the piece stands in for it. Older
+// tempos are forgotten, since it's enough to know of their beats that they have passed.
 pub type Timeline {
-  pub readonly pivot: Beat,
-  pub readonly pivot_time: Micros,
+  pub readonly change_beat: Beat,
+  pub readonly change_time: Micros,
   pub readonly length_before: BeatLength,
   pub readonly length_after: BeatLength,
-  pub readonly previous_pivot: Beat = 0,  // where `length_before` began
+  pub readonly previous_change_beat: Beat = 0,  // where `length_before` began
 }
   // The beats outlast the clock, and their times fit in an Int.
-  claim @pivot * shortest_beat <= @pivot_time <= last_instant + @pivot * longest_beat
+  claim @change_beat * shortest_beat <= @change_time <= last_instant + @change_beat * longest_beat
   claim @exact_start(last_beat) >= last_beat * shortest_beat
 
   // That would still be so without the latest change.
-  claim @previous_pivot <= @pivot
-  claim @previous_pivot * shortest_beat <= @exact_start(@previous_pivot) <= last_instant
+  claim @previous_change_beat <= @change_beat
+  claim @previous_change_beat * shortest_beat <= @exact_start(@previous_change_beat) <= last_instant
 
 fn beat_length(tempo: Tempo) -> BeatLength { micros_per_minute / tempo }
 
@@ -75,23 +75,23 @@ pub fn Timeline.new(start: Instant, tempo: Tempo) -> Timeline {
   claim result.beat_at(start) == 0
 
   length = beat_length(tempo)
-  Timeline { pivot: 0, pivot_time: start, length_before: length, length_after: length }
+  Timeline { change_beat: 0, change_time: start, length_before: length, length_after: length }
 }
 
 pub fn Timeline.length_of(self, beat: Beat) -> Micros {
-  if beat < @pivot { @length_before } else { @length_after }
+  if beat < @change_beat { @length_before } else { @length_after }
 }
 
 pub spec fn Timeline.exact_start(self, beat: Int) -> Int {
-  if beat < @pivot {
-    @pivot_time - (@pivot - beat) * @length_before
+  if beat < @change_beat {
+    @change_time - (@change_beat - beat) * @length_before
   } else {
-    @pivot_time + (beat - @pivot) * @length_after
+    @change_time + (beat - @change_beat) * @length_after
   }
 }
 
 pub spec fn Timeline.exact_length(self, beat: Int) -> Int {
-  claim result == if beat < @pivot { @length_before } else { @length_after }
+  claim result == if beat < @change_beat { @length_before } else { @length_after }
 
   @exact_start(beat + 1) - @exact_start(beat)
 }
@@ -106,10 +106,10 @@ pub spec fn Timeline.beat_at(self, time: Int) -> Int {
 
   claim @exact_start(result) <= time < @exact_start(result + 1)
 
-  if time < @pivot_time {
-    @pivot + (time - @pivot_time).floor_div(@length_before)
+  if time < @change_time {
+    @change_beat + (time - @change_time).floor_div(@length_before)
   } else {
-    @pivot + (time - @pivot_time).floor_div(@length_after)
+    @change_beat + (time - @change_time).floor_div(@length_after)
   }
 }
 
@@ -117,7 +117,7 @@ pub fn Timeline.start_of(self, beat: Beat) -> Micros {
   claim result == @exact_start(beat)
   claim -(1 << 59) <= result <= 1 << 59
 
-  @pivot_time + (beat - @pivot) * @length_of(beat)
+  @change_time + (beat - @change_beat) * @length_of(beat)
 }
 
 pub fn Timeline.time_of(self, stamp: Stamp) -> Micros {
@@ -127,23 +127,29 @@ pub fn Timeline.time_of(self, stamp: Stamp) -> Micros {
   @start_of(stamp.beat) + stamp.tick * @length_of(stamp.beat) / ticks_per_beat
 }
 
-// Returns where the piece is at `time`, which mustn't be before the previous pivot.
+// Returns where the piece is at `time`, which mustn't be before the previous change.
 pub fn Timeline.stamp_at(self, time: Micros) -> Stamp {
   proved require 0 <= time < last_beat * shortest_beat and @beat_at(time) >= 0
   claim result.beat == @beat_at(time) and result.beat < last_beat
 
-  elapsed = time - @pivot_time
+  elapsed = time - @change_time
   length = if elapsed < 0 { @length_before } else { @length_after }
   Stamp {
-    beat: @pivot + elapsed.floor_div(length),
+    beat: @change_beat + elapsed.floor_div(length),
     tick: elapsed.floor_mod(length) * ticks_per_beat / length,
   }
 }
 
-pub fn Timeline.has_pending_change(self, now: Instant) -> Bool { now < @pivot_time }
+pub fn Timeline.latest_change(self) -> Change {
+  claim result.beat == @change_beat and result.length == @length_after
+
+  Change { beat: @change_beat, length: @length_after }
+}
+
+pub fn Timeline.has_pending_change(self, now: Instant) -> Bool { now < @change_time }
 
 pub fn Timeline.is_coming(self, change: Change, now: Instant) -> Bool {
-  @has_pending_change(now) and change == Change { beat: @pivot, length: @length_after }
+  @has_pending_change(now) and change == @latest_change()
 }
 
 pub fn Timeline.ends_in(self, tempo: Tempo) -> Bool { @length_after == beat_length(tempo) }
@@ -151,23 +157,23 @@ pub fn Timeline.ends_in(self, tempo: Tempo) -> Bool { @length_after == beat_leng
 // From `other`'s latest change on, each beat begins when it does there.
 pub spec fn Timeline.goes_on_as(self, other: Timeline) -> Bool {
   every beat: Int {
-    beat < other.pivot or @exact_start(beat) == other.exact_start(beat)
+    beat < other.change_beat or @exact_start(beat) == other.exact_start(beat)
   }
 }
 
 pub fn Timeline.change_tempo(edit self, from: Beat, tempo: Tempo) {
-  require from >= @pivot
-  proved require @pivot_time <= last_instant
+  require from >= @change_beat
+  proved require @change_time <= last_instant
 
   // Nothing up to the change is moved, and each beat after it has the new tempo.
   claim every stamp: Stamp {
-    if old @pivot <= stamp.beat and stamp <= Stamp { beat: from } {
+    if old @change_beat <= stamp.beat and stamp <= Stamp { beat: from } {
       @time_of(stamp) == (old self).time_of(stamp)
     }
   }
 
   claim every time: Instant {
-    if old @pivot_time <= time and (old self).beat_at(time) < from {
+    if old @change_time <= time and (old self).beat_at(time) < from {
       @beat_at(time) == (old self).beat_at(time)
     }
   }
@@ -178,11 +184,11 @@ pub fn Timeline.change_tempo(edit self, from: Beat, tempo: Tempo) {
   claim @without_change().goes_on_as(old self)
 
   self = Timeline {
-    pivot: from,
-    pivot_time: @start_of(from),
+    change_beat: from,
+    change_time: @start_of(from),
     length_before: @length_after,
     length_after: beat_length(tempo),
-    previous_pivot: @pivot,
+    previous_change_beat: @change_beat,
   }
 }
 
@@ -194,18 +200,18 @@ pub spec fn Timeline.has_same_time(self, other: Timeline, stamp: Stamp) -> Bool 
 pub fn Timeline.without_change(self) -> Timeline {
   // Nothing up to the change is moved.
   claim every stamp: Stamp {
-    if stamp <= Stamp { beat: @pivot } { result.has_same_time(self, stamp) }
+    if stamp <= Stamp { beat: @change_beat } { result.has_same_time(self, stamp) }
   }
 
   claim every time: Instant {
-    time >= @pivot_time or result.beat_at(time) == @beat_at(time)
+    time >= @change_time or result.beat_at(time) == @beat_at(time)
   }
 
   Timeline {
-    pivot: @previous_pivot,
-    pivot_time: @start_of(@previous_pivot),
+    change_beat: @previous_change_beat,
+    change_time: @start_of(@previous_change_beat),
     length_before: @length_before,
     length_after: @length_before,
-    previous_pivot: @previous_pivot,
+    previous_change_beat: @previous_change_beat,
   }
 }

@@ -11,9 +11,9 @@ expect slowing().time_of(Stamp { beat: 8, tick: 480 }) == 5_500_000
 expect slowing().stamp_at(4_999_999) == Stamp { beat: 7, tick: 959 }
 expect slowing().stamp_at(6_250_000) == Stamp { beat: 9, tick: 240 }
 
-test "a time falls within its stamp's tick" (first: Tempo, second: Tempo, pivot: u8, time: u32) {
+test "a time falls within its stamp's tick" (first: Tempo, second: Tempo, from: u8, time: u32) {
   var timeline = Timeline(0, first)
-  timeline.change_tempo(pivot, second)
+  timeline.change_tempo(from, second)
   stamp = timeline.stamp_at(time)
   tick_length = timeline.length_of(stamp.beat).ceil_div(960)
   expect 0 <= time - timeline.time_of(stamp) <= tick_length

@@ -12,8 +12,8 @@ fn Room.change_tempo(edit self, id: PlayerId, tempo: Tempo) fails Refusal {
 
   // The change comes after every slot that's planned, and every note that's on its way.
   claim @timeline == old @timeline
-    or every _, player in @players { player.has_no_promise_from(@timeline.pivot) }
-  claim every beat in old @timeline.pivot..=@timeline.pivot {
+    or every _, player in @players { player.has_no_promise_from(@timeline.change_beat) }
+  claim every beat in old @timeline.change_beat..=@timeline.change_beat {
     @timeline.exact_start(beat) == (old @timeline).exact_start(beat)
   }
 
@@ -27,7 +27,7 @@ fn Room.change_tempo(edit self, id: PlayerId, tempo: Tempo) fails Refusal {
   // A change forgets the tempo before the last one. Notes that were played in it may still be on
   // their way, and a newcomer's delay has to cover them. After a cancel, it's already forgotten.
   if @canceled is none
-      and @players.any((_, player) => player.may_be_behind(@timeline.pivot_time, @now)) {
+      and @players.any((_, player) => player.may_be_behind(@timeline.change_time, @now)) {
     fail :tempo_pending
   }
 
@@ -51,10 +51,10 @@ fn Room.cancel(edit self, id: PlayerId, change: Change) fails Refusal {
   spec before = old @timeline
   spec is_synced = (old @players[id]).is_synced()
   spec is_repeat = old @players[id].last_cancel == change
-  spec is_coming = old @now < before.pivot_time
-    and change.beat == before.pivot
+  spec is_coming = old @now < before.change_time
+    and change.beat == before.change_beat
     and change.length == before.length_after
-  spec is_too_late = before.pivot_time - old @now <= 1_000_000
+  spec is_too_late = before.change_time - old @now <= 1_000_000
     or any _, player in old @players { player.needs_change(before, old @now) }
 
   claim (fails :not_synced) == not is_synced
@@ -80,8 +80,8 @@ fn Room.cancel(edit self, id: PlayerId, change: Change) fails Refusal {
 
   // No change is called off that a fixed delay depends on.
   claim @timeline == before or every _, listener in old @players {
-    listener.canon.needed_pivot != before.pivot
-      and every _, voice in listener.voices { voice.plan.needed_pivot != before.pivot }
+    listener.canon.needed_change != change
+      and every _, voice in listener.voices { voice.plan.needed_change != change }
   }
 
   if not @players[id].is_synced() { fail :not_synced }
@@ -90,7 +90,7 @@ fn Room.cancel(edit self, id: PlayerId, change: Change) fails Refusal {
     fail :no_change
   }
 
-  if horizon(@timeline, @now).beat >= @timeline.pivot { fail :too_late }
+  if horizon(@timeline, @now).beat >= @timeline.change_beat { fail :too_late }
   if @players.any((_, player) => player.needs_change(@timeline, @now)) { fail :too_late }
   @timeline = @timeline.without_change()
   @canceled = change
