@@ -19,7 +19,7 @@ import ./sync
 pub type Room {
   opening_tempo: Tempo,
   timeline: Timeline,
-  canceled: Change? = none,  // the latest tempo change, if it was called off
+  canceled: Change? = none,  // the change that `canceled` lines announce
   now: Instant = 0,
   players: Map<PlayerId, Player> = Map(),
   pub readonly visit_count: Int = 0,

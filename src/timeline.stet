@@ -59,6 +59,9 @@ pub type Timeline {
   pub readonly length_before: BeatLength,
   pub readonly length_after: BeatLength,
   pub readonly previous_change_beat: Beat = 0,  // where `length_before` began
+
+  // A cancel makes the previous change the latest again, but can't bring back the tempo before it.
+  pub readonly has_forgotten_tempo_before: Bool = false,
 }
   // The beats outlast the clock, and their times fit in an Int.
   claim @change_beat * shortest_beat <= @change_time <= last_instant + @change_beat * longest_beat
@@ -213,5 +216,6 @@ pub fn Timeline.without_change(self) -> Timeline {
     length_before: @length_before,
     length_after: @length_before,
     previous_change_beat: @previous_change_beat,
+    has_forgotten_tempo_before: true,
   }
 }

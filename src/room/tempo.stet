@@ -23,14 +23,7 @@ fn Room.change_tempo(edit self, id: PlayerId, tempo: Tempo) fails Refusal {
   if not @players[id].is_synced() { fail :not_synced }
   if @timeline.ends_in(tempo) { return }
   if @timeline.has_pending_change(@now) { fail :tempo_pending }
-
-  // A change forgets the tempo before the last one. Notes that were played in it may still be on
-  // their way, and a newcomer's delay has to cover them. After a cancel, it's already forgotten.
-  if @canceled is none
-      and @players.any((_, player) => player.may_be_behind(@timeline.change_time, @now)) {
-    fail :tempo_pending
-  }
-
+  if @needs_tempo_before() { fail :tempo_pending }
   var earliest = horizon(@timeline, @now).beat + 1
   for _, player in @players {
     invariant @beat() < earliest <= last_slot + 64
@@ -43,6 +36,13 @@ fn Room.change_tempo(edit self, id: PlayerId, tempo: Tempo) fails Refusal {
 
   @timeline.change_tempo(earliest.round_up(@players[id].phrasing.length), tempo)
   @canceled = none
+}
+
+// A new change forgets the tempo before the latest one. Returns whether that's still remembered,
+// and notes that were played in it may be on their way. A newcomer's delay has to cover those.
+fn Room.needs_tempo_before(self) -> Bool {
+  not @timeline.has_forgotten_tempo_before
+    and @players.any((_, player) => player.may_be_behind(@timeline.change_time, @now))
 }
 
 // Calls off the coming tempo change, unless that would break a promise.

@@ -80,6 +80,22 @@ test "a tempo isn't forgotten while a newcomer may still be sent notes that were
   expect band.latest("ben", "ok") == "ok tempo 90"
 }
 
+test "a first tempo change waits until the piece is as old as the worst travel time" {
+  var band = Rehearsal()
+  band.join("ann 4 phrases")
+  band.disconnect("ann")
+  band.run_until(1000)
+
+  // By these readings, her first ping took 1.1 seconds to reach her.
+  readings = [1_100_000, 625_000, 750_000, 875_000]
+  for at, ping in band.pings("ann") { band.say("ann", "pong {ping} {readings[at]}") }
+
+  band.run_until(1090)
+  expect band.answer_to("ann", "tempo 60") == "tempo_pending"
+  band.run_until(1100)
+  expect band.answer_to("ann", "tempo 60") == "ok"
+}
+
 test "a newcomer is sent a note from before the tempo fell, whose slot is still to come" {
   var band = about_to_slow()
   band.join("ann 1 beats", travel_ms: 10)
