@@ -1,7 +1,7 @@
 // Fetches consecutive pages of a player's score, one at a time, though datagrams are lost, repeated
 // and reordered.
 
-const page_beats = 16
+pub const page_beats = 16
 
 // A `score` costs a quarter of a second's quota, so asking much more often would hold up notes.
 const request_interval = 500ms
