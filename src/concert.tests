@@ -8,7 +8,9 @@ import ./room { Room }
 import ./wire { Message }
 
 const step = 10_000
-const memory = 20_000_000  // 32 pongs take less than this, even in bad weather
+
+// The relay goes by the last 32 pongs, which take fewer microseconds than this even in bad weather.
+const settling_time = 20_000_000
 
 // Jitter is in microseconds. As many datagrams are repeated as are lost.
 // In a storm, routes change their travel times and clocks jump.
@@ -71,7 +73,7 @@ type Concert {
 
 // Jitter can make an offset wrong by half of itself, and drift by as much as the clock has gained
 // since the ping. Without them, every promise is exact.
-fn Weather.offset_error(self) -> Int { @jitter / 2 + memory * @drift_ppm / 1_000_000 }
+fn Weather.offset_error(self) -> Int { @jitter / 2 + settling_time * @drift_ppm / 1_000_000 }
 
 fn Client.offset(self, now: Int) -> Int { @first_offset + now * @drift_ppm / 1_000_000 }
 
@@ -224,7 +226,7 @@ fn Concert.unsettle(edit self, index: Int) {
     else => return
   }
 
-  client.settled_at = @now + memory
+  client.settled_at = @now + settling_time
 }
 
 fn Concert.client_receives(edit self, index: Int, line: Str) {

@@ -77,7 +77,7 @@ pub spec fn Plan.adds_smallest(
 }
 
 // The plan is no further on than the canon, and has its delay wherever `name` has a part.
-pub spec fn Plan.follows(self, canon: Canon, name: Name) -> Bool {
+pub spec fn Plan.agrees_with(self, canon: Canon, name: Name) -> Bool {
   opaque
 
   every beat: Beat {
@@ -87,11 +87,11 @@ pub spec fn Plan.follows(self, canon: Canon, name: Name) -> Bool {
   }
 }
 
-pub proof fn still_follows(plan: Plan, name: Name, before: Canon, after: Canon, now: Int) {
-  require plan.follows(before, name), after.keeps(before, now)
+pub proof fn still_agrees(plan: Plan, name: Name, before: Canon, after: Canon, now: Int) {
+  require plan.agrees_with(before, name), after.keeps(before, now)
 
-  about plan.follows(before, name), after.keeps(before, now)
-  claim plan.follows(after, name)
+  about plan.agrees_with(before, name), after.keeps(before, now)
+  claim plan.agrees_with(after, name)
 }
 
 // No beat lacks a delay, from the plan's start to `last`.
@@ -122,8 +122,10 @@ pub fn Plan.extend(
   name: Name,
 ) {
   proved require through <= last_beat
-  proved require canon.phrasing == @phrasing and canon.reaches(through) and @follows(canon, name)
-  claim @follows(canon, name)
+  proved require canon.phrasing == @phrasing
+    and canon.reaches(through)
+    and @agrees_with(canon, name)
+  claim @agrees_with(canon, name)
 
   // A delay that was already fixed stays, and a new one is a part's, or the smallest for its
   // phrase.

@@ -9,7 +9,7 @@ import ./score { Entry, Score }
 import ./sync { Estimate, Reading, Sync }
 import ./timeline { Beat, Change, Instant, Micros, Stamp, Timeline, last_beat }
 import ./timing { Timing, horizon }
-import ./voice { Voice, memory }
+import ./voice { Voice, beats_kept }
 import ./wire {
   CanonNumber, Command, Echo, Farewell, Message, Name, Note, NoteId, Outcome, Parts, Tally,
 }
@@ -44,10 +44,10 @@ pub type Player {
 
   // Whoever has a part's name is heard with that part's delays, whenever they came.
   claim @canon.phrasing == @phrasing
-  claim every _, voice in @voices { voice.plan.follows(@canon, voice.name) }
+  claim every _, voice in @voices { voice.plan.agrees_with(@canon, voice.name) }
 
   claim every method except [arrange, fix_canon] { identical(@canon, old @canon) }
-  claim every method except [follow, part_with] { have_same_plans(old @voices, @voices) }
+  claim every method except [plan_delays_from, part_with] { have_same_plans(old @voices, @voices) }
   claim every method except [hear] { @deliveries.is_part_of(old @deliveries) }
 
   // A note is remembered until the listener acknowledges its ending.
@@ -152,12 +152,12 @@ pub fn Player.fix_canon(edit self, lags: Lags, timing: Timing) {
   claim @canon.keeps(old @canon, timing.beat()) and @canon.reaches(timing.horizon_beat())
   claim @canon.adds_tightest(old @canon, lags, timing.timeline)
 
-  @canon.forget_heard(max(timing.position().beat - memory, 0))
+  @canon.forget_heard(max(timing.position().beat - beats_kept, 0))
   @canon.extend(horizon(timing.timeline, timing.now).beat, lags, timing.timeline)
 }
 
 // Brings the lag and the delays from `source` up to date.
-pub fn Player.follow(edit self, source: Source, timing: Timing) {
+pub fn Player.plan_delays_from(edit self, source: Source, timing: Timing) {
   proved require @sync.estimate == timing.estimate and @plans_begin_by(timing.beat())
   proved require @canon.reaches(timing.horizon_beat())
   claim @voices.has(source.id) and @plans_begin_by(timing.beat())
@@ -176,7 +176,7 @@ pub fn Player.follow(edit self, source: Source, timing: Timing) {
     @voices[source.id] = Voice(source.name, @phrasing, lag, @canon, timing)
   }
 
-  @voices[source.id].follow(lag, @canon, timing)
+  @voices[source.id].plan_ahead(lag, @canon, timing)
 }
 
 pub spec fn Player.tally_of(self, from: PlayerId) -> Tally {
@@ -247,12 +247,12 @@ pub fn Player.hear(edit self, from: PlayerId, id: NoteId, note: Note, timing: Ti
   slot = voice.admit(note.start, timing) else {
     // A note from before the plan begins has no slot, so its mark is only a guess.
     delay = voice.plan.delay_at(note.start.beat) else voice.delay
-    @score.add(id, Entry { player: voice.name, note, delay, is_late: true })
+    @score.add_and_forget(id, Entry { player: voice.name, note, delay, is_late: true })
     return false
   }
 
   delay = slot.beat - note.start.beat
-  @score.add(id, Entry { player: voice.name, note, delay })
+  @score.add_and_forget(id, Entry { player: voice.name, note, delay })
   echo = Echo {
     id,
     player: voice.name,
@@ -269,7 +269,7 @@ pub fn Player.hear(edit self, from: PlayerId, id: NoteId, note: Note, timing: Ti
 pub fn Player.hear_own(edit self, id: NoteId, note: Note) {
   proved require id >= 0
 
-  @score.add(id, Entry { player: @name, note })
+  @score.add_and_forget(id, Entry { player: @name, note })
 }
 
 // If the note had no ending in `before`, it now has one for that release, which has been sent.

@@ -11,7 +11,7 @@ const label_width = 5
 const pitch_names = ["C", "C#", "D", "D#", "E", "F", "F#", "G", "G#", "A", "A#", "B"]
 
 // A note is forgotten once this many more have been played since its release.
-const memory = 16_384
+const notes_until_forgotten = 16_384
 const warning = "some notes may be missing"
 
 // `latest` is the last note that had been played by then.
@@ -46,8 +46,9 @@ pub type Score {
 
 pub fn Score.new() -> Score { Score {} }
 
-// A score is given every note from its first on, so the ids have no gaps.
-pub fn Score.add(edit self, id: NoteId, take entry: Entry) {
+// Adds a note, and forgets those that were released `notes_until_forgotten` or more notes ago. A
+// score is given every note from its first on, so the ids have no gaps.
+pub fn Score.add_and_forget(edit self, id: NoteId, take entry: Entry) {
   proved require id >= 0 and entry.release is none
   claim @entries.has(id)
 
@@ -55,7 +56,7 @@ pub fn Score.add(edit self, id: NoteId, take entry: Entry) {
   while @released.first() is some(oldest)
       and @entries.get(oldest) is some(old_entry)
       and old_entry.release is some(release)
-      and release.latest <= id - memory {
+      and release.latest <= id - notes_until_forgotten {
     @whole_from = max(@whole_from, old_entry.last_beat_drawn() + 1)
     @entries.swap_remove(oldest)
     @released.pop_front()

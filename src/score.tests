@@ -6,12 +6,12 @@ fn held(player: Name, pitch: Pitch, beat: Beat) -> Entry {
 
 test "a page shows notes that began before it, unisons, and players with the same initial" {
   var score = Score()
-  score.add(1, held("ann", 0, 0))
-  score.add(2, held("ann", 127, 4))
-  score.add(3, Entry { ..held("al", 127, 2), delay: 2 })
-  score.add(4, held("al", 60, 1))
-  score.add(5, Entry { ..held("al", 61, 1), is_late: true })
-  score.add(6, held("al", 62, 18))
+  score.add_and_forget(1, held("ann", 0, 0))
+  score.add_and_forget(2, held("ann", 127, 4))
+  score.add_and_forget(3, Entry { ..held("al", 127, 2), delay: 2 })
+  score.add_and_forget(4, held("al", 60, 1))
+  score.add_and_forget(5, Entry { ..held("al", 61, 1), is_late: true })
+  score.add_and_forget(6, held("al", 62, 18))
   for (id, beat) in [(2, 5), (3, 4), (4, 2)] { score.end(id, Stamp { beat }) }
 
   expect score.draw(2, 8).join("\n") == """
@@ -25,7 +25,7 @@ test "a page shows notes that began before it, unisons, and players with the sam
 test "only the latest released notes are kept, and the key stays short however many have played" {
   var score = Score()
   for id in 1..=20_000 {
-    score.add(id, held("player-{id % 100}", 60, 0))
+    score.add_and_forget(id, held("player-{id % 100}", 60, 0))
     score.end(id, Stamp { beat: 1 })
   }
 
@@ -36,8 +36,8 @@ test "only the latest released notes are kept, and the key stays short however m
 
 test "a short note shows on top of a longer one that's heard first" {
   var score = Score()
-  score.add(1, held("ann", 60, 2))
-  score.add(2, Entry { ..held("ben", 60, 0), delay: 1 })
+  score.add_and_forget(1, held("ann", 60, 2))
+  score.add_and_forget(2, Entry { ..held("ben", 60, 0), delay: 1 })
   for id in 1..=2 { score.end(id, Stamp { beat: 3 }) }
 
   expect score.draw(0, 4)[1].starts_with("C4   |.   BbbbAaaabbbb|")
@@ -61,7 +61,7 @@ type Step =
 type Steps = List<Step> where it.size <= 16
 
 fn Twins.add(edit self, entry: Entry) -> NoteId {
-  @score.add(@notes.size, entry)
+  @score.add_and_forget(@notes.size, entry)
   @notes.push(entry)
   @notes.size - 1
 }

@@ -10,7 +10,7 @@ import ./wire { Name, Tally }
 
 // A delay is kept for this many beats after its last slot, so that the score can show which slot a
 // late note missed.
-pub const memory = max_travel / shortest_beat
+pub const beats_kept = max_travel / shortest_beat
 
 pub type Voice {
   pub readonly name: Name,
@@ -28,7 +28,7 @@ pub fn Voice.new(name: Name, phrasing: Phrasing, lag: Lag, canon: Canon, timing:
   claim result.plan.phrasing == phrasing
     and result.plan.first_beat() <= max(timing.beat() - longest_delay(phrasing, lag), 0)
   claim every beat: Beat { result.plan.delay_at(beat) is none }
-  claim result.name == name and result.plan.follows(canon, name)
+  claim result.name == name and result.plan.agrees_with(canon, name)
   claim every beat: Beat {
     beat >= result.plan.first_beat() or canon.delay_at(name, beat) is none
   }
@@ -43,11 +43,11 @@ pub fn Voice.new(name: Name, phrasing: Phrasing, lag: Lag, canon: Canon, timing:
 }
 
 // Keeps the plan ahead of the music.
-pub fn Voice.follow(edit self, lag: Lag, canon: Canon, timing: Timing) {
-  proved require @plan.first_beat() <= timing.beat() and @plan.follows(canon, @name)
+pub fn Voice.plan_ahead(edit self, lag: Lag, canon: Canon, timing: Timing) {
+  proved require @plan.first_beat() <= timing.beat() and @plan.agrees_with(canon, @name)
   proved require canon.phrasing == @plan.phrasing and canon.reaches(timing.horizon_beat())
   claim @plan.phrasing == old @plan.phrasing and @plan.first_beat() <= timing.beat()
-  claim @plan.keeps(old @plan, timing.beat()) and @plan.follows(canon, @name)
+  claim @plan.keeps(old @plan, timing.beat()) and @plan.agrees_with(canon, @name)
   claim @plan.adds_smallest(old @plan, lag, timing.timeline, canon, @name)
   claim @plan.reaches(timing.horizon_beat())
 
@@ -56,7 +56,7 @@ pub fn Voice.follow(edit self, lag: Lag, canon: Canon, timing: Timing) {
 
   beat = timing.position().beat
   @plan.extend(horizon(timing.timeline, timing.now).beat, lag, timing.timeline, canon, @name)
-  @plan.forget_heard(max(beat - memory, 0))
+  @plan.forget_heard(max(beat - beats_kept, 0))
   @lag = lag
   @delay = @plan.delay_at(beat) else panic("the plan reaches from now to the horizon")
 }

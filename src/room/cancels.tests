@@ -11,8 +11,8 @@ fn mistyped() -> Rehearsal {
   band
 }
 
-// Returns the last `beat` line that `name` is sent by a quarter of a second after `ms`.
-fn Rehearsal.beat_at(edit self, name: Str, ms: Int) -> Text? {
+// Runs the room to a quarter of a second after `ms`, and returns the player's last `beat` line.
+fn Rehearsal.run_for_beat_line(edit self, name: Str, ms: Int) -> Text? {
   @run_until(ms + 250)
   @latest(name, "beat")
 }
@@ -30,7 +30,7 @@ test "everyone is told of a cancel until its beat, and the tempo goes on" {
   }
 
   for name in ["ann", "ben"] {
-    expect band.beat_at(name, 10_000) == "beat 20 10000000 500000"
+    expect band.run_for_beat_line(name, 10_000) == "beat 20 10000000 500000"
     expect band.lines(name, "canceled") == [] and band.lines(name, "tempo") == []
   }
 }
@@ -55,7 +55,7 @@ test "a new change may follow a cancel at once, and a late repeat leaves it alon
   expect band.answer_to("ann", "cancel 16 3000000") == "ok"
   expect band.answer_to("ben", "cancel 16 3000000") == "no_change"
   for name in ["ann", "ben"] {
-    expect band.beat_at(name, 10_000) == "beat 20 10000000 300000"
+    expect band.run_for_beat_line(name, 10_000) == "beat 20 10000000 300000"
     expect band.lines(name, "canceled") == []
   }
 
@@ -87,7 +87,7 @@ test "a cancel leaves the change before it as it was made" {
   expect band.latest("ann", "tempo") == "tempo 24 16000000 250000"
   expect band.answer_to("ann", "cancel 24 250000") == "ok"
   expect band.answer_to("ann", "cancel 16 1000000") == "no_change"
-  expect band.beat_at("ben", 20_000) == "beat 28 20000000 1000000"
+  expect band.run_for_beat_line("ben", 20_000) == "beat 28 20000000 1000000"
 }
 
 test "a refused cancel leaves the change to be made" {
@@ -107,7 +107,7 @@ test "a refused cancel leaves the change to be made" {
   expect band.answer_to("ann", "cancel 16 3000000") == "too_late"
   band.run_until(11_000)
   expect band.answer_to("ann", "cancel 16 3000000") == "no_change"
-  expect band.beat_at("ann", 11_000) == "beat 17 11000000 3000000"
+  expect band.run_for_beat_line("ann", 11_000) == "beat 17 11000000 3000000"
   expect band.lines("ann", "canceled") == []
 }
 
@@ -133,7 +133,7 @@ test "a repeat is a new cancel if the same change is coming again" {
   (beat, answer, length) = each((11, "ok", 500_000), (15, "too_late", 3_000_000))
   band.run_to_beat(beat)
   expect band.answer_to("ann", "cancel 16 3000000") == answer
-  expect band.beat_at("ben", 8000) == "beat 16 8000000 {length}"
+  expect band.run_for_beat_line("ben", 8000) == "beat 16 8000000 {length}"
   expect band.answer_to("ann", "cancel 16 3000000") == "ok"
 }
 
@@ -146,7 +146,7 @@ test "a late repeat of a tempo is a new request, which a repeat of its cancel le
   expect band.latest("ben", "tempo") == "tempo 20 10000000 3000000"
   expect band.answer_to("ben", "cancel 16 3000000") == "ok"
   expect band.answer_to("ben", "tempo 200") == "tempo_pending"
-  expect band.beat_at("ben", 10_000) == "beat 20 10000000 3000000"
+  expect band.run_for_beat_line("ben", 10_000) == "beat 20 10000000 3000000"
 }
 
 test "only the last cancel that was accepted can be repeated" {
@@ -171,7 +171,7 @@ test "a cancel outlasts its player and a request for the present tempo, but not 
 
   band.say("ben", "bye")
   band.join("ann 4 phrases")
-  expect band.beat_at("ann", 7000) == "beat 2 7000000 500000"
+  expect band.run_for_beat_line("ann", 7000) == "beat 2 7000000 500000"
   expect band.lines("ann", "canceled") == []
   expect band.answer_to("ann", "cancel 16 3000000") == "no_change"
 }

@@ -49,7 +49,7 @@ fn Room.plan_delays_from(edit self, id: PlayerId) {
     }
 
     if listener_id == id { continue }
-    listener.follow(source, listener.timing(@timeline, @now) else continue)
+    listener.plan_delays_from(source, listener.timing(@timeline, @now) else continue)
   }
 }
 
