@@ -1,6 +1,6 @@
 // One listener's canon, and the delays that have been fixed for its parts. They go by name, so they
 // stay while players come and go.
-import ./delay { Delay, Phrasing, max_delay }
+import ./delay { Delay, Phrasing, max_delay, max_phrase_length }
 import ./lineup { Lags, Lineup, have_different_names }
 import ./timeline { Beat, Change, Timeline, last_beat }
 import ./wire { CanonNumber, Name, Part, Parts, Refusal }
@@ -9,7 +9,7 @@ import ./wire { CanonNumber, Name, Part, Parts, Refusal }
 const max_length = 128
 
 // A listener's phrases are counted from 0.
-type Phrase = Int where 0 <= it <= last_beat + 64
+type Phrase = Int where 0 <= it <= last_beat + max_phrase_length
 
 pub type Canon {
   pub readonly phrasing: Phrasing,
@@ -21,7 +21,7 @@ pub type Canon {
   lineups: Map<Phrase, Lineup> = Map(),        // for the fixed phrases that have parts
 }
   claim have_different_names(@parts)
-  claim @next_phrase * @phrasing.length <= last_beat + 64
+  claim @next_phrase * @phrasing.length <= last_beat + max_phrase_length
   claim every phrase, _ in @lineups { phrase < @next_phrase }
 
   // The beat that the listener is told is true.
@@ -195,7 +195,7 @@ pub spec fn Canon.is_before(self, limit: Int) -> Bool {
 
 // Returns a beat that comes after every slot of every part that's fixed.
 pub fn Canon.fixed_until(self) -> Beat {
-  claim result <= last_beat + 64 + max_delay
+  claim result <= last_beat + max_phrase_length + max_delay
   claim every limit: Beat { limit < result or @is_before(limit) }
 
   var until: Beat = 0
@@ -210,7 +210,8 @@ pub fn Canon.fixed_until(self) -> Beat {
   until
 }
 
-// Drops the phrases whose notes would all be too late by the beat `now`.
+// Drops the phrases whose notes would all be too late by the beat `now`. Unlike a plan, a canon is
+// asked only when it has a new phrase to fix, so dropping one at a time would never catch up.
 pub fn Canon.forget_heard(edit self, now: Beat) {
   claim @keeps(old self, now)
 

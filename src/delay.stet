@@ -8,15 +8,18 @@ pub type Lag = Micros where 0 <= it <= 3 * max_travel
 pub const max_parts = 15
 const max_gap = 128
 
+// The longest phrase, in beats. Many bounds allow this much for rounding up to a whole phrase.
+pub const max_phrase_length = 64
+
 // Lag alone calls for at most `max_lag_delay`, and each part of a canon adds at most `max_step`.
-pub const max_lag_delay = 3 * max_travel / shortest_beat + 64
-pub const max_step = max_gap + 64
+pub const max_lag_delay = 3 * max_travel / shortest_beat + max_phrase_length
+pub const max_step = max_gap + max_phrase_length
 pub const max_delay = max_lag_delay + max_parts * max_step
 
 // These are all in beats.
 pub type Delay = Int where 1 <= it <= max_delay
 pub type Gap = Int where 1 <= it <= max_gap
-pub type PhraseLength = Int where 1 <= it <= 64
+pub type PhraseLength = Int where 1 <= it <= max_phrase_length
 
 pub type DelayUnit = beats | phrases
 
@@ -46,7 +49,7 @@ pub fn slot_for(stamp: Stamp, delay: Delay) -> Stamp {
 // Whether a note that's played on any beat from `first` to `last` has `lag` to reach its slot.
 // The tempo may change on its way.
 fn covers(delay: Delay, lag: Lag, timeline: Timeline, first: Beat, last: Beat) -> Bool {
-  proved require last <= last_beat + 64
+  proved require last <= last_beat + max_phrase_length
   claim result == leaves_time(delay, lag, timeline, first, last)
 
   for beat in first..=last {
@@ -85,9 +88,9 @@ pub spec fn is_smallest(
 
 // Returns a delay that covers the lag at any tempo.
 pub fn longest_delay(phrasing: Phrasing, lag: Lag, least: Delay = 1) -> Delay {
-  proved require least <= max_delay - 64
+  proved require least <= max_delay - max_phrase_length
   claim result % phrasing.length == 0 and result * shortest_beat >= lag
-  claim least <= result <= max(max_lag_delay, least + 64)
+  claim least <= result <= max(max_lag_delay, least + max_phrase_length)
 
   max(lag.ceil_div(shortest_beat), least).round_up(phrasing.length)
 }
@@ -100,7 +103,7 @@ pub fn smallest_delay(
   start: Beat,
   least: Delay = 1,
 ) -> Delay {
-  proved require start <= last_beat and least <= max_delay - 64
+  proved require start <= last_beat and least <= max_delay - max_phrase_length
   claim terminates
   claim is_smallest(result, phrasing, lag, timeline, start, least)
   claim result <= longest_delay(phrasing, lag, least)
@@ -129,7 +132,7 @@ pub proof fn every_note_has_time(
   stamp: Stamp,
 ) {
   require start <= stamp.beat < start + phrasing.length, stamp.beat <= last_beat
-  require least <= max_delay - 64
+  require least <= max_delay - max_phrase_length
   claim timeline.time_of(stamp) + lag
     <= timeline.time_of(slot_for(stamp, smallest_delay(phrasing, lag, timeline, start, least)))
 

@@ -1,7 +1,7 @@
 // The delays with which one listener hears one player, phrase by phrase. A phrase's delay is fixed
 // shortly before the phrase begins, and stays whatever the lag does afterward.
 import ./canon { Canon }
-import ./delay { Delay, Lag, Phrasing, is_smallest, max_delay, smallest_delay }
+import ./delay { Delay, Lag, Phrasing, is_smallest, max_delay, max_phrase_length, smallest_delay }
 import ./timeline { Beat, Change, Timeline, last_beat }
 import ./wire { Name }
 
@@ -11,7 +11,7 @@ pub type Plan {
   delays: List<Delay> = [],                    // for `first_phrase` and those that follow it
   pub readonly needed_change: Change? = none,  // the latest tempo change that a delay depends on
 } where first_phrase >= 0
-  claim (@first_phrase + @delays.size) * @phrasing.length <= last_beat + 64
+  claim (@first_phrase + @delays.size) * @phrasing.length <= last_beat + max_phrase_length
   claim every method except [extend, choose_delay] { @needed_change == old @needed_change }
 
 pub spec fn Plan.first_beat(self) -> Int { @first_phrase * @phrasing.length }
@@ -105,7 +105,7 @@ pub spec fn Plan.reaches(self, last: Int) -> Bool {
 
 fn Plan.phrase_start(self, index: Size) -> Beat {
   proved require index <= @delays.size
-  claim result <= last_beat + 64
+  claim result <= last_beat + max_phrase_length
   claim result % @phrasing.length == 0 and @delay_at(result) == @delays.get(index)
 
   (@first_phrase + index) * @phrasing.length
@@ -172,7 +172,7 @@ fn Plan.echo_end(self, index: Size) -> Beat {
 
 // Returns a beat that comes after every slot of every phrase that's fixed.
 pub fn Plan.fixed_until(self) -> Beat {
-  claim result <= last_beat + 64 + max_delay
+  claim result <= last_beat + max_phrase_length + max_delay
   claim every beat: Beat {
     if @delay_at(beat) is some(delay) { beat + delay < result }
   }
@@ -180,7 +180,9 @@ pub fn Plan.fixed_until(self) -> Beat {
   List.filled_by(@delays.size, index => @echo_end(index)).max() else 0
 }
 
-// Drops the oldest phrase, if its notes would all be too late by the beat `now`.
+// Drops the oldest phrase, if its notes would all be too late by the beat `now`. One is enough,
+// since this runs on every `Room.tick`, so many times in even the shortest phrase. A phrase that
+// has to wait its turn does no harm, since its notes are too late either way.
 pub fn Plan.forget_heard(edit self, now: Beat) {
   claim @keeps(old self, now) and @first_beat() <= max((old self).first_beat(), now)
   claim every beat: Beat {

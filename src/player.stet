@@ -1,6 +1,6 @@
 // A player in the room, and what they hear of the others.
 import ./canon { Canon }
-import ./delay { Phrasing }
+import ./delay { Phrasing, max_phrase_length }
 import ./deliveries { Deliveries, last_slot }
 import ./keyboard { Keyboard }
 import ./lineup { Lags }
@@ -368,7 +368,7 @@ pub spec fn Player.has_no_promise_from(self, limit: Int) -> Bool {
 // Returns the first beat at which the tempo could change without moving a note that this player has
 // been sent, or shortening a delay that has been fixed for them.
 pub fn Player.promised_until(self) -> Beat {
-  claim result <= last_slot + 64
+  claim result <= last_slot + max_phrase_length
   claim every limit: Beat { limit < result or @has_no_promise_from(limit) }
 
   var until = max(@deliveries.sent_until(), @canon.fixed_until())

@@ -4,7 +4,7 @@
 part room/visits, room/commands, room/notes, room/delays, room/canons, room/tempo, room/mail
 
 import ./assumptions { clock_has_failed, count_one }
-import ./delay { Phrasing }
+import ./delay { Phrasing, max_phrase_length }
 import ./deliveries { last_slot }
 import ./lineup { Lags }
 import ./player { Offer, Player, PlayerId, has_ending, have_same_plans }

@@ -26,7 +26,7 @@ fn Room.change_tempo(edit self, id: PlayerId, tempo: Tempo) fails Refusal {
   if @needs_tempo_before() { fail :tempo_pending }
   var earliest = horizon(@timeline, @now).beat + 1
   for _, player in @players {
-    invariant @beat() < earliest <= last_slot + 64
+    invariant @beat() < earliest <= last_slot + max_phrase_length
     invariant every done, other in @players {
       _rest.has(done) or every limit: Beat { limit < earliest or other.has_no_promise_from(limit) }
     }
