@@ -47,15 +47,26 @@ fn Room.start_note(edit self, id: PlayerId, number: NoteNumber, note: Note) fail
   count_one(edit @note_count)
   player.keyboard.press(number, @note_count, @now)
   player.hear_own(@note_count, note)
+
+  // The note may be in a phrase that has come within a second since the last tick, so its delays
+  // are fixed before it's forwarded. The steps say what each call leaves alone, which spares the
+  // prover a long search.
   @fix_canons()
+
+  // For the claim that the note is held.
   prove @players[id].keyboard.id_of(number) == @note_count
+
+  // For `has_offered`, which counts from each listener's outbox and tally as they were on entry.
   prove every key, was in old @players {
     @players.get(key) is some(other)
       and identical((other.outbox, other.voices), (was.outbox, was.voices))
   }
 
+  // For Room's claim that no method changes a fixed delay.
   prove @keeps_delays(old self)
   @plan_delays_from(id)
+
+  // Again for the held note, and for `has_offered`.
   prove @players[id].keyboard.id_of(number) == @note_count
   prove every key, was in old @players {
     @players.get(key) is some(other)
