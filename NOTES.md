@@ -6,7 +6,7 @@
 3. In every phrase, each part of my canon comes at least its gap after the one before, and no later than it has to, whatever the lags do and whoever comes or goes.
 4. A note that can't reach me in time is dropped and counted. It's never moved, and never forwarded as two notes.
 5. Every note that I'm sent gets an ending, however late its part and even if its player disappears. When the relay is told to stop, or loses its terminal and stops, I'm sent the endings of the notes still held before my `bye`.
-6. A note that I've been sent is never moved by a tempo change, by a cancel, or by setting, changing or clearing a canon. None of those changes a delay that's fixed, or leaves one too short.
+6. A note that I've been sent is never moved by a tempo change, by a cancel, or by setting, changing or clearing a canon. The first two never leave a delay too short, and a canon never changes one that's fixed.
 7. Once a cancel is accepted, each beat to come begins for everyone just when it would have if that change had never been asked for. A cancel never calls off a change with other numbers, and a refused one leaves the tempo as it was.
 8. Nobody without my visit's token can play or leave in my name, and I never lose my place because that token has grown old.
 9. Nobody can have the relay flood my address: whatever tokens they've seen, someone who can't read what's sent there can't start notes flowing there, or keep a visit there alive.
@@ -27,18 +27,16 @@
 - A pong that comes five seconds or more after its ping is ignored.
 
 ### Delays
-- Each listener chooses which delays are musical. With `phrases`, a delay is a whole number of their phrases. With `beats`, it may also be a number of beats that divides their phrase, so a phrase of 8 allows 1, 2, 4, 8, 16, 24 and so on, but not 3. A delay is never 0.
-- A phrase's delay is fixed one second before the phrase begins. If the lag then outgrows it, notes are dropped until a phrase with a longer delay begins.
-- A note has the delay of the listener's phrase in which it was played, so a phrase is never torn. A longer delay leaves a rest in the echo, and a shorter one overlaps two phrases.
+- When a delay grows, it leaves a rest in the echo. When it shrinks, two phrases overlap.
 - A newcomer's first delay covers the whole phrase, as if they'd been there from its start. If the tempo fell earlier in that phrase, that's more than they need: 4 beats where 1 would do, until the phrase ends. The relay remembers two tempos, or just the present one after a cancel, and reckons any older beats at the earliest that it remembers.
-- A part's delays stay fixed for its name when its player leaves, and when the canon is changed or cleared. A tempo change still waits for them. For a phrase in which their name had no part, a newcomer gets a delay as anyone else does.
+- A newcomer to a canon gets a delay as anyone else does, for a phrase in which their name had no part.
 
 ### Notes and endings
 - A player isn't sent their own notes, nor those that reached the relay before their clock was known.
 - Counts are for a pair, and last until either player leaves.
-- An ending has its note's delay, so a note keeps its length in beats. It's sent however late it is, falls at least a tick after the start, and is never put before the time that the start was given. So if a listener's clock jumps back, a note that's already sounding lasts longer, by up to the size of the jump.
+- An ending is sent however late it is, and is never put before the time that its start was given. So if a listener's clock jumps back, a note that's already sounding lasts longer, by up to the size of the jump.
 - A release that's stamped too far ahead is refused as `early`, so that a sequencer's note isn't cut short. If a player's clock leaps ahead, the note sounds until the stamp is due or corrected, for up to ten minutes.
-- When a player leaves or disappears, their held notes are released at that moment. So is a note that's been held for ten minutes.
+- When a player leaves or disappears, their held notes are released at that moment. So is a note that's been held for ten minutes. Each ending has its note's delay, as it would for an `off`.
 - A listener who is leaving is sent the endings of the notes still held, once, before the `bye`.
 - A listener is sent at most 3,200 repeats a second. If more are due, their notes take turns.
 
