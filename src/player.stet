@@ -143,6 +143,7 @@ pub spec fn Player.is_same_but_for_canon(self, before: Player) -> Bool {
 
 pub fn Player.arrange(edit self, number: CanonNumber, parts: Parts) {
   claim @canon.keeps(old @canon, 0)
+  claim if succeeds { @canon.number == number and @canon.parts == parts }
 
   @canon.arrange(@name, number, parts)
 }
